@@ -1,0 +1,19 @@
+// An order in which the frogs puff.
+
+// It gives every frog just one turn.
+pub type Order { pub readonly frogs: List<Size> }
+  claim every frog in @frogs { frog < @frogs.size }
+  claim every frog in 0..@frogs.size { @frogs.has(frog) }
+  claim every turn, frog in @frogs {
+    every earlier in 0..turn { @frogs[earlier] != frog }
+  }
+
+pub fn Order.of(frogs: [Size]) -> Order? {
+  claim if result is some(order) { order.frogs == frogs }
+
+  for turn, frog in frogs {
+    if frog >= frogs.size or frogs[..turn].has(frog) or not frogs.has(turn) { return none }
+  }
+
+  Order { frogs }
+}

@@ -1,0 +1,71 @@
+// Ponds for the tests of the rules, and a slow model of puffing that paints cells.
+import random
+import ./order { Order }
+import ./pond { Pond, Side }
+import ./square { Cell, Coordinate, FrogSize }
+
+pub fn at(row: Coordinate, column: Coordinate) -> Cell { Cell { row, column } }
+
+pub fn pond_with(side: Side, seats: [Cell], rocks: [Cell] = []) -> Pond {
+  Pond.of(side, rocks, seats) else panic("the sample isn't a pond")
+}
+
+// A pond of up to five frogs. They keep off the banks, so that they compete for room.
+pub fn random_pond(seed: u32) -> Pond {
+  var rng = random.new(seed)
+  side = rng.between(6, 10)
+  var cells = List<Cell>()
+  for row in 1..side - 1 {
+    for column in 1..side - 1 { cells.push(at(row, column)) }
+  }
+
+  rng.shuffle(edit cells)
+  pond_with(side, cells[..1 + rng.below(5)], rocks: cells[5..5 + rng.below(3)])
+}
+
+pub fn in_order(frogs: [Size]) -> Order { Order.of(frogs) else panic("that isn't an order") }
+
+pub fn all_orders(count: Size) -> List<Order> {
+  if count == 0 { return [in_order([])] }
+  var orders = List<Order>()
+  for shorter in all_orders(count - 1) {
+    for place in 0..count {
+      var frogs = copy shorter.frogs
+      frogs.insert(place, count - 1)
+      orders.push(in_order(frogs))
+    }
+  }
+
+  orders
+}
+
+// The cells that are no more than `reach` from the center, including any beyond the banks.
+pub fn cells_around(center: Cell, reach: Int) -> List<(Int, Int)> {
+  var cells = List<(Int, Int)>()
+  for down in -reach..=reach {
+    for across in -reach..=reach { cells.push((center.row + down, center.column + across)) }
+  }
+
+  cells
+}
+
+// Puffs the frogs by taking cells out of the open water, with none of the rules' arithmetic.
+pub fn painted_sizes(pond: Pond, order: [Size]) -> List<FrogSize> {
+  var water = Set<(Int, Int)>()
+  for row in 0..pond.side {
+    for column in 0..pond.side { water.add((row, column)) }
+  }
+
+  for cell in pond.rocks + pond.seats { water.swap_remove((cell.row, cell.column)) }
+  var sizes = List<FrogSize>.filled(order.size, 1)
+  for frog in order {
+    seat = pond.seats[frog]
+    water.add((seat.row, seat.column))
+    var reach = 0
+    while cells_around(seat, reach + 1).all(cell => water.has(cell)) { reach += 1 }
+    for cell in cells_around(seat, reach) { water.swap_remove(cell) }
+    sizes[frog] = 2 * reach + 1
+  }
+
+  sizes
+}
