@@ -3,6 +3,7 @@ import random
 import ./order { Order }
 import ./pond { Pond, Side }
 import ./square { Cell, Coordinate, FrogSize }
+import ./water { Line }
 
 pub fn at(row: Coordinate, column: Coordinate) -> Cell { Cell { row, column } }
 
@@ -69,3 +70,7 @@ pub fn painted_sizes(pond: Pond, order: [Size]) -> List<FrogSize> {
 
   sizes
 }
+
+pub fn in_row(index: Coordinate) -> Line { Line { direction: :row, index } }
+
+pub fn in_column(index: Coordinate) -> Line { Line { direction: :column, index } }

@@ -1,0 +1,28 @@
+// What the player is told: some final sizes, and a few totals of open water.
+import ./pond { Pond }
+import ./square { FrogSize }
+import ./water { Line, open_cells, open_water }
+
+pub data Given { frog: Size, size: FrogSize }
+pub data Total { line: Line, water: Int }
+pub data Clues { givens: List<Given> = [], totals: List<Total> = [] }
+
+pub fn Clues.given_size(self, frog: Size) -> FrogSize? {
+  @givens.first_where(given => given.frog == frog)?.size
+}
+
+pub spec fn Clues.describe(self, pond: Pond, sizes: [FrogSize]) -> Bool {
+  sizes.size == pond.frog_count()
+    and (every given in @givens { sizes.get(given.frog) == given.size })
+    and every total in @totals {
+      open_cells(pond, sizes, total.line, pond.side) == total.water
+    }
+}
+
+pub fn Clues.are_met(self, pond: Pond, sizes: [FrogSize]) -> Bool {
+  require sizes.size == pond.frog_count()
+  claim result == @describe(pond, sizes)
+
+  @givens.all(given => sizes.get(given.frog) == given.size)
+    and @totals.all(total => open_water(pond, sizes, total.line) == total.water)
+}
