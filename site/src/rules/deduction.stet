@@ -1,0 +1,255 @@
+// Rules out sizes one at a time, for reasons that a player could see. It never guesses.
+import ./clues { Clues, Total }
+import ./order { Order }
+import ./pond { Pond }
+import ./puffing { was_stopped }
+import ./square { FrogSize }
+import ./water { Line, each_frog_takes_its_span, open_cells, open_water }
+
+part deduction_proofs
+
+// For each frog, the sizes that it might still be.
+pub type Options = List<List<FrogSize>>
+
+pub type Reason =
+  | overlap(other: Size)
+  | nothing_stops_it
+  | water(total: Total)
+  | circle(others: List<Size>)
+
+// The kinds of reason, from the easiest to see to the hardest.
+pub type Skill = overlaps | stops | totals | circles
+
+pub data Step { frog: Size, size: FrogSize, reason: Reason }
+
+// Some sizes, and an order that might lead to them.
+pub data Answer { sizes: List<FrogSize>, order: Order }
+
+// What's true of any answer that comes from puffing and meets the clues.
+pub spec fn is_possible(pond: Pond, clues: Clues, answer: Answer) -> Bool {
+  pond.holds(answer.sizes)
+    and clues.describe(pond, answer.sizes)
+    and answer.order.frogs.size == answer.sizes.size
+    and every turn in 0..answer.sizes.size { was_stopped(pond, answer.order, answer.sizes, turn) }
+}
+
+pub spec fn allows(options: Options, sizes: [FrogSize]) -> Bool {
+  options.size == sizes.size and every frog, size in sizes { options[frog].has(size) }
+}
+
+// A frog's given size, or else every size that it has room for.
+pub fn first_options(pond: Pond, clues: Clues, frog: Size) -> List<FrogSize> {
+  require frog < pond.frog_count()
+  claim every answer: Answer {
+    if is_possible(pond, clues, answer) { result.has(answer.sizes[frog]) }
+  }
+
+  if clues.given_size(frog) is some(size) { return [size] }
+  var sizes = List<FrogSize>()
+  for size in 1..=pond.room(frog) by 2 {
+    invariant every smaller: FrogSize {
+      if smaller < size { sizes.has(smaller) }
+    }
+
+    sizes.push(size)
+  }
+
+  sizes
+}
+
+// Rules out all that it can.
+pub fn deduce(pond: Pond, clues: Clues, skills: [Skill]) -> Options {
+  claim result.size == pond.frog_count()
+  claim every answer: Answer {
+    if is_possible(pond, clues, answer) { allows(result, answer.sizes) }
+  }
+
+  var options = List.filled_by(pond.frog_count(), frog => first_options(pond, clues, frog))
+  loop {
+    invariant options.size == pond.frog_count()
+    invariant every answer: Answer {
+      if is_possible(pond, clues, answer) { allows(options, answer.sizes) }
+    }
+
+    step = next_step(pond, clues, options, skills) else return options
+    options[step.frog].retain(size => size != step.size)
+  }
+}
+
+// The easiest size to rule out, among the frogs that have more than one left.
+pub fn next_step(pond: Pond, clues: Clues, options: Options, skills: [Skill]) -> Step? {
+  require options.size == pond.frog_count()
+  claim if result is some(step) {
+    step.frog < options.size
+      and options[step.frog].has(step.size)
+      and is_impossible(pond, clues, options, step.frog, step.size)
+  }
+
+  for skill in skills {
+    for frog, sizes in options {
+      if sizes.size < 2 { continue }
+      for size in sizes {
+        reason = objection(pond, clues, options, frog, size, skill) else continue
+        return Step { frog, size, reason }
+      }
+    }
+  }
+
+  none
+}
+
+pub spec fn is_impossible(
+  pond: Pond,
+  clues: Clues,
+  options: Options,
+  frog: Size,
+  size: FrogSize,
+) -> Bool {
+  every answer: Answer {
+    if is_possible(pond, clues, answer) and allows(options, answer.sizes) {
+      answer.sizes.get(frog) != size
+    }
+  }
+}
+
+fn objection(
+  pond: Pond,
+  clues: Clues,
+  options: Options,
+  frog: Size,
+  size: FrogSize,
+  skill: Skill,
+) -> Reason? {
+  require options.size == pond.frog_count() and frog < options.size
+  claim if result is not none { is_impossible(pond, clues, options, frog, size) }
+
+  proof reasons_are_sound(pond, clues, options, frog)
+  match skill {
+    :overlaps => :overlap(try frog_in_the_way(pond, options, frog, size))
+    :stops => if size < pond.room(frog) and stoppers(pond, options, frog, size).is_empty() {
+      :nothing_stops_it
+    } else {
+      none
+    }
+    :totals => {
+      for total in clues.totals {
+        if not possible_water(pond, options, frog, size, total.line).has(total.water) {
+          return :water(total)
+        }
+      }
+
+      none
+    }
+    :circles => if is_circular(pond, options, frog, size) {
+      :circle(stoppers(pond, options, frog, size))
+    } else {
+      none
+    }
+  }
+}
+
+// A frog that this one would overlap, however small that one turns out to be.
+fn frog_in_the_way(pond: Pond, options: Options, frog: Size, size: FrogSize) -> Size? {
+  require options.size == pond.frog_count() and frog < options.size
+  claim if result is some(other) {
+    other != frog
+      and other < options.size
+      and every other_size in options[other] { size + other_size > pond.shared_room(frog, other) }
+  }
+
+  for other, sizes in options {
+    room_left = pond.shared_room(frog, other) - size
+    if other != frog and sizes.all(other_size => other_size > room_left) { return other }
+  }
+
+  none
+}
+
+// The frogs that might touch this one, and so might have stopped it at this size.
+fn stoppers(pond: Pond, options: Options, frog: Size, size: Int) -> List<Size> {
+  require options.size == pond.frog_count() and frog < options.size
+  claim every other in result { other < options.size and other != frog }
+  claim every other, sizes in options {
+    every other_size in sizes {
+      if other != frog and size + other_size == pond.shared_room(frog, other) { result.has(other) }
+    }
+  }
+
+  var found = List<Size>()
+  for other, sizes in options {
+    room_left = pond.shared_room(frog, other) - size
+    if other != frog and sizes.any(other_size => other_size == room_left) { found.push(other) }
+  }
+
+  found
+}
+
+// Whether this frog needs another to stop it, and each one that might has only this frog to stop
+// it in turn. Each would then have to puff before the other.
+fn is_circular(pond: Pond, options: Options, frog: Size, size: FrogSize) -> Bool {
+  require options.size == pond.frog_count() and frog < options.size
+
+  size < pond.room(frog) and stoppers(pond, options, frog, size).all(other => {
+    other_size = pond.shared_room(frog, other) - size
+    other_size < pond.room(other)
+      and stoppers(pond, options, other, other_size).all(third => third == frog)
+  })
+}
+
+// The amounts of open water that the line might have, if this frog had this size.
+pub fn possible_water(
+  pond: Pond,
+  options: Options,
+  frog: Size,
+  size: FrogSize,
+  line: Line,
+) -> List<Int> {
+  require options.size == pond.frog_count()
+  claim every sizes: List<FrogSize> {
+    if pond.holds(sizes) and allows(options, sizes) and sizes.get(frog) == size {
+      result.has(open_cells(pond, sizes, line, pond.side))
+    }
+  }
+
+  var amounts: List<Int> = [open_water(pond, [], line)]
+  for other, other_sizes in options {
+    invariant every sizes: List<FrogSize> {
+      if pond.holds(sizes) and allows(options, sizes) and sizes.get(frog) == size {
+        amounts.has(open_cells(pond, sizes[..other], line, pond.side))
+      }
+    }
+
+    spans = other_sizes.map(
+      other_size => line.span(pond.body(other, if other == frog { size } else { other_size }))
+    )
+    amounts = remainders(amounts, spans)
+    prove every sizes: List<FrogSize> {
+      if pond.holds(sizes) and allows(options, sizes) and sizes.get(frog) == size {
+        amounts.has(open_cells(pond, sizes[..other + 1], line, pond.side))
+      }
+    } by {
+      each_frog_takes_its_span(pond, sizes, line, other, pond.side)
+      prove spans.has(line.span(pond.body(other, sizes[other])))
+    }
+  }
+
+  amounts
+}
+
+// What might be left, when one of the spans is taken from one of the amounts.
+fn remainders(amounts: [Int], spans: [Int]) -> List<Int> {
+  claim every amount in amounts {
+    every span in spans {
+      if span <= amount { result.has(amount - span) }
+    }
+  }
+
+  var left = List<Int>()
+  for amount in amounts {
+    for span in spans {
+      if span <= amount and not left.has(amount - span) { left.push(amount - span) }
+    }
+  }
+
+  left
+}

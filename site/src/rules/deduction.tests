@@ -1,0 +1,43 @@
+import random
+import ./clues { Given }
+import ./samples { all_orders, at, in_column, in_row, painted_sizes, pond_with, random_pond }
+
+// Either frog has room to be 5, and their sizes add up to 6 when they touch.
+fn rivals() -> Pond { pond_with(10, [at(4, 3), at(4, 6)]) }
+
+fn step_from(options: Options, clues: Clues = Clues {}) -> Step? {
+  next_step(rivals(), clues, options, Skill.all)
+}
+
+test "a size is ruled out if it would overlap a frog at its smallest" {
+  expect step_from([[5], [1, 3]]) == Step { frog: 1, size: 3, reason: :overlap(0) }
+}
+
+test "a size is ruled out if nothing could stop the frog there" {
+  expect step_from([[1], [3, 5]]) == Step { frog: 1, size: 3, reason: :nothing_stops_it }
+}
+
+test "a size is ruled out if a total couldn't be met" {
+  // Row 2 is dry only where a frog is 5 wide, and the second frog isn't.
+  total = Total { line: in_row(2), water: 5 }
+  step = step_from([[3, 5], [1, 3]], clues: Clues { totals: [total] })
+  expect step == Step { frog: 0, size: 3, reason: :water(total) }
+}
+
+test "two frogs can't have stopped each other" {
+  expect step_from([[1, 3, 5], [1, 3, 5]]) == Step { frog: 0, size: 3, reason: :circle([1]) }
+  expect deduce(rivals(), Clues {}, Skill.all) == [[1, 5], [1, 5]]
+  expect deduce(rivals(), Clues {}, [:overlaps, :stops, :totals]) == [[1, 3, 5], [1, 3, 5]]
+}
+
+test "no size that some order produces is ever ruled out" (seed: u32) {
+  pond = random_pond(seed)
+  var rng = random.new(seed)
+  for order in all_orders(pond.frog_count()) {
+    sizes = painted_sizes(pond, order.frogs)
+    lines = [in_row(rng.below(pond.side)), in_column(rng.below(pond.side))]
+    totals = lines.map(line => Total { line, water: open_water(pond, sizes, line) })
+    options = deduce(pond, Clues { givens: [Given { frog: 0, size: sizes[0] }], totals }, Skill.all)
+    for frog, size in sizes { expect options[frog].has(size) }
+  }
+}
