@@ -18,7 +18,7 @@ pub type Reason =
   | circle(others: List<Size>)
 
 // The kinds of reason, from the easiest to see to the hardest.
-pub type Skill = overlaps | stops | totals | circles
+pub type Skill = overlaps | stops | circles | totals
 
 pub data Step { frog: Size, size: FrogSize, reason: Reason }
 

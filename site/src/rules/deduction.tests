@@ -5,9 +5,7 @@ import ./samples { all_orders, at, in_column, in_row, painted_sizes, pond_with, 
 // Either frog has room to be 5, and their sizes add up to 6 when they touch.
 fn rivals() -> Pond { pond_with(10, [at(4, 3), at(4, 6)]) }
 
-fn step_from(options: Options, clues: Clues = Clues {}) -> Step? {
-  next_step(rivals(), clues, options, Skill.all)
-}
+fn step_from(options: Options) -> Step? { next_step(rivals(), Clues {}, options, Skill.all) }
 
 test "a size is ruled out if it would overlap a frog at its smallest" {
   expect step_from([[5], [1, 3]]) == Step { frog: 1, size: 3, reason: :overlap(0) }
@@ -20,7 +18,7 @@ test "a size is ruled out if nothing could stop the frog there" {
 test "a size is ruled out if a total couldn't be met" {
   // Row 2 is dry only where a frog is 5 wide, and the second frog isn't.
   total = Total { line: in_row(2), water: 5 }
-  step = step_from([[3, 5], [1, 3]], clues: Clues { totals: [total] })
+  step = next_step(rivals(), Clues { totals: [total] }, [[3, 5], [1, 3]], [:totals])
   expect step == Step { frog: 0, size: 3, reason: :water(total) }
 }
 

@@ -23,9 +23,9 @@ pub type Puzzle {
     }
   }
 
-// Returns none unless deduction with these skills leads to a solution.
-pub fn Puzzle.of(pond: Pond, clues: Clues, skills: [Skill] = Skill.all) -> Puzzle? {
-  options = deduce(pond, clues, skills)
+// Returns none unless deduction leads to a solution.
+pub fn Puzzle.of(pond: Pond, clues: Clues) -> Puzzle? {
+  options = deduce(pond, clues, Skill.all)
   if options.any(left => left.size != 1) { return none }
   sizes = options.map(left => left[0])
   order = try propose_order(pond, sizes)

@@ -1,0 +1,152 @@
+// Makes new puzzles. Nothing here has to be trusted, since `Puzzle.of` judges what it proposes.
+import random { Rng }
+import ./clues { Clues, Given, Total }
+import ./deduction { Reason, Skill, first_options, next_step }
+import ./order { Order }
+import ./pond { Pond, Side }
+import ./puffing { puff }
+import ./puzzle { Puzzle }
+import ./square { Cell, FrogSize }
+import ./water { Direction, Line, open_water }
+
+pub table Difficulty | label: Str | side: Side | frogs: Size | rocks: Size | totals: Size {
+  gentle             | "Gentle"   | 10         | 6           | 2           | 2
+  tricky             | "Tricky"   | 13         | 9           | 2           | 3
+  fiendish           | "Fiendish" | 15         | 13          | 3           | 4
+}
+
+const fewest_givens = 2
+const nudges = 400
+const drafts = 8
+
+// The richest of a few drafts. The same seed always gives the same puzzle.
+pub fn wild_puzzle(difficulty: Difficulty, seed: Int) -> Puzzle {
+  var rng = random.stream(seed, Int(difficulty))
+  var puzzles = List<Puzzle>()
+  while puzzles.size < drafts {
+    scene = lively_scene(edit rng, difficulty)
+    if hide_sizes(scene, edit rng, difficulty) is some(puzzle) { puzzles.push(puzzle) }
+  }
+
+  puzzles.max_by(richness) else panic("there are no drafts")
+}
+
+// How much thought a puzzle takes, going by the steps that deduce it.
+fn richness(puzzle: Puzzle) -> Int {
+  (pond, clues) = (puzzle.pond, puzzle.clues)
+  var options = pond.frogs().map(frog => first_options(pond, clues, frog)), total = 0
+  while next_step(pond, clues, options, Skill.all) is some(step) {
+    total += effort(step.reason)
+    options[step.frog].retain(size => size != step.size)
+  }
+
+  total
+}
+
+table effort(reason: Reason) -> Int {
+  :overlap(_) or :nothing_stops_it => 1
+  :water(_)                        => 2
+  :circle(_)                       => 3
+}
+
+// A pond whose frogs have all puffed.
+data Scene { pond: Pond, sizes: List<FrogSize> }
+
+// Scatters the rocks and frogs, and then moves them one at a time while that makes a better scene.
+fn lively_scene(edit rng: Rng, difficulty: Difficulty) -> Scene {
+  loop {
+    var cells = scatter(edit rng, difficulty)
+    var best = scene_of(cells, difficulty) else continue
+    var best_score = liveliness(best)
+    for _ in 0..nudges {
+      var moved = copy cells
+      moved[rng.below(cells.size)] = random_cell(edit rng, difficulty.side)
+      scene = scene_of(moved, difficulty) else continue
+      score = liveliness(scene)
+      if score >= best_score { (cells, best, best_score) = (moved, scene, score) }
+    }
+
+    return best
+  }
+}
+
+// Leaves a clearing round the frog that goes first, since a giant would seldom turn up by chance.
+fn scatter(edit rng: Rng, difficulty: Difficulty) -> List<Cell> {
+  reach = rng.between(2, (difficulty.side + 3) / 4)
+  giant = random_cell(edit rng, difficulty.side, margin: reach)
+  var cells = List<Cell>()
+  while cells.size < difficulty.rocks + difficulty.frogs - 1 {
+    cell = random_cell(edit rng, difficulty.side)
+    if cell.distance_to(giant) > reach { cells.push(cell) }
+  }
+
+  cells.insert(difficulty.rocks, giant)
+  cells
+}
+
+// A frog beside a bank could only be 1, so everything keeps off the edge.
+fn random_cell(edit rng: Rng, side: Side, margin: Int = 1) -> Cell {
+  last = side - 1 - margin
+  Cell { row: rng.between(margin, last), column: rng.between(margin, last) }
+}
+
+// The rocks come first in `cells`, and then the frogs in the order that they puff. The pond lists
+// them in reading order instead, so that their names give nothing away.
+fn scene_of(cells: [Cell], difficulty: Difficulty) -> Scene? {
+  turns = cells[difficulty.rocks..]
+  seats = turns.sorted_by(seat => (seat.row, seat.column))
+  pond = try Pond.of(difficulty.side, cells[..difficulty.rocks], seats)
+  sizes = puff(pond, try Order.of(turns.filter_map(seat => seats.find(seat))))
+  Scene { pond, sizes }
+}
+
+// Frogs of one size count against a scene, or they would nearly all be 3 and could be guessed.
+fn liveliness(scene: Scene) -> Int {
+  Scene { pond, sizes } = scene
+  sameness = sizes.sum(size => sizes.count(other => other == size))
+  pond.frogs().sum(frog => interest(sizes[frog], pond.room(frog))) - 8 * sameness / sizes.size
+}
+
+// The best frogs are giants, or else had room for several sizes, grew, and were then stopped by
+// another frog. Room is kept to one digit, so that any size can be typed with one key.
+fn interest(size: FrogSize, room: FrogSize) -> Int {
+  if room == 1 or room > 9 { return -20 }
+  if size >= 7 { return 4 * size }
+  if 1 < size < room { room + 4 } else { room }
+}
+
+// Picks some totals, and then hides each size that can be deduced without being given.
+fn hide_sizes(scene: Scene, edit rng: Rng, difficulty: Difficulty) -> Puzzle? {
+  totals = telling_totals(scene)
+  if totals.size < difficulty.totals { return none }
+  var clues = Clues {
+    givens: scene.pond.frogs().map(frog => Given { frog, size: scene.sizes[frog] }),
+    totals: rng.sample(totals, difficulty.totals),
+  }
+
+  for hidden in rng.sample(scene.pond.frogs(), difficulty.frogs) {
+    if clues.givens.size == fewest_givens { break }
+    fewer = Clues { ..clues, givens: clues.givens.filter(given => given.frog != hidden) }
+    if Puzzle.of(scene.pond, fewer) is not none { clues = fewer }
+  }
+
+  if clues.givens.size > max(fewest_givens, difficulty.frogs / 3) { return none }
+  Puzzle.of(scene.pond, clues)
+}
+
+// The totals of the lines that several frogs might reach, but not too many to keep in mind.
+fn telling_totals(scene: Scene) -> List<Total> {
+  Scene { pond, sizes } = scene
+  var totals = List<Total>()
+  for direction in Direction.all {
+    for index in 0..pond.side {
+      line = Line { direction, index }
+      in_reach = pond.frogs().count(frog => line.span(pond.body(frog, pond.room(frog))) > 0)
+      if 2 <= in_reach <= 5 {
+        totals.push(Total { line, water: open_water(pond, sizes, line) })
+      }
+    }
+  }
+
+  totals
+}
