@@ -14,11 +14,12 @@ pub type Options = List<List<FrogSize>>
 pub type Reason =
   | overlap(other: Size)
   | nothing_stops_it
+  | strands(other: Size)
   | water(total: Total)
   | circle(others: List<Size>)
 
 // The kinds of reason, from the easiest to see to the hardest.
-pub type Skill = overlaps | stops | circles | totals
+pub type Skill = overlaps | causes | stops | circles | totals
 
 pub data Step { frog: Size, size: FrogSize, reason: Reason }
 
@@ -126,6 +127,7 @@ fn objection(
   proof reasons_are_sound(pond, clues, options, frog)
   match skill {
     :overlaps => :overlap(try frog_in_the_way(pond, options, frog, size))
+    :causes => :strands(try stranded_frog(pond, options, frog, size))
     :stops => if size < pond.room(frog) and stoppers(pond, options, frog, size).is_empty() {
       :nothing_stops_it
     } else {
@@ -165,6 +167,32 @@ fn frog_in_the_way(pond: Pond, options: Options, frog: Size, size: FrogSize) -> 
   none
 }
 
+// A frog of known size that only this one could have stopped, and that it wouldn't touch.
+fn stranded_frog(pond: Pond, options: Options, frog: Size, size: FrogSize) -> Size? {
+  require options.size == pond.frog_count() and frog < options.size
+  claim if result is some(other) {
+    other < options.size
+      and options[other].size == 1
+      and size + options[other][0] != pond.shared_room(other, frog)
+      and depends_on(pond, options, other, options[other][0], frog)
+  }
+
+  for other, sizes in options {
+    if other == frog or sizes.size != 1 { continue }
+    is_apart = size + sizes[0] != pond.shared_room(other, frog)
+    if is_apart and depends_on(pond, options, other, sizes[0], frog) { return other }
+  }
+
+  none
+}
+
+// Whether nothing but `stopper` could have stopped this frog at this size.
+fn depends_on(pond: Pond, options: Options, frog: Size, size: Int, stopper: Size) -> Bool {
+  require options.size == pond.frog_count() and frog < options.size
+
+  size < pond.room(frog) and stoppers(pond, options, frog, size).all(other => other == stopper)
+}
+
 // The frogs that might touch this one, and so might have stopped it at this size.
 fn stoppers(pond: Pond, options: Options, frog: Size, size: Int) -> List<Size> {
   require options.size == pond.frog_count() and frog < options.size
@@ -177,8 +205,8 @@ fn stoppers(pond: Pond, options: Options, frog: Size, size: Int) -> List<Size> {
 
   var found = List<Size>()
   for other, sizes in options {
-    room_left = pond.shared_room(frog, other) - size
-    if other != frog and sizes.any(other_size => other_size == room_left) { found.push(other) }
+    shared = pond.shared_room(frog, other)
+    if other != frog and sizes.any(other_size => shared - other_size == size) { found.push(other) }
   }
 
   found
@@ -190,9 +218,7 @@ fn is_circular(pond: Pond, options: Options, frog: Size, size: FrogSize) -> Bool
   require options.size == pond.frog_count() and frog < options.size
 
   size < pond.room(frog) and stoppers(pond, options, frog, size).all(other => {
-    other_size = pond.shared_room(frog, other) - size
-    other_size < pond.room(other)
-      and stoppers(pond, options, other, other_size).all(third => third == frog)
+    depends_on(pond, options, other, pond.shared_room(frog, other) - size, frog)
   })
 }
 

@@ -12,7 +12,12 @@ test "a size is ruled out if it would overlap a frog at its smallest" {
 }
 
 test "a size is ruled out if nothing could stop the frog there" {
-  expect step_from([[1], [3, 5]]) == Step { frog: 1, size: 3, reason: :nothing_stops_it }
+  step = next_step(rivals(), Clues {}, [[1], [3, 5]], [:stops])
+  expect step == Step { frog: 1, size: 3, reason: :nothing_stops_it }
+}
+
+test "a size is ruled out if it would leave another frog with nothing to stop it" {
+  expect step_from([[1], [3, 5]]) == Step { frog: 1, size: 3, reason: :strands(0) }
 }
 
 test "a size is ruled out if a total couldn't be met" {

@@ -1,14 +1,17 @@
 part of deduction
 
-// In any possible answer, a frog that falls short of its room has a stopper, and isn't in a circle.
+// In any possible answer, no frog strands another or is in a circle. A frog that nothing could stop
+// would count as being in one, so this covers that reason too.
 proof fn reasons_are_sound(pond: Pond, clues: Clues, options: Options, frog: Size) {
   require options.size == pond.frog_count() and frog < options.size
   claim every answer: Answer {
     if is_possible(pond, clues, answer) and allows(options, answer.sizes) {
       not is_circular(pond, options, frog, answer.sizes[frog])
+        and stranded_frog(pond, options, frog, answer.sizes[frog]) is none
     }
   } by {
     is_never_circular(pond, clues, options, frog, answer)
+    strands_nobody(pond, clues, options, frog, answer)
   }
 }
 
@@ -33,4 +36,38 @@ proof fn is_never_circular(pond: Pond, clues: Clues, options: Options, frog: Siz
   ) else return
   prove order.frogs[earliest] != frog
   prove stoppers(pond, options, stopper, sizes[stopper]).has(order.frogs[earliest])
+}
+
+// Something stopped the other frog. If only this frog could have, then they touch.
+proof fn strands_nobody(pond: Pond, clues: Clues, options: Options, frog: Size, answer: Answer) {
+  require is_possible(pond, clues, answer) and allows(options, answer.sizes) and frog < options.size
+  claim stranded_frog(pond, options, frog, answer.sizes[frog]) is none
+
+  other = stranded_frog(pond, options, frog, answer.sizes[frog]) else return
+  prove answer.sizes[other] == options[other][0]
+  touches_its_only_stopper(pond, options, answer, other, frog)
+}
+
+proof fn touches_its_only_stopper(
+  pond: Pond,
+  options: Options,
+  answer: Answer,
+  frog: Size,
+  stopper: Size,
+) {
+  require options.size == pond.frog_count() == answer.order.frogs.size and frog < options.size
+  require allows(options, answer.sizes)
+  require every turn in 0..options.size { was_stopped(pond, answer.order, answer.sizes, turn) }
+  require depends_on(pond, options, frog, answer.sizes[frog], stopper)
+  claim stopper < options.size
+    and answer.sizes[frog] + answer.sizes[stopper] == pond.shared_room(frog, stopper)
+
+  Answer { sizes, order } = answer
+  turn = order.frogs.find(frog) else return
+  prove was_stopped(pond, order, sizes, turn)
+  found = stoppers(pond, options, frog, sizes[frog])
+  earlier = order.frogs[..turn].find_where(
+    other => sizes[frog] + sizes[other] == pond.shared_room(frog, other)
+  ) else return
+  prove found.has(order.frogs[earlier])
 }

@@ -44,9 +44,9 @@ fn richness(puzzle: Puzzle) -> Int {
 }
 
 table effort(reason: Reason) -> Int {
-  :overlap(_) or :nothing_stops_it => 1
-  :water(_)                        => 2
-  :circle(_)                       => 3
+  :overlap(_) or :nothing_stops_it or :strands(_) => 1
+  :water(_)                                       => 2
+  :circle(_)                                      => 3
 }
 
 // A pond whose frogs have all puffed.
