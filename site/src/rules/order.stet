@@ -17,3 +17,6 @@ pub fn Order.of(frogs: [Size]) -> Order? {
 
   Order { frogs }
 }
+
+// Turns count from 0. A frog that isn't in this order comes after all that are.
+pub fn Order.turn_of(self, frog: Size) -> Size { @frogs.find(frog) else @frogs.size }
