@@ -5,6 +5,10 @@ import ./order { Order }
 pub data Arrow { from: Size, to: Size }
 pub Arrow is Json
 
+pub fn Arrow.joins_two_of(self, frog_count: Size) -> Bool {
+  @from != @to and @from < frog_count and @to < frog_count
+}
+
 pub fn Arrow.is_obeyed(self, order: Order) -> Bool { order.turn_of(@from) < order.turn_of(@to) }
 
 // The arrows that are part of a circle.

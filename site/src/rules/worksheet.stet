@@ -1,0 +1,101 @@
+// A player's work on one puzzle: the sizes that are still open, the arrows and the line-up.
+import json { Json }
+import ./arrows { Arrow, follow_arrows }
+import ./deduction { Options, first_options }
+import ./order { Order }
+import ./puzzle { Puzzle }
+import ./square { FrogSize }
+
+// A frog is sized once it has just one option left.
+pub type Worksheet {
+  pub readonly puzzle: Puzzle,
+  pub readonly options: Options,
+  pub readonly arrows: List<Arrow>,
+  pub readonly order: Order,
+}
+  claim @options.size == @order.frogs.size == @puzzle.pond.frog_count()
+  claim every arrow in @arrows { arrow.joins_two_of(@options.size) }
+
+pub fn Worksheet.new(puzzle: Puzzle) -> Worksheet {
+  count = puzzle.pond.frog_count()
+  options = List.filled_by(count, frog => first_options(puzzle.pond, puzzle.clues, frog))
+  order = Order.of(puzzle.pond.frogs()) else panic("the frogs aren't numbered from 0")
+  Worksheet { puzzle, options, arrows: [], order }
+}
+
+// The sizes that a player may give this frog.
+pub fn Worksheet.choices(self, frog: Size) -> List<FrogSize> {
+  first_options(@puzzle.pond, @puzzle.clues, frog)
+}
+
+pub fn Worksheet.is_given(self, frog: Size) -> Bool { @puzzle.clues.given_size(frog) is not none }
+
+pub fn Worksheet.size_of(self, frog: Size) -> FrogSize? {
+  if @options[frog] is [size] { size } else { none }
+}
+
+// The sizes as they're drawn, where a frog that has none yet fills its own cell.
+pub fn Worksheet.sizes(self) -> List<FrogSize> {
+  List.filled_by(@options.size, frog => @size_of(frog) else 1)
+}
+
+pub fn Worksheet.is_complete(self) -> Bool { @options.all(sizes => sizes.size == 1) }
+
+pub fn Worksheet.choose(edit self, frog: Size, size: FrogSize) {
+  if @choices(frog).has(size) { @options[frog] = [size] }
+}
+
+pub fn Worksheet.reopen(edit self, frog: Size) { @options[frog] = @choices(frog) }
+
+// Goes up through the frog's sizes, and then back to having none.
+pub fn Worksheet.choose_next(edit self, frog: Size) {
+  match @size_of(frog) {
+    none => @choose(frog, @options[frog][0])
+    some(size) if @choices(frog).last() == size => @reopen(frog)
+    some(size) => @choose(frog, size + 2)
+  }
+}
+
+// Crosses a size out, or brings it back. A frog's last size can't be crossed out.
+pub fn Worksheet.toggle_option(edit self, frog: Size, size: FrogSize) {
+  left = @choices(frog).filter(choice => @options[frog].has(choice) != (choice == size))
+  if not left.is_empty() { @options[frog] = left }
+}
+
+pub fn Worksheet.draw_arrow(edit self, arrow: Arrow) {
+  if not arrow.joins_two_of(@options.size) { return }
+  if not @arrows.has(arrow) { @arrows.push(arrow) }
+  @line_up(follow_arrows(@order, @arrows).frogs)
+}
+
+pub fn Worksheet.erase_arrow(edit self, arrow: Arrow) { @arrows.retain(other => other != arrow) }
+
+// Does nothing unless each frog is there once.
+pub fn Worksheet.line_up(edit self, frogs: [Size]) {
+  if frogs.size == @options.size and Order.of(frogs) is some(order) { @order = order }
+}
+
+// What the browser keeps of a worksheet.
+pub data SavedWork { options: List<List<Int>>, arrows: List<Arrow>, order: List<Size> }
+pub SavedWork is Json
+
+pub fn Worksheet.saved(self) -> SavedWork {
+  SavedWork {
+    options: @options.map(sizes => sizes.map(size => Int(size))),
+    arrows: @arrows,
+    order: @order.frogs,
+  }
+}
+
+// Leaves out whatever doesn't suit this puzzle, since saved text may have come from anywhere.
+pub fn Worksheet.restore(puzzle: Puzzle, work: SavedWork) -> Worksheet {
+  var sheet = Worksheet(puzzle)
+  for frog in 0..min(work.options.size, sheet.options.size) {
+    left = sheet.choices(frog).filter(size => work.options[frog].has(size))
+    if not left.is_empty() { sheet.options[frog] = left }
+  }
+
+  for arrow in work.arrows { sheet.draw_arrow(arrow) }
+  sheet.line_up(work.order)
+  sheet
+}
