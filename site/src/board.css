@@ -1,0 +1,12 @@
+#pond { display: block; width: 100%; user-select: none; -webkit-user-select: none; -webkit-tap-highlight-color: transparent }
+
+.lily-pad { fill: #2f9163; stroke: #1b6444; opacity: 0; transition: opacity 0.3s }
+.waiting .lily-pad { opacity: 1 }
+.figure { transition: scale var(--swell) }
+.waiting .figure { scale: 0.84 }
+
+/* A frog wears its initial on its seat, unless it's too small to have room there. */
+.tag { translate: 16px 15px; transition: translate var(--swell), scale var(--swell); pointer-events: none }
+.puffed .tag { translate: 0 0; scale: 1.2 }
+.tag circle { fill: #fffef6; stroke: #22352b; stroke-width: 1.2 }
+.tag text { fill: #22352b; font-size: 10px; font-weight: 800; text-anchor: middle }

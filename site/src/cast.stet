@@ -1,0 +1,28 @@
+// What the page calls the frogs and the lines, and the frogs' colors.
+import ./rules/water { Line }
+
+// Frogs are named in reading order, each with its own initial.
+table Frog | title: Str | hue: Int {
+  ada      | "Ada"      | 96
+  bo       | "Bo"       | 44
+  cy       | "Cy"       | 138
+  dot      | "Dot"      | 22
+  eli      | "Eli"      | 70
+  fay      | "Fay"      | 328
+  gus      | "Gus"      | 116
+  hal      | "Hal"      | 54
+  ivy      | "Ivy"      | 272
+  jo       | "Jo"       | 156
+  kit      | "Kit"      | 33
+  lou      | "Lou"      | 83
+  max      | "Max"      | 300
+}
+
+pub fn name_of(frog: Size) -> Text { Frog.all[frog].title }
+
+pub fn initial_of(frog: Size) -> Text { name_of(frog).first_bytes(1) }
+
+pub fn hue_of(frog: Size) -> Int { Frog.all[frog].hue }
+
+// Such as "row 3". People count from 1.
+pub fn line_name(line: Line) -> Text { "{line.direction.name} {line.index + 1}" }
