@@ -12,7 +12,7 @@
   --swell: 0.38s cubic-bezier(0.3, 1.35, 0.5, 1);
 }
 
-body { background: light-dark(#f5f0df, #121a17) }
+:root, body { background: light-dark(#f5f0df, #121a17) }
 
 .page {
   --pond-width: clamp(24rem, 100dvh - 6rem, 56rem);
@@ -33,6 +33,16 @@ main {
 }
 
 .panel { display: flex; flex-direction: column; gap: 0.75rem }
+
+.tray {
+  --tool-height: 4rem;
+  display: grid;
+  gap: 0.6rem;
+  padding: 0.75rem;
+  border: 1px solid var(--border);
+  border-radius: 16px;
+  background: var(--paper);
+}
 
 @media (max-width: 54rem) {
   .page { max-width: 38rem; padding-inline: 0.5rem }

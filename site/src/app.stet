@@ -3,17 +3,22 @@ import site
 import ./board { Board }
 import ./frog_art { Portrait }
 import ./game
+import ./hand
+import ./size_picker { SizePicker }
 
 const config = site.Config { base: "./" }
 
 view Page() {
-  <div class="page">
+  <div class="page" on.keydown.escape={hand.let_go()}>
     <header>
       <h1><Portrait frog={0}/>"Frogs Puffing in Turn"</h1>
     </header>
     <main>
-      <div class="pond-frame"><Board key={game.level.id()}/></div>
-      <div class="panel"><h2>{game.level.title()}</h2></div>
+      <div id="pond-frame"><Board key={game.level.id()}/></div>
+      <div class="panel">
+        <h2>{game.level.title()}</h2>
+        <section class="tray"><SizePicker/></section>
+      </div>
     </main>
   </div>
 }

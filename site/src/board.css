@@ -10,3 +10,12 @@
 .puffed .tag { translate: 0 0; scale: 1.2 }
 .tag circle { fill: #fffef6; stroke: #22352b; stroke-width: 1.2 }
 .tag text { fill: #22352b; font-size: 10px; font-weight: 800; text-anchor: middle }
+
+.options rect { fill: #fffef6 }
+.options text { fill: #22352b; font-size: 11px; font-weight: 800; text-anchor: middle }
+
+.frog { cursor: pointer; outline: none }
+.frog:hover { --outline-width: 2.5 }
+.frog[aria-pressed="true"] { --outline: var(--gold); --outline-width: 4 }
+.frog:focus-visible { --outline: white; --outline-width: 5 }
+.ring { fill: none; stroke: var(--gold); stroke-width: 2; stroke-dasharray: 5 5; pointer-events: none }

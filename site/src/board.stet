@@ -2,7 +2,8 @@
 import ./cast { initial_of, name_of }
 import ./frog_art { FrogArt }
 import ./game
-import ./layout { drawing_width, middle }
+import ./hand
+import ./layout { drawing_width, middle, outline_of }
 import ./rules/square { FrogSize }
 import ./scenery { Rocks, Scenery }
 import ./totals { WaterTotal }
@@ -15,6 +16,7 @@ pub view Board() {
     id="pond"
     viewBox="0 0 {width} {width}"
     role="group"
+    on.touchmove={if hand.is_pressing() { event.prevent_default() }}
     aria-label="The pond, {pond.side} cells each way"
   >
     <Scenery pond={pond}/>
@@ -22,17 +24,23 @@ pub view Board() {
       <WaterTotal
         pond={pond}
         total={total}
-        sizes={game.sheet.sizes()}
-        is_final={game.sheet.is_complete()}
+        sizes={hand.preview.sizes()}
+        is_final={hand.preview.is_complete()}
       />
     }
     <Rocks pond={pond}/>
-    for frog in pond.frogs() { <Frog frog={frog} size={game.sheet.size_of(frog)}/> }
+    for frog in pond.frogs() { <Frog frog={frog} size={hand.preview.size_of(frog)}/> }
+    if hand.selected is some(frog) {
+      for size in game.sheet.choices(frog) if size > hand.preview.sizes()[frog] {
+        <path class="ring" d={outline_of(pond.body(frog, size))}/>
+      }
+    }
   </svg>
 }
 
 view Frog(frog: Size, size: FrogSize?) {
   seat = game.puzzle.pond.seats[frog]
+  belly = size.map(known => "{known}") else "?"
 
   <g
     id="frog-{frog}"
@@ -40,18 +48,32 @@ view Frog(frog: Size, size: FrogSize?) {
     class.waiting={size is none}
     class.puffed={(size else 1) > 1}
     transform="translate({middle(seat.column)} {middle(seat.row)})"
-    role="img"
-    aria-label={name_of(frog)}
+    role="button"
+    tabindex="0"
+    aria-label="{name_of(frog)}, size {belly}, row {seat.row + 1}, column {seat.column + 1}"
+    aria-pressed={hand.selected == frog}
+    on.pointerdown={hand.press(frog, event)}
+    on.click={hand.tap(frog)}
+    on.keydown.enter={hand.tap(frog)}
+    on.keydown.space.prevent={hand.tap(frog)}
   >
     <path class="lily-pad" d="M0 0L-21 9A23 23 0 1 1 -14 18Z"/>
     <g class="figure">
-      <FrogArt
-        frog={frog}
-        size={size else 1}
-        belly={size.map(known => "{known}") else "?"}
-        is_given={game.sheet.is_given(frog)}
-      />
+      <FrogArt frog={frog} size={size else 1} belly={belly} is_given={game.sheet.is_given(frog)}/>
     </g>
     <g class="tag"><circle r="7.5"/><text y="3.6">{initial_of(frog)}</text></g>
+    if size is none { <OptionsLeft frog={frog}/> }
+  </g>
+}
+
+// Once some of a frog's sizes are crossed out, the rest float above it.
+view OptionsLeft(frog: Size) {
+  left = game.sheet.options[frog]
+
+  if not (1 < left.size < game.sheet.choices(frog).size) { return }
+
+  <g class="options">
+    <rect x={-5 * left.size - 4} y="-33" width={10 * left.size + 8} height="15" rx="7.5"/>
+    <text y="-21.5">{left.map(size => "{size}").join(" ")}</text>
   </g>
 }

@@ -18,7 +18,7 @@
 .eye { fill: #fffef6; stroke: var(--shade); stroke-width: 1.3 }
 .glint { fill: white }
 .mouth { fill: none; stroke: var(--line); stroke-width: 0.9; stroke-linecap: round }
-.size { fill: var(--line); font-size: 15px; font-weight: 800; text-anchor: middle }
+.size { fill: var(--line); font-size: 13.5px; font-weight: 800; text-anchor: middle }
 .given .belly { fill: var(--line) }
 .given .size { fill: white }
 .portrait { width: 1.6em; height: 1.6em; flex: none }

@@ -27,15 +27,15 @@ pub view FrogArt(frog: Size, size: Int = 1, belly: Str = "", is_given: Bool = fa
       />
       <path class="foot" d="M11.4 17.4a2.1 2.1 0 0 1 .8-4a2.2 2.2 0 0 1 4.2 0a2.1 2.1 0 0 1 .8 4z"/>
       <ellipse class="belly" cy="7.5" rx="11" ry="9.5"/>
-      for x in [-9.5, 9.5] key x < 0.0 {
-        <ellipse class="cheek" cx={x * 1.42} cy="-3.6" rx="2.8" ry="1.8"/>
-        <circle class="eye" cx={x} cy="-12.4" r="4.8"/>
+      for x in [-11.0, 11.0] key x < 0.0 {
+        <ellipse class="cheek" cx={x * 1.3} cy="-2" rx="2.8" ry="1.8"/>
+        <circle class="eye" cx={x} cy="-14.2" r="5.1"/>
         <g class="pupil">
-          <circle cx={x * 0.95} cy="-12.1" r="2.5"/>
-          <circle class="glint" cx={x * 0.95 + 0.9} cy="-13" r="0.8"/>
+          <circle cx={x * 0.95} cy="-13.8" r="2.5"/>
+          <circle class="glint" cx={x * 0.95 + 0.9} cy="-14.7" r="0.8"/>
         </g>
       }
-      <path class="mouth" d="M-6 -7Q0 -3 6 -7"/>
+      <path class="mouth" d="M-12 -6.4Q0 -2.4 12 -6.4M-1.8 -9v.3M1.8 -9v.3"/>
       <text class="size" y="13.6">{belly}</text>
     </g>
   </g>

@@ -1,8 +1,33 @@
-// The pond that's open, and the player's work on it.
+// The pond that's open, and the player's work on it, which is saved at every change.
+import json { Json }
 import router
+import storage
 import ./rules/level { Level }
-import ./rules/worksheet { Worksheet }
+import ./rules/worksheet { SavedWork, Worksheet }
+
+// Levels are saved by their ids.
+data Progress { work: Map<Text, SavedWork> = Map() }
+Progress is Json
+
+live store = storage.slot("frogs", Progress {})
 
 pub live level: Level = Level.from_id(router.query("pond") else "") else :lesson(1)
 pub live puzzle = @level.puzzle()
-pub live sheet = Worksheet(@puzzle)
+live work: SavedWork? = @store.value.work.get(@level.id())
+
+pub live sheet = if @work is some(work) {
+  Worksheet.restore(@puzzle, work)
+} else {
+  Worksheet(@puzzle)
+}
+
+pub fn change(make_change: fn(edit Worksheet)) {
+  var changed = copy @sheet
+  make_change(edit changed)
+  if changed != @sheet { save(changed.saved()) }
+}
+
+fn save(latest: SavedWork) {
+  id = @level.id()
+  @store.change(progress => progress.work[id] = latest)
+}

@@ -1,5 +1,5 @@
 // Where things are in the drawing of the pond, in the units of its viewBox.
-import ./rules/square { Cell, Square }
+import ./rules/square { Cell, Square, max_side }
 
 pub const cell_width = 40
 pub const bank_width = 40
@@ -15,4 +15,17 @@ pub fn middle(index: Int) -> Int { edge(index) + cell_width / 2 }
 
 pub fn center_of(cell: Cell) -> Point {
   Point { x: F64(middle(cell.column)), y: F64(middle(cell.row)) }
+}
+
+// The size of the smallest square around this seat that reaches the point.
+pub fn size_reaching(seat: Cell, point: Point) -> Int {
+  center = center_of(seat)
+  distance = max((point.x - center.x).abs(), (point.y - center.y).abs())
+  2 * (distance / F64(cell_width)).round().to_int_clamped(0, max_side) + 1
+}
+
+// The outline of a square, as a path.
+pub fn outline_of(square: Square) -> Text {
+  (reach, width) = (square.size / 2, square.size * cell_width)
+  "M{edge(square.center.column - reach)} {edge(square.center.row - reach)}h{width}v{width}h-{width}z"
 }

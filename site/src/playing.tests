@@ -3,3 +3,15 @@ import test_tabs { BrowserTab, css }
 
 // What each frog's belly says, as in "? 3 ? 3".
 pub fn bellies(tab: BrowserTab) -> Text { tab.texts(css("#pond .size")).join(" ") }
+
+pub fn frog(name: Str) -> Text { css(".frog[aria-label^='{name},']") }
+
+pub fn set_size(tab: BrowserTab, name: Str, size: Int) {
+  tab.click(frog(name))
+  tab.click("Size {size}")
+}
+
+// Rows and columns count from 1, as they do on the banks.
+pub fn point_at_cell(tab: BrowserTab, row: Int, column: Int) {
+  tab.point_at(css("#pond"), F64(20 + 40 * column), F64(20 + 40 * row))
+}

@@ -1,0 +1,85 @@
+// What the player is doing to the frogs: which one is selected, and any drag that's under way.
+import browser
+import page
+import extra/sortable/dragging
+import ./game
+import ./layout { Point, drawing_width, size_reaching }
+import ./rules/level { Level }
+import ./rules/worksheet { Worksheet }
+
+// A frog, and the point of the drawing that it's being dragged to. It has its level too, so that it
+// can't be taken for a frog of some other pond.
+data Grip { level: Level, frog: Size, pulled_to: Point? = none }
+
+var last_grip: Grip? = none
+var lifted_frog: Size = 0
+
+live grip: Grip? = if @last_grip?.level == game.level { @last_grip } else { none }
+
+live drag = dragging.drag<Size>(
+  on.lift: lift(value),
+  on.follow: follow(),
+  on.drop: drop(),
+  on.cancel: @last_grip = none,
+)
+
+pub live selected = @grip?.frog
+
+// The worksheet as it would be if the drag ended here. Nothing is changed until it does.
+pub live preview = after_drag(game.sheet, @grip)
+
+fn after_drag(take sheet: Worksheet, held: Grip?) -> Worksheet {
+  if held is some(Grip { frog, pulled_to: some(point), .. }) {
+    pond = sheet.puzzle.pond
+    sheet.choose(frog, min(size_reaching(pond.seats[frog], point), pond.room(frog)))
+  }
+
+  sheet
+}
+
+task let_go_in_a_new_pond {
+  restart on game.level
+
+  let_go()
+}
+
+pub fn let_go() {
+  @drag.stop()
+  @last_grip = none
+}
+
+pub fn select(frog: Size) { @last_grip = Grip { level: game.level, frog } }
+
+// The first tap selects a frog, and each one after that tries its next size.
+pub fn tap(frog: Size) {
+  if @selected == frog { game.change(sheet => sheet.choose_next(frog)) }
+  select(frog)
+}
+
+pub fn press(frog: Size, event: PointerEvent) { @drag.begin(frog, event.handle, on_handle: true) }
+
+pub fn is_pressing() -> Bool { @drag.is_pressed }
+
+fn lift(frog: Size) {
+  @lifted_frog = frog
+  @drag.capture_in(document.element("div#pond-frame"))
+  follow()
+}
+
+fn follow() {
+  box = page.rect("#pond") else return
+  pond = game.puzzle.pond
+  scale = F64(drawing_width(pond.side)) / box.width
+  point = Point { x: (@drag.pointer.x - box.x) * scale, y: (@drag.pointer.y - box.y) * scale }
+  if @grip?.pulled_to is not none or size_reaching(pond.seats[@lifted_frog], point) > 1 {
+    @last_grip = Grip { level: game.level, frog: @lifted_frog, pulled_to: point }
+  }
+}
+
+fn drop() {
+  // A press that never left the frog's seat was just an unsteady tap.
+  if @grip?.pulled_to is none { return tap(@lifted_frog) }
+  dropped = copy @preview
+  select(@lifted_frog)
+  game.change(sheet => sheet = dropped)
+}

@@ -1,0 +1,109 @@
+import test_tabs { css, open_tab }
+import ./playing { bellies, frog, point_at_cell, set_size }
+
+with test_tabs
+
+test "a first tap selects a frog, and later ones go round its sizes" {
+  tab = open_tab("/")
+  for belly in ["?", "1", "3", "5", "?"] {
+    tab.click(frog("Ada"))
+    expect bellies(tab) == "{belly} 3 ? 3"
+  }
+}
+
+test "a finger's taps do the same" {
+  tab = open_tab("/")
+  for belly in ["?", "1", "3"] {
+    tab.tap(frog("Ada"))
+    expect bellies(tab) == "{belly} 3 ? 3"
+  }
+}
+
+test "a given size can't be changed" {
+  tab = open_tab("/")
+  tab.click(frog("Bo"))
+  tab.click(frog("Bo"))
+  expect bellies(tab) == "? 3 ? 3" and tab.is_visible("This size is given: 3 wide.")
+}
+
+test "sizes can be crossed out until one is left, and choosing that one again clears it" {
+  tab = open_tab("/")
+  tab.click(frog("Cy"))
+  expect tab.texts(css(".choose")) == ["1", "3", "5"]
+  tab.click("Cross out 3")
+  expect tab.texts(css(".options")) == ["1 5"]
+  tab.click("Cross out 1")
+  expect bellies(tab) == "? 3 5 3" and tab.is_disabled("Cross out 5")
+  tab.click("Size 5")
+  expect bellies(tab) == "? 3 ? 3" and tab.count(css(".options")) == 0
+}
+
+test "a total follows the sizes" {
+  tab = open_tab("/")
+  expect tab.count(css(".total.met, .total.missed")) == 0
+  set_size(tab, "Ada", 3)
+  expect tab.name_of(css(".total.met")) == "Open water in row 3: needs 3, has 3"
+  tab.click("Size 5")
+  expect tab.name_of(css(".total.missed")) == "Open water in row 3: needs 3, has 2"
+  tab.click("Size 1")
+  set_size(tab, "Cy", 5)
+  expect tab.name_of(css(".total.missed")) == "Open water in row 3: needs 3, has 5"
+}
+
+test "dragging swells a frog to the pointer, as far as it has room" {
+  tab = open_tab("/")
+  point_at_cell(tab, 7, 4)
+  tab.pointer_down()
+  point_at_cell(tab, 7, 9)
+  expect bellies(tab) == "? 3 5 3"
+  point_at_cell(tab, 6, 4)
+  tab.pointer_up()
+  expect bellies(tab) == "? 3 3 3"
+  tab.reload()
+  expect bellies(tab) == "? 3 3 3"
+}
+
+test "a drag that's interrupted changes nothing" {
+  tab = open_tab("/")
+  point_at_cell(tab, 7, 4)
+  tab.pointer_down()
+  point_at_cell(tab, 7, 6)
+  tab.press("escape")
+  tab.pointer_up()
+  expect bellies(tab) == "? 3 ? 3"
+
+  tab.resize(390, 500)
+  tab.finger_down(css("#pond"), 180.0, 300.0)
+  tab.finger_move(css("#pond"), 180.0, 220.0)
+  expect bellies(tab) == "? 3 5 3"
+  tab.cancel_touch()
+  expect bellies(tab) == "? 3 ? 3"
+}
+
+test "each pond keeps its own work, and two tabs share it" {
+  (first, second, third) = (open_tab("/?pond=1"), open_tab("/?pond=1"), open_tab("/?pond=2"))
+  set_size(first, "Ada", 3)
+  set_size(third, "Bo", 5)
+  set_size(second, "Cy", 5)
+  expect bellies(first) == "3 3 5 3" and bellies(second) == "3 3 5 3"
+  expect bellies(third) == "1 5 ? ? ?"
+}
+
+test "the game can be played when nothing can be saved" {
+  tab = open_tab("/")
+  tab.set_storage_full(true)
+  set_size(tab, "Ada", 3)
+  set_size(tab, "Cy", 5)
+  expect bellies(tab) == "3 3 5 3"
+}
+
+test "an unsteady tap is still one tap" {
+  tab = open_tab("/")
+  for belly in ["?", "1", "3"] {
+    point_at_cell(tab, 7, 4)
+    tab.pointer_down()
+    tab.point_at(css("#pond"), 188.0, 300.0)
+    tab.pointer_up()
+    expect bellies(tab) == "? 3 {belly} 3"
+  }
+}
