@@ -4,7 +4,8 @@ import ./board { Board }
 import ./frog_art { Portrait }
 import ./game
 import ./hand
-import ./size_picker { SizePicker }
+import ./line_up { LineUp }
+import ./toolbar { Toolbar }
 
 const config = site.Config { base: "./" }
 
@@ -17,7 +18,8 @@ view Page() {
       <div id="pond-frame"><Board key={game.level.id()}/></div>
       <div class="panel">
         <h2>{game.level.title()}</h2>
-        <section class="tray"><SizePicker/></section>
+        <section class="tray"><Toolbar/></section>
+        <section class="tray"><LineUp key={game.level.id()}/></section>
       </div>
     </main>
   </div>

@@ -1,4 +1,5 @@
 // The drawing of the pond.
+import ./arrow_art { Arrows }
 import ./cast { initial_of, name_of }
 import ./frog_art { FrogArt }
 import ./game
@@ -30,11 +31,12 @@ pub view Board() {
     }
     <Rocks pond={pond}/>
     for frog in pond.frogs() { <Frog frog={frog} size={hand.preview.size_of(frog)}/> }
-    if hand.selected is some(frog) {
+    if hand.tool == :sizes and hand.selected is some(frog) {
       for size in game.sheet.choices(frog) if size > hand.preview.sizes()[frog] {
         <path class="ring" d={outline_of(pond.body(frog, size))}/>
       }
     }
+    <Arrows/>
   </svg>
 }
 

@@ -2,6 +2,7 @@
 import json { Json }
 import router
 import storage
+import ./rules/arrows { Arrow, circled }
 import ./rules/level { Level }
 import ./rules/worksheet { SavedWork, Worksheet }
 
@@ -19,6 +20,16 @@ pub live sheet = if @work is some(work) {
   Worksheet.restore(@puzzle, work)
 } else {
   Worksheet(@puzzle)
+}
+
+pub live circled_arrows = circled(@sheet.arrows)
+
+// Whether the line-up goes by an arrow.
+pub type Standing = followed | ignored | circled
+
+pub fn standing_of(arrow: Arrow) -> Standing {
+  if @circled_arrows.has(arrow) { return :circled }
+  if arrow.is_obeyed(@sheet.order) { :followed } else { :ignored }
 }
 
 pub fn change(make_change: fn(edit Worksheet)) {

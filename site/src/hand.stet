@@ -4,6 +4,7 @@ import page
 import extra/sortable/dragging
 import ./game
 import ./layout { Point, drawing_width, size_reaching }
+import ./rules/arrows { Arrow }
 import ./rules/level { Level }
 import ./rules/worksheet { Worksheet }
 
@@ -11,6 +12,9 @@ import ./rules/worksheet { Worksheet }
 // can't be taken for a frog of some other pond.
 data Grip { level: Level, frog: Size, pulled_to: Point? = none }
 
+pub type Tool = sizes | arrows
+
+pub var tool = Tool.sizes
 var last_grip: Grip? = none
 var lifted_frog: Size = 0
 
@@ -24,9 +28,10 @@ live drag = dragging.drag<Size>(
 )
 
 pub live selected = @grip?.frog
+pub live arrow_tip: Point? = if @tool == :arrows { @grip?.pulled_to } else { none }
 
 // The worksheet as it would be if the drag ended here. Nothing is changed until it does.
-pub live preview = after_drag(game.sheet, @grip)
+pub live preview = after_drag(game.sheet, if @tool == :sizes { @grip } else { none })
 
 fn after_drag(take sheet: Worksheet, held: Grip?) -> Worksheet {
   if held is some(Grip { frog, pulled_to: some(point), .. }) {
@@ -40,7 +45,12 @@ fn after_drag(take sheet: Worksheet, held: Grip?) -> Worksheet {
 task let_go_in_a_new_pond {
   restart on game.level
 
+  pick_up(:sizes)
+}
+
+pub fn pick_up(chosen: Tool) {
   let_go()
+  @tool = chosen
 }
 
 pub fn let_go() {
@@ -50,10 +60,18 @@ pub fn let_go() {
 
 pub fn select(frog: Size) { @last_grip = Grip { level: game.level, frog } }
 
-// The first tap selects a frog, and each one after that tries its next size.
+// The first tap selects a frog. After that, a tap tries its next size or ends an arrow from it.
 pub fn tap(frog: Size) {
-  if @selected == frog { game.change(sheet => sheet.choose_next(frog)) }
-  select(frog)
+  match (@tool, @selected) {
+    (:sizes, some(held)) if held == frog => game.change(sheet => sheet.choose_next(frog))
+    (:arrows, some(held)) => finish_arrow(held, frog)
+    else => select(frog)
+  }
+}
+
+fn finish_arrow(from: Size, end: Size?) {
+  @last_grip = none
+  if end is some(to) { game.change(sheet => sheet.draw_arrow(Arrow { from, to })) }
 }
 
 pub fn press(frog: Size, event: PointerEvent) { @drag.begin(frog, event.handle, on_handle: true) }
@@ -78,8 +96,15 @@ fn follow() {
 
 fn drop() {
   // A press that never left the frog's seat was just an unsteady tap.
-  if @grip?.pulled_to is none { return tap(@lifted_frog) }
+  point = @grip?.pulled_to else return tap(@lifted_frog)
+  if @tool == :arrows { return finish_arrow(@lifted_frog, frog_at(point)) }
   dropped = copy @preview
   select(@lifted_frog)
   game.change(sheet => sheet = dropped)
+}
+
+// Where frogs overlap, the last one is drawn on top.
+fn frog_at(point: Point) -> Size? {
+  (pond, sizes) = (game.puzzle.pond, game.sheet.sizes())
+  pond.frogs().last_where(frog => size_reaching(pond.seats[frog], point) <= sizes[frog])
 }

@@ -1,5 +1,5 @@
 // Steps and questions that the page tests share.
-import test_tabs { BrowserTab, css }
+import test_tabs { BrowserTab, css, role }
 
 // What each frog's belly says, as in "? 3 ? 3".
 pub fn bellies(tab: BrowserTab) -> Text { tab.texts(css("#pond .size")).join(" ") }
@@ -15,3 +15,11 @@ pub fn set_size(tab: BrowserTab, name: Str, size: Int) {
 pub fn point_at_cell(tab: BrowserTab, row: Int, column: Int) {
   tab.point_at(css("#pond"), F64(20 + 40 * column), F64(20 + 40 * row))
 }
+
+pub fn draw_arrow(tab: BrowserTab, from: Str, to: Str) {
+  tab.click(role(:button, "Arrows"))
+  tab.click(frog(from))
+  tab.click(frog(to))
+}
+
+pub fn line_up(tab: BrowserTab) -> Text { tab.texts(css(".turn b")).join(" ") }

@@ -1,6 +1,6 @@
 // A player's work on one puzzle: the sizes that are still open, the arrows and the line-up.
 import json { Json }
-import ./arrows { Arrow, follow_arrows }
+import ./arrows { Arrow, circled, follow_arrows }
 import ./deduction { Options, first_options }
 import ./order { Order }
 import ./puzzle { Puzzle }
@@ -68,7 +68,13 @@ pub fn Worksheet.draw_arrow(edit self, arrow: Arrow) {
   @line_up(follow_arrows(@order, @arrows).frogs)
 }
 
-pub fn Worksheet.erase_arrow(edit self, arrow: Arrow) { @arrows.retain(other => other != arrow) }
+pub fn Worksheet.erase_arrow(edit self, arrow: Arrow) {
+  was_in_circle = circled(@arrows).has(arrow)
+  @arrows.retain(other => other != arrow)
+
+  // The rest of its circle may be possible to follow now.
+  if was_in_circle { @line_up(follow_arrows(@order, @arrows).frogs) }
+}
 
 // Does nothing unless each frog is there once.
 pub fn Worksheet.line_up(edit self, frogs: [Size]) {

@@ -1,0 +1,13 @@
+.arrows { pointer-events: none; fill: none; stroke-linecap: round; stroke-linejoin: round }
+
+.arrow { --fill: #fffef6; --edge: #22352b }
+.casing { stroke: var(--edge); stroke-width: 6 }
+.shaft { stroke: var(--fill); stroke-width: 3.2 }
+.head { fill: var(--fill); stroke: var(--edge); stroke-width: 1.4 }
+
+[data-standing="ignored"] .shaft { stroke-dasharray: 2 7 }
+.arrow[data-standing="circled"] { --fill: var(--alarm); --edge: white; animation: flash 0.5s 3 }
+
+@keyframes flash {
+  50% { opacity: 0.35 }
+}

@@ -1,0 +1,51 @@
+// The order in which the frogs will puff, and the list of arrows.
+import icons { Icon }
+import extra/sortable { Sortable }
+import ./cast { name_of }
+import ./frog_art { Portrait }
+import ./game
+
+pub view LineUp() {
+  <h3>"Line-up " <small>"Drag the frogs into order, or draw arrows."</small></h3>
+  <Sortable
+    class="line-up"
+    items={game.sheet.order.frogs}
+    id={frog => frog}
+    name={frog => name_of(frog)}
+    label="Line-up"
+    flow={:across}
+    on.move={move_frog(value)}
+  >
+    view row(frog) {
+      <span class="turn">
+        <small>"{game.sheet.order.turn_of(frog) + 1}"</small>
+        <Portrait frog={frog}/>
+        <b>{name_of(frog)}</b>
+      </span>
+    }
+  </Sortable>
+  if not game.sheet.arrows.is_empty() { <ArrowList/> }
+}
+
+fn move_frog(move: sortable.Move<Size>) {
+  var frogs = copy game.sheet.order.frogs
+  move.apply(edit frogs, frog => frog)
+  game.change(sheet => sheet.line_up(frogs))
+}
+
+view ArrowList() {
+  <ul class="arrow-list" aria-label="Arrows" tabindex="-1">
+    for arrow in game.sheet.arrows key (arrow.from, arrow.to) {
+      (from, to) = (name_of(arrow.from), name_of(arrow.to))
+      <li data-standing={game.standing_of(arrow).name}>
+        <button
+          class="small"
+          aria-label="Erase {from} before {to}"
+          on.click={game.change(sheet => sheet.erase_arrow(arrow))}
+        >
+          "{from} → {to}" <Icon name={icons.x}/>
+        </button>
+      </li>
+    }
+  </ul>
+}

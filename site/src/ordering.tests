@@ -1,0 +1,64 @@
+import test_tabs { css, open_tab }
+import ./playing { bellies, draw_arrow, frog, line_up, point_at_cell }
+
+with test_tabs
+
+test "an arrow is drawn from the earlier frog, and the line-up follows it" {
+  tab = open_tab("/")
+  expect line_up(tab) == "Ada Bo Cy Dot"
+  draw_arrow(tab, "Bo", "Ada")
+  draw_arrow(tab, "Bo", "Ada")
+  expect line_up(tab) == "Bo Ada Cy Dot" and tab.texts(css(".turn small")) == ["1", "2", "3", "4"]
+  expect tab.texts(css(".arrow-list li")) == ["Bo → Ada"]
+  expect tab.attribute(css(".arrow"), "transform") == "translate(260 140) rotate(180)"
+  expect tab.attribute(css(".arrow .head"), "transform") == "translate(104 -4) rotate(18)"
+}
+
+test "a circle is flagged as soon as it closes, until one of its arrows is erased" {
+  tab = open_tab("/")
+  circled = css("li[data-standing=circled]")
+  draw_arrow(tab, "Ada", "Bo")
+  draw_arrow(tab, "Bo", "Cy")
+  draw_arrow(tab, "Cy", "Dot")
+  expect tab.count(circled) == 0
+  draw_arrow(tab, "Cy", "Ada")
+  expect tab.texts(circled) == ["Ada → Bo", "Bo → Cy", "Cy → Ada"]
+  expect tab.count(css(".arrow[data-standing=circled]")) == 3
+  tab.click("Erase Ada before Bo")
+  expect tab.count(circled) == 0 and line_up(tab) == "Bo Cy Ada Dot"
+}
+
+test "an arrow can be dragged to any part of a frog, but not to open water or to its own frog" {
+  tab = open_tab("/")
+  tab.click("Arrows")
+  for (row, column) in [(5, 5), (7, 4), (4, 7)] {
+    point_at_cell(tab, 7, 4)
+    tab.pointer_down()
+    point_at_cell(tab, 1, 1)
+    point_at_cell(tab, row, column)
+    tab.pointer_up()
+  }
+
+  expect tab.texts(css(".arrow-list li")) == ["Cy → Bo"] and tab.count(css(".arrow")) == 1
+  expect bellies(tab) == "? 3 ? 3"
+}
+
+test "an arrow that's half drawn is dropped by a second tap or a change of tool" {
+  tab = open_tab("/")
+  draw_arrow(tab, "Ada", "Ada")
+  tab.click(frog("Bo"))
+  expect tab.is_visible("Now tap a frog that puffed after Bo.")
+  tab.click("Sizes")
+  draw_arrow(tab, "Dot", "Cy")
+  expect tab.texts(css(".arrow-list li")) == ["Dot → Cy"]
+}
+
+test "the line-up can be dragged, even against an arrow" {
+  tab = open_tab("/")
+  draw_arrow(tab, "Ada", "Bo")
+  tab.drag(css(".turn b", text: "Ada"), css(".turn b", text: "Cy"))
+  expect line_up(tab) == "Bo Cy Ada Dot"
+  tab.reload()
+  expect line_up(tab) == "Bo Cy Ada Dot"
+  expect tab.texts(css("li[data-standing=ignored]")) == ["Ada → Bo"]
+}

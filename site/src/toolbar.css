@@ -1,0 +1,3 @@
+.toolbar { display: flex; align-items: center }
+.segmented { margin-right: auto }
+p { display: flex; align-items: center; height: var(--tool-height); margin: 0; color: var(--muted-foreground) }

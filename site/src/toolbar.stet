@@ -1,0 +1,25 @@
+// The choice of tool, and what that tool needs.
+import icons { Icon }
+import ./cast { name_of }
+import ./hand
+import ./size_picker { SizePicker }
+
+pub view Toolbar() {
+  <div class="toolbar">
+    <div class="segmented" role="group" aria-label="Tool">
+      <button aria-pressed={hand.tool == :sizes} on.click={hand.pick_up(:sizes)}>
+        <Icon name={icons.expand}/>"Sizes"
+      </button>
+      <button aria-pressed={hand.tool == :arrows} on.click={hand.pick_up(:arrows)}>
+        <Icon name={icons.move_up_right}/>"Arrows"
+      </button>
+    </div>
+  </div>
+  match (hand.tool, hand.selected) {
+    (:sizes, _) => <SizePicker/>
+    (:arrows, none) => <p>
+      "Drag from a frog to one that puffed after it, or tap one and then the other."
+    </p>
+    (:arrows, some(frog)) => <p>"Now tap a frog that puffed after {name_of(frog)}."</p>
+  }
+}
