@@ -44,6 +44,16 @@ main {
   background: var(--paper);
 }
 
+/* The sortable list's rows become narrow tiles, each with its handle underneath. */
+.tray .line-up { display: flex; flex-wrap: wrap; gap: 0.25rem }
+.line-up .sortable-row { flex-direction: column-reverse; gap: 0; width: 3.1rem; padding: 0.3rem 0 0; border-radius: 10px }
+.line-up .sortable-row:has(.puffing) { box-shadow: 0 0 0 3px var(--gold) }
+.line-up .sortable-row button { width: 100%; height: 1.1rem; min-height: 0; padding: 0 }
+.line-up .sortable-row button svg { rotate: 90deg }
+
+.finale { display: flex; gap: 0.5rem }
+.finale > * { flex: 1; height: 3rem; border-radius: 16px; font-size: 1.05rem; font-weight: 700 }
+
 @media (max-width: 54rem) {
   .page { max-width: 38rem; padding-inline: 0.5rem }
   .page > header { height: 3.5rem }

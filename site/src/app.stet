@@ -5,6 +5,8 @@ import ./frog_art { Portrait }
 import ./game
 import ./hand
 import ./line_up { LineUp }
+import ./ox { Ox }
+import ./puff_button { PuffButton }
 import ./toolbar { Toolbar }
 
 const config = site.Config { base: "./" }
@@ -18,8 +20,10 @@ view Page() {
       <div id="pond-frame"><Board key={game.level.id()}/></div>
       <div class="panel">
         <h2>{game.level.title()}</h2>
+        <Ox/>
         <section class="tray"><Toolbar/></section>
         <section class="tray"><LineUp key={game.level.id()}/></section>
+        <PuffButton/>
       </div>
     </main>
   </div>

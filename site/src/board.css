@@ -19,3 +19,13 @@
 .frog[aria-pressed="true"] { --outline: var(--gold); --outline-width: 4 }
 .frog:focus-visible { --outline: white; --outline-width: 5 }
 .ring { fill: none; stroke: var(--gold); stroke-width: 2; stroke-dasharray: 5 5; pointer-events: none }
+
+.overlap { fill: var(--alarm); fill-opacity: 0.55; stroke: var(--alarm); stroke-width: 2; pointer-events: none }
+.frog.strayed { --outline: var(--alarm); --outline-width: 5 }
+.marked { fill: none; stroke: var(--alarm); stroke-width: 3; stroke-dasharray: 7 5; pointer-events: none }
+.won .figure { animation: cheer 0.7s calc(var(--turn) * 0.08s) 2 }
+
+@keyframes cheer {
+  30% { transform: scale(0.92) rotate(-3deg) }
+  65% { transform: scale(1.03) rotate(2deg) }
+}

@@ -4,17 +4,20 @@ import ./cast { initial_of, name_of }
 import ./frog_art { FrogArt }
 import ./game
 import ./hand
-import ./layout { drawing_width, middle, outline_of }
+import ./layout { drawing_width, middle, outline_of, outline_of_overlap }
 import ./rules/square { FrogSize }
 import ./scenery { Rocks, Scenery }
+import ./show
 import ./totals { WaterTotal }
 
 pub view Board() {
   pond = game.puzzle.pond
   width = drawing_width(pond.side)
+  sizes: List<FrogSize> = show.drawn_sizes.map(size => size else 1)
 
   <svg
     id="pond"
+    class.won={show.is_won}
     viewBox="0 0 {width} {width}"
     role="group"
     on.touchmove={if hand.is_pressing() { event.prevent_default() }}
@@ -25,14 +28,20 @@ pub view Board() {
       <WaterTotal
         pond={pond}
         total={total}
-        sizes={hand.preview.sizes()}
-        is_final={hand.preview.is_complete()}
+        sizes={sizes}
+        is_final={not show.drawn_sizes.has(none)}
       />
     }
     <Rocks pond={pond}/>
-    for frog in pond.frogs() { <Frog frog={frog} size={hand.preview.size_of(frog)}/> }
+    for frog, size in show.drawn_sizes key frog { <Frog frog={frog} size={size}/> }
+    for (a, b) in pond.overlapping_pairs(sizes) key (a, b) {
+      <path class="overlap" d={outline_of_overlap(pond.body(a, sizes[a]), pond.body(b, sizes[b]))}/>
+    }
+    if show.verdict is some(:strayed(frog, marked, _)) {
+      <path class="marked" d={outline_of(pond.body(frog, marked))}/>
+    }
     if hand.tool == :sizes and hand.selected is some(frog) {
-      for size in game.sheet.choices(frog) if size > hand.preview.sizes()[frog] {
+      for size in game.sheet.choices(frog) if size > sizes[frog] {
         <path class="ring" d={outline_of(pond.body(frog, size))}/>
       }
     }
@@ -48,6 +57,8 @@ view Frog(frog: Size, size: FrogSize?) {
     id="frog-{frog}"
     class="frog"
     class.waiting={size is none}
+    class.strayed={show.has_strayed(frog)}
+    style.--turn="{game.sheet.order.turn_of(frog)}"
     class.puffed={(size else 1) > 1}
     transform="translate({middle(seat.column)} {middle(seat.row)})"
     role="button"

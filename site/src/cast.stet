@@ -26,3 +26,13 @@ pub fn hue_of(frog: Size) -> Int { Frog.all[frog].hue }
 
 // Such as "row 3". People count from 1.
 pub fn line_name(line: Line) -> Text { "{line.direction.name} {line.index + 1}" }
+
+// Such as "Ada, Bo and Cy".
+pub fn names_of(frogs: [Size], conjunction: Str = "and") -> Text {
+  listed(frogs.map(name_of), conjunction)
+}
+
+pub fn listed(words: [Text], conjunction: Str) -> Text {
+  if words.size < 2 { return words.join("") }
+  "{words[..words.size - 1].join(", ")} {conjunction} {words[words.size - 1]}"
+}

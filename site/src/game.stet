@@ -7,7 +7,7 @@ import ./rules/level { Level }
 import ./rules/worksheet { SavedWork, Worksheet }
 
 // Levels are saved by their ids.
-data Progress { work: Map<Text, SavedWork> = Map() }
+data Progress { work: Map<Text, SavedWork> = Map(), solved: List<Text> = [] }
 Progress is Json
 
 live store = storage.slot("frogs", Progress {})
@@ -41,4 +41,11 @@ pub fn change(make_change: fn(edit Worksheet)) {
 fn save(latest: SavedWork) {
   id = @level.id()
   @store.change(progress => progress.work[id] = latest)
+}
+
+pub fn is_solved(which: Level) -> Bool { @store.value.solved.has(which.id()) }
+
+pub fn mark_solved() {
+  id = @level.id()
+  @store.change(progress => if not progress.solved.has(id) { progress.solved.push(id) })
 }

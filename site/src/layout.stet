@@ -29,3 +29,14 @@ pub fn outline_of(square: Square) -> Text {
   (reach, width) = (square.size / 2, square.size * cell_width)
   "M{edge(square.center.column - reach)} {edge(square.center.row - reach)}h{width}v{width}h-{width}z"
 }
+
+// The outline of the cells that two overlapping squares share.
+pub fn outline_of_overlap(a: Square, b: Square) -> Text {
+  (left, right) = shared_edges(a.center.column, a.size, b.center.column, b.size)
+  (top, bottom) = shared_edges(a.center.row, a.size, b.center.row, b.size)
+  "M{left} {top}H{right}V{bottom}H{left}z"
+}
+
+fn shared_edges(a: Int, a_size: Int, b: Int, b_size: Int) -> (Int, Int) {
+  (edge(max(a - a_size / 2, b - b_size / 2)), edge(min(a + a_size / 2, b + b_size / 2) + 1))
+}

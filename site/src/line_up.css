@@ -1,8 +1,19 @@
 h3 { margin: 0; font-size: 1rem }
 h3 small { margin-left: 0.3rem; color: var(--muted-foreground); font-size: 0.8rem; font-weight: 400 }
 
-.turn { display: flex; align-items: center; gap: 0.3rem }
-.turn small { color: var(--muted-foreground); font-size: 0.7rem }
+.turn { position: relative; display: grid; justify-items: center; width: 3rem; font-size: 1rem }
+.turn b { font-size: 0.75rem }
+.turn small {
+  position: absolute;
+  inset: -0.55rem auto auto -0.15rem;
+  min-width: 1rem;
+  border-radius: 1rem;
+  background: var(--foreground);
+  color: var(--background);
+  font-size: 0.65rem;
+  line-height: 1rem;
+  text-align: center;
+}
 
 .arrow-list { display: flex; flex-wrap: wrap; gap: 0.3rem; margin: 0; padding: 0; list-style: none; outline: none }
 .arrow-list button { border-radius: 1rem }

@@ -4,6 +4,7 @@ import extra/sortable { Sortable }
 import ./cast { name_of }
 import ./frog_art { Portrait }
 import ./game
+import ./show
 
 pub view LineUp() {
   <h3>"Line-up " <small>"Drag the frogs into order, or draw arrows."</small></h3>
@@ -17,8 +18,9 @@ pub view LineUp() {
     on.move={move_frog(value)}
   >
     view row(frog) {
-      <span class="turn">
-        <small>"{game.sheet.order.turn_of(frog) + 1}"</small>
+      turn = game.sheet.order.turn_of(frog) + 1
+      <span class="turn" class.puffing={show.turns_taken == turn and not show.is_won}>
+        <small>"{turn}"</small>
         <Portrait frog={frog}/>
         <b>{name_of(frog)}</b>
       </span>

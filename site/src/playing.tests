@@ -1,5 +1,5 @@
 // Steps and questions that the page tests share.
-import test_tabs { BrowserTab, css, role }
+import test_tabs { BrowserTab, css, role, wait }
 
 // What each frog's belly says, as in "? 3 ? 3".
 pub fn bellies(tab: BrowserTab) -> Text { tab.texts(css("#pond .size")).join(" ") }
@@ -23,3 +23,15 @@ pub fn draw_arrow(tab: BrowserTab, from: Str, to: Str) {
 }
 
 pub fn line_up(tab: BrowserTab) -> Text { tab.texts(css(".turn b")).join(" ") }
+
+pub fn remark(tab: BrowserTab) -> Text { tab.texts(css("#remark")).join("") }
+
+pub fn size_first_pond(tab: BrowserTab) {
+  set_size(tab, "Ada", 3)
+  set_size(tab, "Cy", 5)
+}
+
+pub fn let_them_puff(tab: BrowserTab) {
+  tab.click("Let them puff!")
+  wait(8s)
+}

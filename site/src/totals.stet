@@ -6,8 +6,6 @@ import ./rules/pond { Pond }
 import ./rules/square { FrogSize }
 import ./rules/water { open_water }
 
-// Until the sizes are final, more water than the total is no mistake, since a frog may yet cover
-// it.
 pub view WaterTotal(pond: Pond, total: Total, sizes: [FrogSize], is_final: Bool) {
   water = open_water(pond, sizes, total.line)
   is_row = total.line.direction == :row
@@ -16,7 +14,7 @@ pub view WaterTotal(pond: Pond, total: Total, sizes: [FrogSize], is_final: Bool)
   <g
     class="total"
     class.met={water == total.water}
-    class.missed={water < total.water or (is_final and water > total.water)}
+    class.missed={total.is_missed(water, is_final)}
     transform={if is_row { "translate({along} {across})" } else { "translate({across} {along})" }}
     role="img"
   >

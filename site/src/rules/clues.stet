@@ -7,6 +7,11 @@ pub data Given { frog: Size, size: FrogSize }
 pub data Total { line: Line, water: Int }
 pub data Clues { givens: List<Given> = [], totals: List<Total> = [] }
 
+// Until the sizes are final, too much water is no mistake, since a frog may yet cover it.
+pub fn Total.is_missed(self, water: Int, is_final: Bool) -> Bool {
+  water < @water or (is_final and water > @water)
+}
+
 pub fn Clues.given_size(self, frog: Size) -> FrogSize? {
   @givens.first_where(given => given.frog == frog)?.size
 }

@@ -75,3 +75,14 @@ pub fn Pond.room(self, frog: Size) -> FrogSize {
 pub fn Pond.shared_room(self, frog: Size, other: Size) -> Int {
   2 * @seats[frog].distance_to(@seats[other])
 }
+
+pub fn Pond.overlapping_pairs(self, sizes: [FrogSize]) -> List<(Size, Size)> {
+  var pairs = List<(Size, Size)>()
+  for frog, size in sizes {
+    for other in frog + 1..sizes.size {
+      if @body(frog, size).overlaps(@body(other, sizes[other])) { pairs.push((frog, other)) }
+    }
+  }
+
+  pairs
+}

@@ -1,0 +1,74 @@
+import test_tabs { css, open_tab, wait }
+import ./playing { bellies, draw_arrow, frog, let_them_puff, remark, set_size, size_first_pond }
+
+with test_tabs
+
+const first_win = "Solved! Cy got to 5 wide. Most impressive. I happen to be 7."
+
+test "the frogs puff one at a time, in the line-up's order" {
+  tab = open_tab("/")
+  expect tab.is_disabled("2 frogs left to size")
+  size_first_pond(tab)
+  draw_arrow(tab, "Bo", "Ada")
+  tab.click("Let them puff!")
+  wait(400ms)
+  for expected in ["? ? ? ?", "? 3 ? ?", "3 3 ? ?", "3 3 5 ?", "3 3 5 3"] {
+    expect bellies(tab) == expected and remark(tab) != first_win
+    wait(600ms)
+  }
+
+  expect remark(tab) == first_win
+  tab.reload()
+  expect remark(tab) == first_win
+}
+
+test "another order that produces the sizes is accepted too" {
+  tab = open_tab("/")
+  size_first_pond(tab)
+  draw_arrow(tab, "Cy", "Ada")
+  draw_arrow(tab, "Ada", "Bo")
+  let_them_puff(tab)
+  expect remark(tab) == first_win
+  draw_arrow(tab, "Bo", "Cy")
+  expect remark(tab)
+    == "Your arrows go round in a circle! Ada, Bo and Cy would wait for each other forever. Erase a red one."
+}
+
+test "a wrong order stops at the frog that strays" {
+  tab = open_tab("/")
+  size_first_pond(tab)
+  let_them_puff(tab)
+  expect bellies(tab) == "5 ? ? ?" and tab.texts(css(".strayed .tag")) == ["A"]
+  expect remark(tab).starts_with("Ada swelled to 5, and not 3, since nothing was in the way yet.")
+  expect tab.attribute(css(".marked"), "d") == "M80 80h120v120h-120z"
+  tab.click(each("Back to my sizes", frog("Cy")))
+  expect bellies(tab) == "3 3 5 3" and remark(tab).starts_with("Every frog has a size.")
+}
+
+test "sizes that miss a total don't win" {
+  tab = open_tab("/?pond=3")
+  for (name, size) in [("Ada", 5), ("Bo", 1), ("Dot", 3)] { set_size(tab, name, size) }
+  let_them_puff(tab)
+  expect remark(tab) == "The open water in row 7 should come to 2, and these sizes leave 7."
+}
+
+test "frogs that overlap are flagged at once, and the later one falls short" {
+  tab = open_tab("/?pond=3")
+  for (name, size) in [("Ada", 5), ("Bo", 3), ("Dot", 3)] { set_size(tab, name, size) }
+  expect remark(tab) == "Ada and Bo overlap. One of them has to be smaller."
+  expect tab.attribute(css(".overlap"), "d") == "M240 160H280V280H240z"
+  let_them_puff(tab)
+  expect remark(tab) == "Bo only got to 1, and not 3. An earlier frog was in the way."
+}
+
+test "a change during the show ends it, even one from another tab" {
+  (tab, other) = (open_tab("/"), open_tab("/"))
+  size_first_pond(tab)
+  draw_arrow(tab, "Bo", "Ada")
+  tab.click("Let them puff!")
+  wait(1s)
+  each(tab, other).click("Erase Bo before Ada")
+  expect bellies(tab) == "3 3 5 3"
+  wait(10s)
+  expect remark(tab).starts_with("Every frog has a size.")
+}
