@@ -1,9 +1,10 @@
 // Frogs Puffing in Turn, a puzzle about sizes and who went first.
 import site
+import widgets/tooltips
 import ./board { Board }
+import ./commands
 import ./frog_art { Portrait }
 import ./game
-import ./hand
 import ./line_up { LineUp }
 import ./ox { Ox }
 import ./puff_button { PuffButton }
@@ -12,7 +13,7 @@ import ./toolbar { Toolbar }
 const config = site.Config { base: "./" }
 
 view Page() {
-  <div class="page" on.keydown.escape={hand.let_go()}>
+  <div class="page" on.keydown={commands.hear_key(event)}>
     <header>
       <h1><Portrait frog={0}/>"Frogs Puffing in Turn"</h1>
     </header>
@@ -26,5 +27,6 @@ view Page() {
         <PuffButton/>
       </div>
     </main>
+    <tooltips.Tooltips/>
   </div>
 }

@@ -2,6 +2,7 @@
 import json { Json }
 import router
 import storage
+import extra/undo
 import ./rules/arrows { Arrow, circled }
 import ./rules/level { Level }
 import ./rules/worksheet { SavedWork, Worksheet }
@@ -10,7 +11,10 @@ import ./rules/worksheet { SavedWork, Worksheet }
 data Progress { work: Map<Text, SavedWork> = Map(), solved: List<Text> = [] }
 Progress is Json
 
-live store = storage.slot("frogs", Progress {})
+var history = undo.History<SavedWork>.new()
+
+// Undoing after another tab has saved would erase its work.
+live store = storage.slot("frogs", Progress {}, on.outside_change: @history.clear())
 
 pub live level: Level = Level.from_id(router.query("pond") else "") else :lesson(1)
 pub live puzzle = @level.puzzle()
@@ -35,7 +39,28 @@ pub fn standing_of(arrow: Arrow) -> Standing {
 pub fn change(make_change: fn(edit Worksheet)) {
   var changed = copy @sheet
   make_change(edit changed)
-  if changed != @sheet { save(changed.saved()) }
+  if changed == @sheet { return }
+  @history.record(@sheet.saved())
+  save(changed.saved())
+}
+
+pub live can_undo = @history.can_undo()
+pub live can_redo = @history.can_redo()
+
+pub fn undo_change() {
+  var latest = @sheet.saved()
+  if @history.undo(edit latest) { save(latest) }
+}
+
+pub fn redo_change() {
+  var latest = @sheet.saved()
+  if @history.redo(edit latest) { save(latest) }
+}
+
+task forget_history_in_a_new_pond {
+  restart on @level
+
+  @history.clear()
 }
 
 fn save(latest: SavedWork) {

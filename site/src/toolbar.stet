@@ -1,6 +1,8 @@
 // The choice of tool, and what that tool needs.
 import icons { Icon }
 import ./cast { name_of }
+import ./commands { Action }
+import ./game
 import ./hand
 import ./size_picker { SizePicker }
 
@@ -14,6 +16,13 @@ pub view Toolbar() {
         <Icon name={icons.move_up_right}/>"Arrows"
       </button>
     </div>
+    <IconButton does={:undo} label="Undo" disabled={not game.can_undo}>
+      <Icon name={icons.undo_2}/>
+    </IconButton>
+    <IconButton does={:redo} label="Redo" disabled={not game.can_redo}>
+      <Icon name={icons.redo_2}/>
+    </IconButton>
+    <IconButton does={:start_over} label="Start over"><Icon name={icons.eraser}/></IconButton>
   </div>
   match (hand.tool, hand.selected) {
     (:sizes, _) => <SizePicker/>
@@ -22,4 +31,16 @@ pub view Toolbar() {
     </p>
     (:arrows, some(frog)) => <p>"Now tap a frog that puffed after {name_of(frog)}."</p>
   }
+}
+
+view IconButton(does: Action, label: Str, children: view(), ...button) {
+  <button
+    class="ghost icon"
+    aria-label={label}
+    data-tip={label}
+    on.click={commands.perform(does)}
+    ...
+  >
+    children()
+  </button>
 }

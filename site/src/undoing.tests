@@ -1,0 +1,52 @@
+import test_tabs { open_tab }
+import ./playing { bellies, draw_arrow, frog, line_up, set_size, size_first_pond }
+
+with test_tabs
+
+test "undo takes back an arrow together with its change to the line-up" {
+  tab = open_tab("/")
+  expect tab.is_disabled("Undo") and tab.is_disabled("Redo")
+  set_size(tab, "Ada", 3)
+  draw_arrow(tab, "Bo", "Ada")
+  tab.click("Undo")
+  expect line_up(tab) == "Ada Bo Cy Dot" and bellies(tab) == "3 3 ? 3"
+  tab.click("Undo")
+  expect bellies(tab) == "? 3 ? 3" and tab.is_disabled("Undo")
+  tab.click("Redo")
+  tab.click("Redo")
+  expect line_up(tab) == "Bo Ada Cy Dot" and bellies(tab) == "3 3 ? 3" and tab.is_disabled("Redo")
+}
+
+test "starting over can be undone, even if it's pressed twice" {
+  tab = open_tab("/")
+  size_first_pond(tab)
+  tab.click("Start over")
+  tab.click("Start over")
+  expect bellies(tab) == "? 3 ? 3"
+  tab.click("Undo")
+  expect bellies(tab) == "3 3 5 3"
+}
+
+test "undo never erases another tab's work" {
+  (tab, other) = (open_tab("/"), open_tab("/"))
+  set_size(tab, "Ada", 3)
+  set_size(other, "Cy", 5)
+  tab.press("ctrl+z")
+  expect bellies(tab) == "3 3 5 3"
+}
+
+test "sizes and arrows can be entered from the keyboard" {
+  tab = open_tab("/")
+  tab.press_in(frog("Ada"), "enter")
+  for (key, belly) in [
+    ("5", "5"), ("7", "5"), ("backspace", "?"), ("ctrl+z", "5"), ("ctrl+shift+z", "?"), ("3", "3"),
+  ] {
+    tab.press(key)
+    expect bellies(tab) == "{belly} 3 ? 3"
+  }
+
+  tab.press("a")
+  tab.press_in(frog("Bo"), "enter")
+  tab.press_in(frog("Ada"), "space")
+  expect line_up(tab) == "Bo Ada Cy Dot"
+}
