@@ -4,6 +4,7 @@ import ./cast { initial_of, name_of }
 import ./frog_art { FrogArt }
 import ./game
 import ./hand
+import ./hinting
 import ./layout { drawing_width, middle, outline_of, outline_of_overlap }
 import ./rules/square { FrogSize }
 import ./scenery { Rocks, Scenery }
@@ -34,6 +35,16 @@ pub view Board() {
     }
     <Rocks pond={pond}/>
     for frog, size in show.drawn_sizes key frog { <Frog frog={frog} size={size}/> }
+    <Outlines sizes={sizes}/>
+    <Arrows/>
+  </svg>
+}
+
+// Marks overlaps, the size that a stray should have been, a selected frog's choices, and a hint.
+view Outlines(sizes: [FrogSize]) {
+  pond = game.puzzle.pond
+
+  <g class="outlines">
     for (a, b) in pond.overlapping_pairs(sizes) key (a, b) {
       <path class="overlap" d={outline_of_overlap(pond.body(a, sizes[a]), pond.body(b, sizes[b]))}/>
     }
@@ -45,8 +56,10 @@ pub view Board() {
         <path class="ring" d={outline_of(pond.body(frog, size))}/>
       }
     }
-    <Arrows/>
-  </svg>
+    if hinting.hint is some(:cross_out(step)) {
+      <path class="hinted" d={outline_of(pond.body(step.frog, step.size))}/>
+    }
+  </g>
 }
 
 view Frog(frog: Size, size: FrogSize?) {

@@ -2,11 +2,12 @@
 import widgets/shortcuts { Command }
 import ./game
 import ./hand { Tool }
+import ./hinting
 import ./rules/square { FrogSize }
 import ./rules/worksheet { Worksheet }
 import ./show
 
-pub type Action = size(FrogSize) | clear_size | use(Tool) | undo | redo | start_over | cancel
+pub type Action = size(FrogSize) | clear_size | use(Tool) | hint | undo | redo | start_over | cancel
 
 const typed_sizes: List<FrogSize> = [1, 3, 5, 7, 9]
 
@@ -15,6 +16,7 @@ pub live named: List<Command<Action>> = [
   Command { id: :clear_size, label: "Clear the selected frog", keys: "backspace" },
   Command { id: :use(:sizes), label: "Set sizes", keys: "s" },
   Command { id: :use(:arrows), label: "Draw arrows", keys: "a" },
+  Command { id: :hint, label: "Ask for a hint", keys: "h" },
   Command { id: :undo, label: "Undo", keys: "mod+z" },
   Command { id: :redo, label: "Redo", keys: "mod+shift+z" },
   Command { id: :cancel, label: "Let go", keys: "escape" },
@@ -34,6 +36,7 @@ pub fn perform(chosen: Action) {
     :size(size) => if hand.selected is some(frog) { game.change(sheet => sheet.choose(frog, size)) }
     :clear_size => if hand.selected is some(frog) { game.change(sheet => sheet.reopen(frog)) }
     :use(tool) => hand.pick_up(tool)
+    :hint => hinting.ask()
     :undo => game.undo_change()
     :redo => game.redo_change()
     :start_over => game.change(sheet => sheet = Worksheet(game.puzzle))

@@ -30,6 +30,7 @@
 }
 
 p { margin: 0 }
+button { justify-self: start; margin-top: 0.35rem }
 
 svg { flex: none; width: 5.25rem; stroke: #3a2516; stroke-width: 1.6; stroke-linejoin: round }
 .horn { fill: #f7ecd0 }

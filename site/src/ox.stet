@@ -1,11 +1,13 @@
 // The ox, who watches from the bank and comments.
 import ./game
+import ./hinting
 import ./remarks { Remark }
 import ./show
 
 live remark = choose_remark()
 
 fn choose_remark() -> Remark {
+  if hinting.hint is some(hint) { return Remark { words: hinting.wording(game.sheet, hint) } }
   if show.is_playing {
     return Remark { words: "Deep breaths, everyone. One at a time…" }
   }
@@ -25,7 +27,12 @@ fn choose_remark() -> Remark {
 pub view Ox() {
   <div class="ox" data-mood={@remark.mood.name}>
     <OxHead/>
-    <div class="speech"><p id="remark" role="status">{@remark.words}</p></div>
+    <div class="speech" tabindex="-1">
+      <p id="remark" role="status">{@remark.words}</p>
+      if hinting.hint is some(hint) and hinting.offer(hint) is some(offer) {
+        <button class="small primary" on.click={hinting.accept()}>{offer}</button>
+      }
+    </div>
   </div>
 }
 

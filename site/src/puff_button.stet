@@ -1,6 +1,7 @@
 // The button that puts the player's answer to the test.
 import icons { Icon }
 import ./game
+import ./hinting
 import ./show
 
 pub view PuffButton() {
@@ -28,5 +29,6 @@ pub view PuffButton() {
 // On a phone, the pond may be off the top of the screen.
 fn start() {
   Window.scroll_into_view("pond-frame")
+  hinting.put_away()
   show.play()
 }

@@ -16,6 +16,9 @@ pub view Toolbar() {
         <Icon name={icons.move_up_right}/>"Arrows"
       </button>
     </div>
+    <button class="ghost" on.click={commands.perform(:hint)}>
+      <Icon name={icons.lightbulb}/>"Hint"
+    </button>
     <IconButton does={:undo} label="Undo" disabled={not game.can_undo}>
       <Icon name={icons.undo_2}/>
     </IconButton>
