@@ -7,6 +7,7 @@
   --font-sans: ui-rounded, "Nunito", "Segoe UI", "Liberation Sans", system-ui, sans-serif;
   --font-heading: "Iowan Old Style", "Palatino Linotype", Georgia, "DejaVu Serif", serif;
   --paper: light-dark(#fffdf6, #1d2823);
+  --water: light-dark(#2b7f9c, #154459);
   --alarm: #d92d3a;
   --gold: #ffe066;
   --swell: 0.38s cubic-bezier(0.3, 1.35, 0.5, 1);
@@ -24,6 +25,7 @@
 
 .page > header { display: flex; align-items: center; gap: 0.25rem; height: 4.5rem }
 h1 { display: flex; align-items: center; gap: 0.6rem; margin: 0 auto 0 0; font-size: 1.5rem }
+h2 { margin: 0; font-family: var(--font-heading); font-size: 1.3rem }
 
 main {
   display: grid;
@@ -50,6 +52,9 @@ main {
 .line-up .sortable-row:has(.puffing) { box-shadow: 0 0 0 3px var(--gold) }
 .line-up .sortable-row button { width: 100%; height: 1.1rem; min-height: 0; padding: 0 }
 .line-up .sortable-row button svg { rotate: 90deg }
+
+dialog.titled { width: min(52rem, 100vw - 1rem); max-width: none }
+.thumbnail { width: 100%; height: auto; border-radius: 8px; background: var(--water) }
 
 .finale { display: flex; gap: 0.5rem }
 .finale > * { flex: 1; height: 3rem; border-radius: 16px; font-size: 1.05rem; font-weight: 700 }

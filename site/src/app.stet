@@ -3,8 +3,8 @@ import site
 import widgets/tooltips
 import ./board { Board }
 import ./commands
-import ./frog_art { Portrait }
 import ./game
+import ./header { Header }
 import ./line_up { LineUp }
 import ./ox { Ox }
 import ./puff_button { PuffButton }
@@ -14,9 +14,7 @@ const config = site.Config { base: "./" }
 
 view Page() {
   <div class="page" on.keydown={commands.hear_key(event)}>
-    <header>
-      <h1><Portrait frog={0}/>"Frogs Puffing in Turn"</h1>
-    </header>
+    <Header/>
     <main>
       <div id="pond-frame"><Board key={game.level.id()}/></div>
       <div class="panel">

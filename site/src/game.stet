@@ -4,11 +4,18 @@ import router
 import storage
 import extra/undo
 import ./rules/arrows { Arrow, circled }
-import ./rules/level { Level }
+import ./rules/lessons { lessons }
+import ./rules/level { Level, seed_count }
+import ./rules/wild { Difficulty }
 import ./rules/worksheet { SavedWork, Worksheet }
 
 // Levels are saved by their ids.
-data Progress { work: Map<Text, SavedWork> = Map(), solved: List<Text> = [] }
+data Progress {
+  work: Map<Text, SavedWork> = Map(),
+  solved: List<Text> = [],
+  last_played: Text = "",
+}
+
 Progress is Json
 
 var history = undo.History<SavedWork>.new()
@@ -16,7 +23,10 @@ var history = undo.History<SavedWork>.new()
 // Undoing after another tab has saved would erase its work.
 live store = storage.slot("frogs", Progress {}, on.outside_change: @history.clear())
 
-pub live level: Level = Level.from_id(router.query("pond") else "") else :lesson(1)
+// This is read once, so that playing in another tab doesn't change the pond in this one.
+var opening_id = copy @store.value.last_played
+
+pub live level: Level = Level.from_id(router.query("pond") else @opening_id) else :lesson(1)
 pub live puzzle = @level.puzzle()
 live work: SavedWork? = @store.value.work.get(@level.id())
 
@@ -65,7 +75,10 @@ task forget_history_in_a_new_pond {
 
 fn save(latest: SavedWork) {
   id = @level.id()
-  @store.change(progress => progress.work[id] = latest)
+  @store.change(progress => {
+    progress.work[id] = latest
+    progress.last_played = id
+  })
 }
 
 pub fn is_solved(which: Level) -> Bool { @store.value.solved.has(which.id()) }
@@ -73,4 +86,24 @@ pub fn is_solved(which: Level) -> Bool { @store.value.solved.has(which.id()) }
 pub fn mark_solved() {
   id = @level.id()
   @store.change(progress => if not progress.solved.has(id) { progress.solved.push(id) })
+}
+
+pub fn open(chosen: Level) { router.push("?pond={chosen.id()}") }
+
+pub fn open_next() {
+  open(match @level {
+    :lesson(number) if number < lessons.size => :lesson(number + 1)
+    :lesson(_) => new_wild_pond(:fiendish)
+    :wild(difficulty, _) => new_wild_pond(difficulty)
+  })
+}
+
+pub fn new_wild_pond(difficulty: Difficulty) -> Level {
+  :wild(difficulty, Random.below(seed_count))
+}
+
+// The day turns at the player's own midnight.
+pub fn pond_of_the_day() -> Level {
+  local_time = Clock.now() + 1m * Window.utc_offset_minutes()
+  :wild(:tricky, (local_time.ms() / 24h.ms()).floor_mod(seed_count))
 }

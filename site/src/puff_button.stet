@@ -23,6 +23,11 @@ pub view PuffButton() {
         if show.is_won { "Watch again" } else { "Let them puff!" }
       }
     </button>
+    if show.is_won {
+      <button class="primary" on.click={game.open_next()}>
+        "Next pond"<Icon name={icons.arrow_right}/>
+      </button>
+    }
   </div>
 }
 

@@ -1,6 +1,6 @@
 .bank { fill: light-dark(#b9d58a, #2d4a2f) }
 .shore { fill: light-dark(#ecdcaa, #6d6443) }
-.water { fill: light-dark(#2b7f9c, #154459) }
+.water { fill: var(--water) }
 .grid { stroke: white; stroke-opacity: 0.17 }
 .index { fill: light-dark(#55733a, #86a77c); font-size: 10px; text-anchor: middle }
 

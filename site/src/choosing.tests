@@ -1,0 +1,74 @@
+import test_tabs { BrowserTab, css, open_tab, role, wait }
+import ./playing { bellies, draw_arrow, let_them_puff, remark, set_size, size_first_pond }
+
+with test_tabs
+
+fn go_to(tab: BrowserTab, pond: Str) {
+  tab.click("Ponds")
+  tab.click(role(:button, pond))
+}
+
+fn title(tab: BrowserTab) -> Text { tab.texts(css(".panel h2")).join("") }
+
+test "a solved pond is ticked, and leads to the next" {
+  tab = open_tab("/")
+  size_first_pond(tab)
+  draw_arrow(tab, "Bo", "Ada")
+  expect not tab.is_visible("Next pond")
+  let_them_puff(tab)
+  tab.click("Next pond")
+  expect title(tab) == "2. The Squeeze" and tab.address() == "/?pond=2"
+  expect bellies(tab) == "1 ? ? ? ?" and tab.is_disabled("Undo")
+  tab.click("Ponds")
+  expect tab.is_visible("1. First Puff, solved") and tab.count(css(".tick")) == 1
+}
+
+test "a selection and a hint stay behind, and Back returns to the work" {
+  tab = open_tab("/?pond=2")
+  set_size(tab, "Eli", 3)
+  if each(false, true) { tab.click("Hint") }
+  go_to(tab, "4. After You")
+  expect tab.count(css(".frog[aria-pressed=true]")) == 0
+    and remark(tab).starts_with("Two sets of sizes")
+  tab.back()
+  expect bellies(tab) == "1 ? ? ? 3"
+}
+
+test "leaving in the middle of a show doesn't solve the other pond" {
+  tab = open_tab("/")
+  size_first_pond(tab)
+  draw_arrow(tab, "Bo", "Ada")
+  tab.click("Let them puff!")
+  go_to(tab, "4. After You")
+  wait(8s)
+  tab.click("Ponds")
+  expect bellies(tab) == "? ? 3" and tab.count(css(".tick")) == 0
+}
+
+test "the page opens at the pond that was played last" {
+  tab = open_tab("/?pond=3")
+  set_size(tab, "Bo", 5)
+  tab.visit("/")
+  expect title(tab) == "3. Open Water"
+}
+
+test "a wild pond is new each time, and its address gives a friend the same one" {
+  tab = open_tab("/")
+  go_to(tab, "Gentle: 6 frogs")
+  first = tab.address()
+  go_to(tab, "Gentle: 6 frogs")
+  expect tab.address() != first and tab.count(css(".frog")) == 6
+  friend = open_tab(tab.address(), browser: "friend")
+  for frog in 0..6 {
+    expect friend.name_of(css("#frog-{frog}")) == tab.name_of(css("#frog-{frog}"))
+  }
+}
+
+test "today's pond changes with the day" {
+  tab = open_tab("/")
+  for (hours, seed) in [(0, 20878), (14, 20878), (2, 20879)] {
+    wait(1h * hours)
+    go_to(tab, "Today's pond")
+    expect title(tab) == "Tricky pond {seed}"
+  }
+}

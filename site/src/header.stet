@@ -1,0 +1,41 @@
+// The title, and the dialogs that open from beside it.
+import icons { Icon }
+import widgets/dialog
+import ./chooser { Chooser }
+import ./frog_art { Portrait }
+import ./game
+
+pub view Header() {
+  var is_choosing = false
+
+  <header>
+    <h1><Portrait frog={0}/>"Frogs Puffing in Turn"</h1>
+    <button class="ghost" aria-label="Ponds" on.click={@is_choosing = true}>
+      <Icon name={icons.layout_grid}/><span class="wide-only">"Ponds"</span>
+    </button>
+  </header>
+  if @is_choosing {
+    <TitledDialog title="Choose a pond" on.close={@is_choosing = false}>
+      <Chooser
+        on.choose={
+          @is_choosing = false
+          game.open(value)
+        }
+      />
+    </TitledDialog>
+  }
+}
+
+view TitledDialog(title: Str, children: view(), on.close) {
+  <dialog.Dialog class="titled" aria-label={title} on.close={on.close()}>
+    <div class="stack">
+      <div class="row">
+        <h2>{title}</h2>
+        <button class="ghost icon end" aria-label="Close" on.click={on.close()}>
+          <Icon name={icons.x}/>
+        </button>
+      </div>
+      children()
+    </div>
+  </dialog.Dialog>
+}
