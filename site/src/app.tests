@@ -24,3 +24,11 @@ test "the address chooses the pond" {
   tab.visit("/?pond=nonsense")
   expect tab.is_visible("1. First Puff")
 }
+
+test "the help shows that the order matters" {
+  tab = open_tab("/")
+  tab.click("How to play")
+  expect tab.texts(css("figcaption")) == ["Ada goes first: 5 and 1", "Bo goes first: 1 and 5"]
+  tab.click("Close")
+  expect tab.count(css("figcaption")) == 0
+}

@@ -4,16 +4,24 @@ import widgets/dialog
 import ./chooser { Chooser }
 import ./frog_art { Portrait }
 import ./game
+import ./help { Help }
 
 pub view Header() {
   var is_choosing = false
+  var is_reading_help = false
 
   <header>
     <h1><Portrait frog={0}/>"Frogs Puffing in Turn"</h1>
     <button class="ghost" aria-label="Ponds" on.click={@is_choosing = true}>
       <Icon name={icons.layout_grid}/><span class="wide-only">"Ponds"</span>
     </button>
+    <button class="ghost" aria-label="How to play" on.click={@is_reading_help = true}>
+      <Icon name={icons.book_open}/><span class="wide-only">"How to play"</span>
+    </button>
   </header>
+  if @is_reading_help {
+    <TitledDialog title="How to play" on.close={@is_reading_help = false}><Help/></TitledDialog>
+  }
   if @is_choosing {
     <TitledDialog title="Choose a pond" on.close={@is_choosing = false}>
       <Chooser
