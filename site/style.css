@@ -24,7 +24,9 @@
 }
 
 .page > header { display: flex; align-items: center; gap: 0.25rem; height: 4.5rem }
-h1 { display: flex; align-items: center; gap: 0.6rem; margin: 0 auto 0 0; font-size: 1.5rem }
+.masthead { display: flex; align-items: center; gap: 0.45em; margin-right: auto; font-size: 1.7rem }
+.masthead h1 { margin: 0; font-size: 0.85em; line-height: 1.15 }
+.masthead p { margin: 0; color: var(--muted-foreground); font-size: 0.85rem }
 h2 { margin: 0; font-family: var(--font-heading); font-size: 1.3rem }
 
 main {
@@ -50,8 +52,14 @@ main {
 .tray .line-up { display: flex; flex-wrap: wrap; gap: 0.25rem }
 .line-up .sortable-row { flex-direction: column-reverse; gap: 0; width: 3.1rem; padding: 0.3rem 0 0; border-radius: 10px }
 .line-up .sortable-row:has(.puffing) { box-shadow: 0 0 0 3px var(--gold) }
-.line-up .sortable-row button { width: 100%; height: 1.1rem; min-height: 0; padding: 0 }
-.line-up .sortable-row button svg { rotate: 90deg }
+
+.line-up .sortable-row button {
+  width: 100%;
+  height: 1.1rem;
+  min-height: 0;
+  padding: 0;
+  background: linear-gradient(var(--input) 0 0) center / 1.1rem 3px no-repeat;
+}
 
 dialog.titled { width: min(52rem, 100vw - 1rem); max-width: none }
 .thumbnail { width: 100%; height: auto; border-radius: 8px; background: var(--water) }
@@ -62,7 +70,8 @@ dialog.titled { width: min(52rem, 100vw - 1rem); max-width: none }
 @media (max-width: 54rem) {
   .page { max-width: 38rem; padding-inline: 0.5rem }
   .page > header { height: 3.5rem }
-  h1 { font-size: 1rem; gap: 0.4rem }
+  .masthead { font-size: 1.15rem }
+  h2 { font-size: 1.05rem }
   main { grid-template-columns: minmax(0, 1fr); gap: 0.6rem }
 }
 

@@ -37,6 +37,7 @@ test "a hint points out a wrong size first" {
   set_size(tab, "Cy", 3)
   tab.click("Hint")
   expect remark(tab) == "I'd look again at Cy. You've ruled out the right size."
+  expect tab.attribute(css(".hinted"), "d") == "M120 240h120v120h-120z"
   tab.click("Clear it")
   expect bellies(tab) == "? 3 ? 3"
 }

@@ -59,6 +59,9 @@ view Outlines(sizes: [FrogSize]) {
     if hinting.hint is some(:cross_out(step)) {
       <path class="hinted" d={outline_of(pond.body(step.frog, step.size))}/>
     }
+    if hinting.hint is some(:reopen(frog)) {
+      <path class="hinted" d={outline_of(pond.body(frog, sizes[frog]))}/>
+    }
   </g>
 }
 
@@ -100,6 +103,6 @@ view OptionsLeft(frog: Size) {
 
   <g class="options">
     <rect x={-5 * left.size - 4} y="-33" width={10 * left.size + 8} height="15" rx="7.5"/>
-    <text y="-21.5">{left.map(size => "{size}").join(" ")}</text>
+    <text y="-21.5">{left.map(size => "{size}").join("·")}</text>
   </g>
 }

@@ -11,7 +11,15 @@ pub view Header() {
   var is_reading_help = false
 
   <header>
-    <h1><Portrait frog={0}/>"Frogs Puffing in Turn"</h1>
+    <div class="masthead">
+      <Portrait frog={0}/>
+      <div>
+        <h1>"Frogs Puffing in Turn"</h1>
+        <p class="wide-only">
+          "Each frog swelled until it touched something. How big is each, and who went first?"
+        </p>
+      </div>
+    </div>
     <button class="ghost" aria-label="Ponds" on.click={@is_choosing = true}>
       <Icon name={icons.layout_grid}/><span class="wide-only">"Ponds"</span>
     </button>

@@ -2,7 +2,7 @@
 .shore { fill: light-dark(#ecdcaa, #6d6443) }
 .water { fill: var(--water) }
 .grid { stroke: white; stroke-opacity: 0.17 }
-.index { fill: light-dark(#55733a, #86a77c); font-size: 10px; text-anchor: middle }
+.index { fill: light-dark(#55733a, #86a77c); font-size: 11px; text-anchor: middle }
 
 .stone { fill: #8b939b; stroke: #39424a; stroke-width: 1.5; stroke-linejoin: round }
 .facet { fill: #b6bdc3 }

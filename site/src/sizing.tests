@@ -31,7 +31,7 @@ test "sizes can be crossed out until one is left, and choosing that one again cl
   tab.click(frog("Cy"))
   expect tab.texts(css(".choose")) == ["1", "3", "5"]
   tab.click("Cross out 3")
-  expect tab.texts(css(".options")) == ["1 5"]
+  expect tab.texts(css(".options")) == ["1·5"]
   tab.click("Cross out 1")
   expect bellies(tab) == "? 3 5 3" and tab.is_disabled("Cross out 5")
   tab.click("Size 5")

@@ -1,3 +1,8 @@
 .toolbar { display: flex; align-items: center }
 .segmented { margin-right: auto }
 p { display: flex; align-items: center; height: var(--tool-height); margin: 0; color: var(--muted-foreground) }
+
+@media (max-width: 24rem) {
+  .toolbar { flex-wrap: wrap }
+  .segmented :global(svg) { display: none }
+}

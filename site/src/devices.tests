@@ -1,0 +1,35 @@
+import test_tabs { css, open_blank_tab, open_tab }
+import ./playing { bellies, frog }
+
+with test_tabs
+
+test "the largest pond and the dialogs fit a phone" {
+  set_time_limit(120s)
+  tab = open_blank_tab()
+  tab.add_touch_screen()
+  tab.resize(360, 740)
+  tab.visit("/?pond=12")
+  for target in [frog("Ada"), "Hint", "Cross it out"] {
+    tab.click(target)
+    expect not tab.overflows_horizontally(css("html, .tray"))
+  }
+
+  for button in ["Ponds", "How to play"] {
+    tab.click(button)
+    expect not tab.overflows_horizontally(css("dialog"))
+    tab.click("Close")
+  }
+}
+
+test "saved text that's damaged, or that suits some other pond, is left out" {
+  tab = open_blank_tab()
+  misfit = `{"work":{"1":{"options":[[9],[5]],"arrows":[{"from":0,"to":40}],"order":[1,0]}}}`
+  tab.store(:local, "frogs", each("ribbit", misfit))
+  tab.visit("/")
+  expect bellies(tab) == "? 3 ? 3" and tab.count(css(".arrow")) == 0
+}
+
+test "nothing that's done at random breaks the page" {
+  set_time_limit(120s)
+  open_tab("/").run_random_steps(60)
+}
