@@ -5,6 +5,7 @@ import ./chooser { Chooser }
 import ./frog_art { Portrait }
 import ./game
 import ./help { Help }
+import ./sound
 
 pub view Header() {
   var is_choosing = false
@@ -25,6 +26,15 @@ pub view Header() {
     </button>
     <button class="ghost" aria-label="How to play" on.click={@is_reading_help = true}>
       <Icon name={icons.book_open}/><span class="wide-only">"How to play"</span>
+    </button>
+    <button
+      class="ghost icon"
+      aria-label="Sound"
+      data-tip="Sound"
+      aria-pressed={sound.is_on}
+      on.click={sound.toggle()}
+    >
+      <Icon name={if sound.is_on { icons.volume_2 } else { icons.volume_x }}/>
     </button>
   </header>
   if @is_reading_help {

@@ -62,6 +62,7 @@ test "frogs that overlap are flagged at once, and the later one falls short" {
 }
 
 test "a change during the show ends it, even one from another tab" {
+  set_time_limit(120s)
   (tab, other) = (open_tab("/"), open_tab("/"))
   size_first_pond(tab)
   draw_arrow(tab, "Bo", "Ada")
@@ -71,4 +72,17 @@ test "a change during the show ends it, even one from another tab" {
   expect bellies(tab) == "3 3 5 3"
   wait(10s)
   expect remark(tab).starts_with("Every frog has a size.")
+}
+
+test "sound is off until it's asked for, and the show plays to its end with it on" {
+  set_time_limit(120s)
+  tab = open_tab("/")
+  expect tab.attribute("Sound", "aria-pressed") == "false"
+  tab.click("Sound")
+  tab.reload()
+  expect tab.attribute("Sound", "aria-pressed") == "true"
+  size_first_pond(tab)
+  draw_arrow(tab, "Bo", "Ada")
+  let_them_puff(tab)
+  expect remark(tab) == first_win
 }

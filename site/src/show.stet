@@ -4,6 +4,7 @@ import ./hand
 import ./rules/puffing { puff }
 import ./rules/square { FrogSize }
 import ./rules/verdict { Verdict, judge }
+import ./sound
 
 // How many frogs have puffed, or none if the pond is showing the player's own sizes.
 pub var turns_taken: Size? = none
@@ -41,6 +42,7 @@ pub action play() {
   await sleep(700ms)
   for turn, frog in frogs {
     @turns_taken = turn + 1
+    sound.croak(@outcome[frog])
     await sleep(if frogs.size > 6 { 400ms } else { 600ms })
     if @judgment is :strayed(stray, _, _) and stray == frog { return }
   }
