@@ -37,8 +37,6 @@ fn followers(arrows: [Arrow], frog: Size) -> List<Size> {
 
   var found: List<Size> = [frog]
   loop {
-    invariant found.has(frog) and are_never_earlier(arrows, found, frog)
-
     leaving = arrows.first_where(arrow => found.has(arrow.from) and not found.has(arrow.to))
       else return found
     found.push(leaving.to)

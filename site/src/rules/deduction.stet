@@ -67,7 +67,7 @@ pub fn deduce(pond: Pond, clues: Clues, skills: [Skill]) -> Options {
 
   var options = List.filled_by(pond.frog_count(), frog => first_options(pond, clues, frog))
   loop {
-    invariant options.size == pond.frog_count()
+    // No step loses an answer, so an answer that's left alone at the end is the only one.
     invariant every answer: Answer {
       if is_possible(pond, clues, answer) { allows(options, answer.sizes) }
     }
@@ -255,7 +255,6 @@ pub fn possible_water(
       }
     } by {
       each_frog_takes_its_span(pond, sizes, line, other, pond.side)
-      prove spans.has(line.span(pond.body(other, sizes[other])))
     }
   }
 

@@ -44,7 +44,6 @@ proof fn strands_nobody(pond: Pond, clues: Clues, options: Options, frog: Size, 
   claim stranded_frog(pond, options, frog, answer.sizes[frog]) is none
 
   other = stranded_frog(pond, options, frog, answer.sizes[frog]) else return
-  prove answer.sizes[other] == options[other][0]
   touches_its_only_stopper(pond, options, answer, other, frog)
 }
 

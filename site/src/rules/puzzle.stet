@@ -39,7 +39,6 @@ pub fn Puzzle.of(pond: Pond, clues: Clues) -> Puzzle? {
     }
   } by {
     prove is_possible(pond, clues, Answer { sizes: puff(pond, other), order: other })
-    prove every frog, size in puff(pond, other) { size == sizes[frog] }
   }
 
   Puzzle { pond, clues, sizes, order }

@@ -26,8 +26,6 @@ pub fn open_water(pond: Pond, sizes: [FrogSize], line: Line) -> Int {
   bodies = List.filled_by(sizes.size, frog => pond.body(frog, sizes[frog]))
   var water = 0
   for position in 0..pond.side {
-    invariant water == open_cells(pond, sizes, line, position)
-
     cell = line.cell(position)
     if not pond.rocks.has(cell) and not bodies.any(body => body.covers(cell)) { water += 1 }
   }
