@@ -32,3 +32,17 @@ test "the help shows that the order matters" {
   tab.click("Close")
   expect tab.count(css("figcaption")) == 0
 }
+
+test "a total's lane runs along its own row or column" {
+  tab = open_tab("/?pond=3")
+  water = tab.bounding_box(css(".water"))
+  cell = water.width / 10.0
+  lanes = tab.bounding_boxes(css(".lane")).map(lane => {
+    [lane.x - water.x, lane.y - water.y, lane.width, lane.height]
+      .map(length => (length / cell).abs().to_fixed(0))
+      .join(" ")
+  })
+
+  // Each is its left, top, width and height, in cells.
+  expect lanes == ["0 6 10 1", "3 0 1 10"]
+}

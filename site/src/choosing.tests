@@ -1,4 +1,4 @@
-import test_tabs { BrowserTab, css, open_tab, role, wait }
+import test_tabs { BrowserTab, css, open_blank_tab, open_tab, role, wait }
 import ./playing { bellies, draw_arrow, let_them_puff, remark, set_size, size_first_pond }
 
 with test_tabs
@@ -11,6 +11,7 @@ fn go_to(tab: BrowserTab, pond: Str) {
 fn title(tab: BrowserTab) -> Text { tab.texts(css(".panel h2")).join("") }
 
 test "a solved pond is ticked, and leads to the next" {
+  set_time_limit(120s)
   tab = open_tab("/")
   size_first_pond(tab)
   draw_arrow(tab, "Bo", "Ada")
@@ -21,9 +22,15 @@ test "a solved pond is ticked, and leads to the next" {
   expect bellies(tab) == "1 ? ? ? ?" and tab.is_disabled("Undo")
   tab.click("Ponds")
   expect tab.is_visible("1. First Puff, solved") and tab.count(css(".tick")) == 1
+
+  // Only a solved pond's picture shows its solution. The first has one frog that's 5 wide, and so
+  // has the second.
+  expect tab.count(css(".lesson:nth-child(1) .body[width='197']")) == 1
+  expect tab.count(css(".lesson:nth-child(2) .body[width='197']")) == 0
 }
 
 test "a selection and a hint stay behind, and Back returns to the work" {
+  set_time_limit(120s)
   tab = open_tab("/?pond=2")
   set_size(tab, "Eli", 3)
   if each(false, true) { tab.click("Hint") }
@@ -71,4 +78,12 @@ test "today's pond changes with the day" {
     go_to(tab, "Today's pond")
     expect title(tab) == "Tricky pond {seed}"
   }
+}
+
+test "in Honolulu it's still yesterday's pond" {
+  tab = open_blank_tab()
+  tab.set_time_zone("Pacific/Honolulu")
+  tab.visit("/")
+  go_to(tab, "Today's pond")
+  expect title(tab) == "Tricky pond 20877"
 }

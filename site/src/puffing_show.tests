@@ -39,6 +39,7 @@ test "a wrong order stops at the frog that strays" {
   size_first_pond(tab)
   let_them_puff(tab)
   expect bellies(tab) == "5 ? ? ?" and tab.texts(css(".strayed .tag")) == ["A"]
+  expect tab.texts(css(".puffing b")) == ["Ada"]
   expect remark(tab).starts_with("Ada swelled to 5, and not 3, since nothing was in the way yet.")
   expect tab.attribute(css(".marked"), "d") == "M80 80h120v120h-120z"
   tab.click(each("Back to my sizes", frog("Cy")))

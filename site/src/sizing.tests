@@ -107,3 +107,10 @@ test "an unsteady tap is still one tap" {
     expect bellies(tab) == "? 3 {belly} 3"
   }
 }
+
+test "a selected frog's larger sizes are outlined, and only given sizes look given" {
+  tab = open_tab("/?pond=2")
+  set_size(tab, "Bo", 3)
+  expect tab.attribute(css(".ring"), "d") == "M120 40h200v200h-200z"
+  expect tab.texts(css("#pond .given .size")) == ["1"]
+}
