@@ -66,7 +66,7 @@ fn lively_scene(edit rng: Rng, difficulty: Difficulty) -> Scene {
       if score >= best_score { (cells, best, best_score) = (moved, scene, score) }
     }
 
-    return best
+    if best.pond.frogs().all(frog => is_playable(best.pond.room(frog))) { return best }
   }
 }
 
@@ -107,10 +107,13 @@ fn liveliness(scene: Scene) -> Int {
   pond.frogs().sum(frog => interest(sizes[frog], pond.room(frog))) - 8 * sameness / sizes.size
 }
 
+// A frog should have a choice of sizes, each of which can be typed with one key.
+fn is_playable(room: FrogSize) -> Bool { 3 <= room <= 9 }
+
 // The best frogs are giants, or else had room for several sizes, grew, and were then stopped by
-// another frog. Room is kept to one digit, so that any size can be typed with one key.
+// another frog.
 fn interest(size: FrogSize, room: FrogSize) -> Int {
-  if room == 1 or room > 9 { return -20 }
+  if not is_playable(room) { return -20 }
   if size >= 7 { return 4 * size }
   if 1 < size < room { room + 4 } else { room }
 }

@@ -23,3 +23,9 @@ test "trying all 720 orders of a gentle pond finds just its solution" {
     expect puzzle.clues.are_met(puzzle.pond, sizes) == (sizes == puzzle.sizes)
   }
 }
+
+test "no frog is left without a choice, as one once was for these seeds" {
+  (difficulty, seed) = each((Difficulty.gentle, 21_193), (:tricky, 22_782), (:fiendish, 20_421))
+  pond = wild_puzzle(difficulty, seed).pond
+  expect pond.frogs().all(frog => pond.room(frog) > 1)
+}
