@@ -1,4 +1,7 @@
 // Makes new puzzles. Nothing here has to be trusted, since `Puzzle.of` judges what it proposes.
+//
+// Links and saved work rely on each seed giving the pond that it always has. Almost any change here
+// or in the deductions would alter some, so run slow/every_wild_pond.sh after one.
 import random { Rng }
 import ./clues { Clues, Given, Total }
 import ./deduction { Reason, Skill, first_options, next_step }

@@ -1,0 +1,6 @@
+#!/bin/sh
+# Surveys all 300,000 wild addresses, in about five minutes on four cores. Run it from the project's
+# top after any change in site/src/rules.
+set -e
+stet build survey/survey.stet -o tmp/survey
+tmp/survey $(seq 0 99)
