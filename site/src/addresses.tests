@@ -31,3 +31,9 @@ test "fiendish-99999 is the pond that it always was" {
   expect bellies(tab) == "? ? ? ? ? ? ? ? ? 1 ? 1 ?"
   expect tab.texts(css(".total text")) == ["4", "4", "5", "5"]
 }
+
+test "two rocks that landed on one cell are drawn and labeled once" {
+  tab = open_tab("/?pond=tricky-5")
+  expect tab.count(css("#pond .rock")) == 1
+  expect tab.name_of(css("#pond .rock")) == "Rock in row 4, column 4"
+}

@@ -1,4 +1,5 @@
 // What the page calls the frogs and the lines, and the frogs' colors.
+import ./rules/pond { Pond }
 import ./rules/water { Line }
 
 // Frogs are named in reading order, each with its own initial.
@@ -18,9 +19,13 @@ table Frog | title: Str | hue: Int {
   max      | "Max"      | 300
 }
 
+pub proof fn there_are_names_enough(pond: Pond) { claim pond.frog_count() <= Frog.all.size }
+
 pub fn name_of(frog: Size) -> Text { Frog.all[frog].title }
 
 pub fn initial_of(frog: Size) -> Text { name_of(frog).first_bytes(1) }
+
+expect Set.of(Frog.all.map(frog => initial_of(Int(frog)))).size == Frog.all.size
 
 pub fn hue_of(frog: Size) -> Int { Frog.all[frog].hue }
 

@@ -1,6 +1,9 @@
 // A pond, and what fits in it. A frog is known everywhere by its position in `seats`.
 import ./square { Cell, FrogSize, Square, max_side }
 
+// The page has this many names for frogs.
+pub const max_frogs = 13
+
 pub type Side = Int where 1 <= it <= max_side
 
 pub type Pond {
@@ -8,21 +11,31 @@ pub type Pond {
   pub readonly rocks: List<Cell>,
   pub readonly seats: List<Cell>,
 }
-  // Each frog sits inside the banks, on a cell of its own.
-  claim every seat in @seats {
-    seat.row < @side and seat.column < @side and not @rocks.has(seat)
-  }
-  claim every frog, seat in @seats {
-    every other in 0..frog { @seats[other] != seat }
-  }
+  claim @seats.size <= max_frogs
+  // Each frog and each rock is inside the banks, on a cell of its own.
+  claim are_spread_out(@seats, @side) and are_spread_out(@rocks, @side)
+  claim every seat in @seats { not @rocks.has(seat) }
 
 pub fn Pond.of(side: Side, rocks: [Cell], seats: [Cell]) -> Pond? {
-  for frog, seat in seats {
-    is_taken = rocks.has(seat) or seats[..frog].has(seat)
-    if is_taken or seat.row >= side or seat.column >= side { return none }
+  claim if result is some(pond) {
+    pond.side == side and pond.rocks == rocks and pond.seats == seats
   }
 
+  if seats.size > max_frogs or seats.any(seat => rocks.has(seat)) { return none }
+  if not are_spread_out(seats, side) or not are_spread_out(rocks, side) { return none }
   Pond { side, rocks, seats }
+}
+
+fn are_spread_out(cells: [Cell], side: Side) -> Bool {
+  claim result == every at, cell in cells {
+    cell.row < side and cell.column < side and every earlier in 0..at { cells[earlier] != cell }
+  }
+
+  for at, cell in cells {
+    if cell.row >= side or cell.column >= side or cells[..at].has(cell) { return false }
+  }
+
+  true
 }
 
 pub fn Pond.frog_count(self) -> Size { @seats.size }

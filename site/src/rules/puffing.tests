@@ -22,6 +22,17 @@ test "a frog can't sit on a rock, on another frog or beyond a bank" {
   expect Pond.of(5, [], [at(1, 5)]) is none
 }
 
+test "a rock can't be on another rock or beyond a bank" {
+  expect Pond.of(5, [at(1, 1), at(4, 4)], []) is not none
+  expect Pond.of(5, [at(1, 1), at(4, 4), at(1, 1)], []) is none
+  expect Pond.of(5, [each(at(1, 5), at(5, 1))], []) is none
+}
+
+test "a pond has no more frogs than there are names" {
+  seats = List.filled_by(14, column => at(0, column))
+  expect Pond.of(15, [], seats[..13]) is not none and Pond.of(15, [], seats) is none
+}
+
 test "an order gives every frog just one turn" {
   expect Order.of([2, 0, 1]) is not none and Order.of([]) is not none
   expect Order.of([0, 1, 1]) is none and Order.of([0, 1, 3]) is none

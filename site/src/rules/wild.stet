@@ -12,10 +12,10 @@ import ./puzzle { Puzzle }
 import ./square { Cell, FrogSize }
 import ./water { Direction, Line, open_water }
 
-pub table Difficulty | label: Str | side: Side | frogs: Size | rocks: Size | totals: Size {
-  gentle             | "Gentle"   | 10         | 6           | 2           | 2
-  tricky             | "Tricky"   | 13         | 9           | 2           | 3
-  fiendish           | "Fiendish" | 15         | 13          | 3           | 4
+pub table Difficulty | label: Str | side: Side | frogs: Size | most_rocks: Size | totals: Size {
+  gentle             | "Gentle"   | 10         | 6           | 2                | 2
+  tricky             | "Tricky"   | 13         | 9           | 2                | 3
+  fiendish           | "Fiendish" | 15         | 13          | 3                | 4
 }
 
 const fewest_givens = 2
@@ -78,12 +78,12 @@ fn scatter(edit rng: Rng, difficulty: Difficulty) -> List<Cell> {
   reach = rng.between(2, (difficulty.side + 3) / 4)
   giant = random_cell(edit rng, difficulty.side, margin: reach)
   var cells = List<Cell>()
-  while cells.size < difficulty.rocks + difficulty.frogs - 1 {
+  while cells.size < difficulty.most_rocks + difficulty.frogs - 1 {
     cell = random_cell(edit rng, difficulty.side)
     if cell.distance_to(giant) > reach { cells.push(cell) }
   }
 
-  cells.insert(difficulty.rocks, giant)
+  cells.insert(difficulty.most_rocks, giant)
   cells
 }
 
@@ -96,11 +96,22 @@ fn random_cell(edit rng: Rng, side: Side, margin: Int = 1) -> Cell {
 // The rocks come first in `cells`, and then the frogs in the order that they puff. The pond lists
 // them in reading order instead, so that their names give nothing away.
 fn scene_of(cells: [Cell], difficulty: Difficulty) -> Scene? {
-  turns = cells[difficulty.rocks..]
+  turns = cells[difficulty.most_rocks..]
   seats = turns.sorted_by(seat => (seat.row, seat.column))
-  pond = try Pond.of(difficulty.side, cells[..difficulty.rocks], seats)
+  pond = try Pond.of(difficulty.side, merged(cells[..difficulty.most_rocks]), seats)
   sizes = puff(pond, try Order.of(turns.filter_map(seat => seats.find(seat))))
   Scene { pond, sizes }
+}
+
+// Rocks that land on one cell become one rock. Refusing them would change the pond that a seed
+// gives.
+fn merged(rocks: [Cell]) -> List<Cell> {
+  var distinct = List<Cell>()
+  for rock in rocks {
+    if not distinct.has(rock) { distinct.push(rock) }
+  }
+
+  distinct
 }
 
 // Frogs of one size count against a scene, or they would nearly all be 3 and could be guessed.
