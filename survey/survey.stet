@@ -1,4 +1,5 @@
-// Goes through wild addresses a thousand at a time, and holds each to the pond that it first gave.
+// Goes through wild addresses a thousand at a time. Each has to load, give the pond that it always
+// has, and keep its difficulty's promises.
 import codec
 import parallel
 import sha256 { Sha256 }
@@ -7,6 +8,7 @@ import /site/src/rules/puzzle { Puzzle }
 import /site/src/rules/square { Cell }
 import /site/src/rules/water { Line }
 import /site/src/rules/wild { Difficulty }
+import ./promises { broken_promise }
 
 const batch_size = 1000
 
@@ -34,8 +36,18 @@ fn main() -> u8 {
 fn problems_in(difficulty: Difficulty, first_seed: Int) -> List<Text> {
   addresses = List.filled_by(batch_size, at => "{difficulty.name}-{first_seed + at}")
   puzzles = parallel.map(addresses, address => load(address))
+  var problems = parallel
+    .filled_by(
+      batch_size,
+      at => broken_promise(difficulty, puzzles[at]).map(why => "{addresses[at]}: {why}"),
+    )
+    .filter_map(problem => problem)
   found = "{addresses[0]} {fingerprint(puzzles)}"
-  if recorded.lines().has(found) { [] } else { ["{found}: a pond in this thousand has changed"] }
+  if not recorded.lines().has(found) {
+    problems.push("{found}: a pond in this thousand has changed")
+  }
+
+  problems
 }
 
 fn load(address: Str) -> Puzzle {

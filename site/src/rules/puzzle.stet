@@ -25,6 +25,8 @@ pub type Puzzle {
 
 // Returns none unless deduction leads to a solution.
 pub fn Puzzle.of(pond: Pond, clues: Clues) -> Puzzle? {
+  claim if result is some(puzzle) { puzzle.pond == pond and puzzle.clues == clues }
+
   options = deduce(pond, clues, Skill.all)
   if options.any(left => left.size != 1) { return none }
   sizes = options.map(left => left[0])

@@ -24,14 +24,30 @@ const drafts = 8
 
 // The richest of a few drafts. The same seed always gives the same puzzle.
 pub fn wild_puzzle(difficulty: Difficulty, seed: Int) -> Puzzle {
+  claim suits(result.pond, difficulty) and has_few_clues(result.clues, difficulty)
+
   var rng = random.stream(seed, Int(difficulty))
   var puzzles = List<Puzzle>()
   while puzzles.size < drafts {
+    invariant every draft in puzzles {
+      suits(draft.pond, difficulty) and has_few_clues(draft.clues, difficulty)
+    }
+
     scene = lively_scene(edit rng, difficulty)
     if hide_sizes(scene, edit rng, difficulty) is some(puzzle) { puzzles.push(puzzle) }
   }
 
   puzzles.max_by(richness) else panic("there are no drafts")
+}
+
+spec fn suits(pond: Pond, difficulty: Difficulty) -> Bool {
+  pond.side == difficulty.side
+    and pond.frog_count() == difficulty.frogs
+    and every frog in 0..pond.frog_count() { 3 <= pond.room(frog) <= 9 }
+}
+
+spec fn has_few_clues(clues: Clues, difficulty: Difficulty) -> Bool {
+  clues.totals.size == difficulty.totals and clues.givens.size <= difficulty.frogs / 3
 }
 
 // How much thought a puzzle takes, going by the steps that deduce it.
@@ -57,11 +73,16 @@ data Scene { pond: Pond, sizes: List<FrogSize> }
 
 // Scatters the rocks and frogs, and then moves them one at a time while that makes a better scene.
 fn lively_scene(edit rng: Rng, difficulty: Difficulty) -> Scene {
+  claim suits(result.pond, difficulty)
+
   loop {
     var cells = scatter(edit rng, difficulty)
     var best = scene_of(cells, difficulty) else continue
     var best_score = liveliness(best)
     for _ in 0..nudges {
+      invariant cells.size == difficulty.most_rocks + difficulty.frogs
+      invariant best.pond.side == difficulty.side and best.pond.frog_count() == difficulty.frogs
+
       var moved = copy cells
       moved[rng.below(cells.size)] = random_cell(edit rng, difficulty.side)
       scene = scene_of(moved, difficulty) else continue
@@ -75,6 +96,8 @@ fn lively_scene(edit rng: Rng, difficulty: Difficulty) -> Scene {
 
 // Leaves a clearing round the frog that goes first, since a giant would seldom turn up by chance.
 fn scatter(edit rng: Rng, difficulty: Difficulty) -> List<Cell> {
+  claim result.size == difficulty.most_rocks + difficulty.frogs
+
   reach = rng.between(2, (difficulty.side + 3) / 4)
   giant = random_cell(edit rng, difficulty.side, margin: reach)
   var cells = List<Cell>()
@@ -96,6 +119,11 @@ fn random_cell(edit rng: Rng, side: Side, margin: Int = 1) -> Cell {
 // The rocks come first in `cells`, and then the frogs in the order that they puff. The pond lists
 // them in reading order instead, so that their names give nothing away.
 fn scene_of(cells: [Cell], difficulty: Difficulty) -> Scene? {
+  claim if result is some(scene) {
+    scene.pond.side == difficulty.side
+      and scene.pond.frog_count() == cells.size - difficulty.most_rocks
+  }
+
   turns = cells[difficulty.most_rocks..]
   seats = turns.sorted_by(seat => (seat.row, seat.column))
   pond = try Pond.of(difficulty.side, merged(cells[..difficulty.most_rocks]), seats)
@@ -134,6 +162,10 @@ fn interest(size: FrogSize, room: FrogSize) -> Int {
 
 // Picks some totals, and then hides each size that can be deduced without being given.
 fn hide_sizes(scene: Scene, edit rng: Rng, difficulty: Difficulty) -> Puzzle? {
+  claim if result is some(puzzle) {
+    puzzle.pond == scene.pond and has_few_clues(puzzle.clues, difficulty)
+  }
+
   totals = telling_totals(scene)
   if totals.size < difficulty.totals { return none }
   var clues = Clues {
