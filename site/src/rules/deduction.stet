@@ -38,6 +38,12 @@ pub spec fn allows(options: Options, sizes: [FrogSize]) -> Bool {
   options.size == sizes.size and every frog, size in sizes { options[frog].has(size) }
 }
 
+pub spec fn is_ascending(sizes: [FrogSize]) -> Bool {
+  every at, size in sizes {
+    every earlier in 0..at { sizes[earlier] < size }
+  }
+}
+
 // A frog's given size, or else every size that it has room for.
 pub fn first_options(pond: Pond, clues: Clues, frog: Size) -> List<FrogSize> {
   require frog < pond.frog_count()
@@ -45,12 +51,21 @@ pub fn first_options(pond: Pond, clues: Clues, frog: Size) -> List<FrogSize> {
     if is_possible(pond, clues, answer) { result.has(answer.sizes[frog]) }
   }
 
+  claim is_ascending(result)
+  claim every size: FrogSize {
+    result.has(size)
+      == if clues.given_size(frog) is some(given) {
+        size == given
+      } else {
+        pond.has_room(frog, size)
+      }
+  }
+
   if clues.given_size(frog) is some(size) { return [size] }
   var sizes = List<FrogSize>()
   for size in 1..=pond.room(frog) by 2 {
-    invariant every smaller: FrogSize {
-      if smaller < size { sizes.has(smaller) }
-    }
+    invariant is_ascending(sizes)
+    invariant every other: FrogSize { sizes.has(other) == (other < size) }
 
     sizes.push(size)
   }

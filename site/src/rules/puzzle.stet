@@ -46,6 +46,12 @@ pub fn Puzzle.of(pond: Pond, clues: Clues) -> Puzzle? {
   Puzzle { pond, clues, sizes, order }
 }
 
+// Whether a player may mark the frog with this size: it has the room, and no clue gives another.
+pub spec fn Puzzle.offers(self, frog: Size, size: FrogSize) -> Bool {
+  @pond.has_room(frog, size)
+    and every given in @clues.givens { given.frog != frog or given.size == size }
+}
+
 // Lets each frog go as soon as there's something to stop it at its size.
 fn propose_order(pond: Pond, sizes: [FrogSize]) -> Order? {
   var gone = List<Size>(), waiting = pond.frogs()

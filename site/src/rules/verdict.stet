@@ -1,6 +1,7 @@
 // Judges a worksheet by letting its frogs puff. Arrows are the player's notes, and aren't judged.
 import ./puffing { puff }
 import ./square { FrogSize }
+import ./water { open_cells }
 import ./worksheet { Worksheet }
 
 pub type Verdict =
@@ -11,11 +12,29 @@ pub type Verdict =
   | solved
 
 pub fn judge(sheet: Worksheet) -> Verdict {
+  spec outcome = puff(sheet.puzzle.pond, sheet.order)
+
   // The right sizes are accepted with any order that produces them, and nothing else is.
   claim (result == :solved)
-    == (sheet.is_complete()
-      and sheet.sizes() == sheet.puzzle.sizes
-      and puff(sheet.puzzle.pond, sheet.order) == sheet.puzzle.sizes)
+    == (outcome == sheet.puzzle.sizes
+      and every frog, size in sheet.puzzle.sizes { sheet.options[frog] == [size] })
+  claim (result == :unfinished) == any sizes in sheet.options { sizes.size > 1 }
+
+  // A frog is blamed only if it's the first that goes wrong, and a total only if it's missed.
+  claim if result is :strayed(frog, marked, puffed) {
+    sheet.options[frog] == [marked]
+      and outcome[frog] == puffed
+      and puffed != marked
+      and every earlier in sheet.order.frogs[..sheet.order.turn_of(frog)] {
+        sheet.options[earlier] == [outcome[earlier]]
+      }
+  }
+
+  claim if result == :misses_a_total {
+    outcome == sheet.sizes() and any total in sheet.puzzle.clues.totals {
+      open_cells(sheet.puzzle.pond, outcome, total.line, sheet.puzzle.pond.side) != total.water
+    }
+  }
 
   if not sheet.is_complete() { return :unfinished }
   marked = sheet.sizes()

@@ -1,7 +1,7 @@
 // A player's work on one puzzle: the sizes that are still open, the arrows and the line-up.
 import json { Json }
 import ./arrows { Arrow, circled, follow_arrows }
-import ./deduction { Options, first_options }
+import ./deduction { Options, first_options, is_ascending }
 import ./order { Order }
 import ./puzzle { Puzzle }
 import ./square { FrogSize }
@@ -14,9 +14,20 @@ pub type Worksheet {
   pub readonly order: Order,
 }
   claim @options.size == @order.frogs.size == @puzzle.pond.frog_count()
+  // Every frog keeps at least one size, and only those among its own choices.
+  claim every frog, sizes in @options {
+    not sizes.is_empty()
+      and is_ascending(sizes)
+      and every size in sizes { @puzzle.offers(frog, size) }
+  }
+  // A given size never changes.
+  claim every given in @puzzle.clues.givens { @options[given.frog] == [given.size] }
   claim every arrow in @arrows { arrow.joins_two_of(@options.size) }
 
 pub fn Worksheet.new(puzzle: Puzzle) -> Worksheet {
+  claim result.puzzle == puzzle and result.arrows.is_empty()
+  claim every frog, sizes in result.options { sizes == result.choices(frog) }
+
   count = puzzle.pond.frog_count()
   options = List.filled_by(count, frog => first_options(puzzle.pond, puzzle.clues, frog))
   order = Order.of(puzzle.pond.frogs()) else panic("the frogs aren't numbered from 0")
@@ -25,30 +36,53 @@ pub fn Worksheet.new(puzzle: Puzzle) -> Worksheet {
 
 // The sizes that a player may give this frog.
 pub fn Worksheet.choices(self, frog: Size) -> List<FrogSize> {
+  claim every size: FrogSize { result.has(size) == @puzzle.offers(frog, size) }
+  claim result.has(@puzzle.sizes[frog]) and is_ascending(result)
+
   first_options(@puzzle.pond, @puzzle.clues, frog)
 }
 
 pub fn Worksheet.is_given(self, frog: Size) -> Bool { @puzzle.clues.given_size(frog) is not none }
 
 pub fn Worksheet.size_of(self, frog: Size) -> FrogSize? {
+  claim every size: FrogSize { (result == size) == (@options[frog] == [size]) }
+
   if @options[frog] is [size] { size } else { none }
 }
 
 // The sizes as they're drawn, where a frog that has none yet fills its own cell.
 pub fn Worksheet.sizes(self) -> List<FrogSize> {
+  claim result.size == @options.size
+  claim every frog, size in result {
+    if @options[frog].size == 1 { @options[frog] == [size] } else { size == 1 }
+  }
+
   List.filled_by(@options.size, frog => @size_of(frog) else 1)
 }
 
-pub fn Worksheet.is_complete(self) -> Bool { @options.all(sizes => sizes.size == 1) }
+pub fn Worksheet.is_complete(self) -> Bool {
+  claim result != any sizes in @options { sizes.size > 1 }
+
+  @options.all(sizes => sizes.size == 1)
+}
 
 pub fn Worksheet.choose(edit self, frog: Size, size: FrogSize) {
+  claim @differs_only_at(frog, old self)
+  claim @options[frog] == if @puzzle.offers(frog, size) { [size] } else { old @options[frog] }
+
   if @choices(frog).has(size) { @options[frog] = [size] }
 }
 
-pub fn Worksheet.reopen(edit self, frog: Size) { @options[frog] = @choices(frog) }
+pub fn Worksheet.reopen(edit self, frog: Size) {
+  claim @differs_only_at(frog, old self) and @options[frog] == @choices(frog)
+
+  @options[frog] = @choices(frog)
+}
 
 // Goes up through the frog's sizes, and then back to having none.
 pub fn Worksheet.choose_next(edit self, frog: Size) {
+  claim @differs_only_at(frog, old self)
+
   match @size_of(frog) {
     none => @choose(frog, @options[frog][0])
     some(size) if @choices(frog).last() == size => @reopen(frog)
@@ -58,8 +92,26 @@ pub fn Worksheet.choose_next(edit self, frog: Size) {
 
 // Crosses a size out, or brings it back. A frog's last size can't be crossed out.
 pub fn Worksheet.toggle_option(edit self, frog: Size, size: FrogSize) {
+  spec was = old @options[frog]
+  spec is_allowed = (old @puzzle).offers(frog, size) and was != [size]
+  claim @differs_only_at(frog, old self)
+  claim every other: FrogSize {
+    @options[frog].has(other) == (was.has(other) != (is_allowed and other == size))
+  }
+
   left = @choices(frog).filter(choice => @options[frog].has(choice) != (choice == size))
+  prove every other in was { other == size or left.has(other) }
+  prove was.size == 1 or was[0] != was[1]
+  prove left.is_empty() == (was == [size])
   if not left.is_empty() { @options[frog] = left }
+}
+
+// Nothing has changed but this frog's options.
+pub spec fn Worksheet.differs_only_at(self, frog: Size, earlier: Worksheet) -> Bool {
+  @puzzle == earlier.puzzle
+    and @arrows == earlier.arrows
+    and @order == earlier.order
+    and every other, sizes in @options { other == frog or sizes == earlier.options[other] }
 }
 
 pub fn Worksheet.draw_arrow(edit self, arrow: Arrow) {
@@ -95,6 +147,8 @@ pub fn Worksheet.saved(self) -> SavedWork {
 
 // Leaves out whatever doesn't suit this puzzle, since saved text may have come from anywhere.
 pub fn Worksheet.restore(puzzle: Puzzle, work: SavedWork) -> Worksheet {
+  claim result.puzzle == puzzle
+
   var sheet = Worksheet(puzzle)
   for frog in 0..min(work.options.size, sheet.options.size) {
     left = sheet.choices(frog).filter(size => work.options[frog].has(size))

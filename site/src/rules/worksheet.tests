@@ -1,3 +1,4 @@
+import random
 import ./level { Level }
 
 // Frogs 0 and 2 have room to be 5, and frogs 1 and 3 are given as 3.
@@ -55,5 +56,34 @@ test "any saved work gives a worksheet that can be played" (work: SavedWork) {
   sheet = Worksheet.restore(first_pond().puzzle, work)
   for frog, sizes in sheet.options {
     expect not sizes.is_empty() and sizes.all(size => sheet.choices(frog).has(size))
+  }
+}
+
+test "on any pond, a frog goes round all its choices" (level: Level) {
+  set_time_limit(120s)
+  fresh = Worksheet(level.puzzle())
+  for frog, choices in fresh.options {
+    if fresh.is_given(frog) { continue }
+    var sheet = copy fresh
+    for size in choices {
+      sheet.choose_next(frog)
+      expect sheet.size_of(frog) == size
+    }
+
+    sheet.choose_next(frog)
+    expect sheet == fresh
+  }
+}
+
+test "on any pond, saved work comes back as it was" (level: Level, seed: u32) {
+  set_time_limit(120s)
+  var sheet = Worksheet(level.puzzle()), rng = random.new(seed)
+  count = sheet.options.size
+  for _ in 0..20 {
+    sheet.toggle_option(rng.below(count), 1 + 2 * rng.below(5))
+    sheet.draw_arrow(Arrow { from: rng.below(count), to: rng.below(count) })
+    if rng.chance(0.3) { sheet.line_up(rng.sample(sheet.order.frogs, count)) }
+    expect Worksheet.restore(sheet.puzzle, json.decode<SavedWork>(json.encode(sheet.saved())))
+      == sheet
   }
 }
