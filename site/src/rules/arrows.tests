@@ -27,3 +27,27 @@ test "there's a circle just when no order obeys the arrows" (pairs: List<(FewFro
   followed = follow_arrows(in_order([3, 1, 4, 0, 2]), arrows)
   for drawn in arrows { expect drawn.is_obeyed(followed) or in_circles.has(drawn) }
 }
+
+// The claims don't cover a panic, such as follow_arrows's when it finds that no frog can go next.
+test "every way of drawing arrows among four frogs has a line-up" {
+  var possible = List<Arrow>()
+  for from in 0..4 {
+    for to in 0..4 {
+      if from != to { possible.push(arrow(from, to)) }
+    }
+  }
+
+  var without_circles = 0
+  for choice in 0..1 << possible.size {
+    var arrows = List<Arrow>()
+    for bit, candidate in possible {
+      if (choice >> bit) % 2 == 1 { arrows.push(candidate) }
+    }
+
+    followed = follow_arrows(in_order([2, 0, 3, 1]), arrows)
+    if arrows.all(drawn => drawn.is_obeyed(followed)) { without_circles += 1 }
+  }
+
+  // That's the known number of acyclic directed graphs on four labeled points.
+  expect without_circles == 543
+}

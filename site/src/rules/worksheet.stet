@@ -115,12 +115,25 @@ pub spec fn Worksheet.differs_only_at(self, frog: Size, earlier: Worksheet) -> B
 }
 
 pub fn Worksheet.draw_arrow(edit self, arrow: Arrow) {
+  claim @puzzle == old @puzzle and @options == old @options
+  claim if arrow.joins_two_of(@options.size) {
+    @follows_its_arrows() and every other: Arrow {
+      @arrows.has(other) == (other == arrow or (old @arrows).has(other))
+    }
+  } else {
+    self == old self
+  }
+
   if not arrow.joins_two_of(@options.size) { return }
   if not @arrows.has(arrow) { @arrows.push(arrow) }
   @line_up(follow_arrows(@order, @arrows).frogs)
 }
 
 pub fn Worksheet.erase_arrow(edit self, arrow: Arrow) {
+  claim @puzzle == old @puzzle and @options == old @options
+  claim @arrows == (old @arrows).filter(other => other != arrow)
+  claim if circled(old @arrows).has(arrow) { @follows_its_arrows() } else { @order == old @order }
+
   was_in_circle = circled(@arrows).has(arrow)
   @arrows.retain(other => other != arrow)
 
@@ -128,8 +141,17 @@ pub fn Worksheet.erase_arrow(edit self, arrow: Arrow) {
   if was_in_circle { @line_up(follow_arrows(@order, @arrows).frogs) }
 }
 
+pub spec fn Worksheet.follows_its_arrows(self) -> Bool {
+  every arrow in @arrows { arrow.is_obeyed(@order) or circled(@arrows).has(arrow) }
+}
+
 // Does nothing unless each frog is there once.
 pub fn Worksheet.line_up(edit self, frogs: [Size]) {
+  claim identical(self, Worksheet { ..old self, order: @order })
+  claim every order: Order {
+    if order.frogs == frogs and frogs.size == @options.size { @order == order }
+  }
+
   if frogs.size == @options.size and Order.of(frogs) is some(order) { @order = order }
 }
 
