@@ -2,9 +2,8 @@
 import ./cast { line_name, listed, name_of, names_of }
 import ./game
 import ./hand
-import ./rules/deduction { Step, possible_water }
 import ./rules/hints { Hint, hint_for }
-import ./rules/worksheet { Worksheet }
+import ./rules/reasons { Step }
 import ./show
 
 var is_wanted = false
@@ -37,27 +36,25 @@ pub table offer(shown: Hint) -> Str? {
   :ready        => none
 }
 
-pub fn wording(sheet: Worksheet, shown: Hint) -> Text {
+pub fn wording(shown: Hint) -> Text {
   match shown {
     :reopen(frog) => "I'd look again at {name_of(frog)}. You've ruled out the right size."
-    :cross_out(step) => "{name_of(step.frog)} can't be {step.size}. {reason_for(sheet, step)}"
+    :cross_out(step) => "{name_of(step.frog)} can't be {step.size}. {reason_for(step)}"
     :draw(arrow) => "The sizes are right. {name_of(arrow.to)} needs stopping, and {name_of(arrow.from)} could do it by going earlier."
     :erase(arrow) => "The sizes are right. Try doing without your arrow from {name_of(arrow.from)} to {name_of(arrow.to)}."
     :ready => "You don't need me. The sizes and the line-up are both right."
   }
 }
 
-fn reason_for(sheet: Worksheet, step: Step) -> Text {
+fn reason_for(step: Step) -> Text {
   name = name_of(step.frog)
   match step.reason {
     :overlap(other) => "That would overlap {name_of(other)}."
     :nothing_stops_it => "Nothing could be touching {name} at that size."
     :strands(other) => "Only {name} could have stopped {name_of(other)}, so they have to touch."
     :circle(others) => "Only {names_of(others, conjunction: "or")} could stop {name} there, but would need {name} to go first. That's a circle."
-    :water(total) => {
-      amounts = possible_water(sheet.puzzle.pond, sheet.options, step.frog, step.size, total.line)
+    :water(total, amounts) =>
       "The open water in {line_name(total.line)} would come to {instead_of(total.water, amounts)}."
-    }
   }
 }
 
@@ -69,3 +66,4 @@ fn instead_of(wanted: Int, amounts: [Int]) -> Text {
 
 expect instead_of(4, [7, 1, 3]) == "1, 3 or 7, and never 4"
 expect instead_of(4, [1, 3]) == "less than 4"
+expect instead_of(4, [7, 5]) == "more than 4"

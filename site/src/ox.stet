@@ -7,7 +7,7 @@ import ./show
 live remark = choose_remark()
 
 fn choose_remark() -> Remark {
-  if hinting.hint is some(hint) { return Remark { words: hinting.wording(game.sheet, hint) } }
+  if hinting.hint is some(hint) { return Remark { words: hinting.wording(hint) } }
   if show.is_playing {
     return Remark { words: "Deep breaths, everyone. One at a time…" }
   }

@@ -1,27 +1,16 @@
 // Rules out sizes one at a time, for reasons that a player could see. It never guesses.
-import ./clues { Clues, Total }
+import ./clues { Clues }
 import ./order { Order }
 import ./pond { Pond }
 import ./puffing { was_stopped }
+import ./reasons { Options, Reason, Step, allows, could_touch }
 import ./square { FrogSize }
 import ./water { Line, each_frog_takes_its_span, open_cells, open_water }
 
 part deduction_proofs
 
-// For each frog, the sizes that it might still be.
-pub type Options = List<List<FrogSize>>
-
-pub type Reason =
-  | overlap(other: Size)
-  | nothing_stops_it
-  | strands(other: Size)
-  | water(total: Total)
-  | circle(others: List<Size>)
-
 // The kinds of reason, from the easiest to see to the hardest.
 pub type Skill = overlaps | causes | stops | circles | totals
-
-pub data Step { frog: Size, size: FrogSize, reason: Reason }
 
 // Some sizes, and an order that might lead to them.
 pub data Answer { sizes: List<FrogSize>, order: Order }
@@ -32,10 +21,6 @@ pub spec fn is_possible(pond: Pond, clues: Clues, answer: Answer) -> Bool {
     and clues.describe(pond, answer.sizes)
     and answer.order.frogs.size == answer.sizes.size
     and every turn in 0..answer.sizes.size { was_stopped(pond, answer.order, answer.sizes, turn) }
-}
-
-pub spec fn allows(options: Options, sizes: [FrogSize]) -> Bool {
-  options.size == sizes.size and every frog, size in sizes { options[frog].has(size) }
 }
 
 pub spec fn is_ascending(sizes: [FrogSize]) -> Bool {
@@ -98,7 +83,9 @@ pub fn next_step(pond: Pond, clues: Clues, options: Options, skills: [Skill]) ->
   claim if result is some(step) {
     step.frog < options.size
       and options[step.frog].has(step.size)
+      and options[step.frog].size > 1
       and is_impossible(pond, clues, options, step.frog, step.size)
+      and step.is_truthful(pond, clues, options)
   }
 
   for skill in skills {
@@ -138,6 +125,9 @@ fn objection(
 ) -> Reason? {
   require options.size == pond.frog_count() and frog < options.size
   claim if result is not none { is_impossible(pond, clues, options, frog, size) }
+  claim if result is some(reason) {
+    Step { frog, size, reason }.is_truthful(pond, clues, options)
+  }
 
   proof reasons_are_sound(pond, clues, options, frog)
   match skill {
@@ -150,17 +140,16 @@ fn objection(
     }
     :totals => {
       for total in clues.totals {
-        if not possible_water(pond, options, frog, size, total.line).has(total.water) {
-          return :water(total)
-        }
+        amounts = possible_water(pond, options, frog, size, total.line)
+        if not amounts.has(total.water) { return :water(total, amounts) }
       }
 
       none
     }
-    :circles => if is_circular(pond, options, frog, size) {
-      :circle(stoppers(pond, options, frog, size))
-    } else {
-      none
+    :circles => {
+      if not is_circular(pond, options, frog, size) { return none }
+      others = stoppers(pond, options, frog, size)
+      if others.is_empty() { none } else { :circle(others) }
     }
   }
 }
@@ -186,7 +175,8 @@ fn frog_in_the_way(pond: Pond, options: Options, frog: Size, size: FrogSize) -> 
 fn stranded_frog(pond: Pond, options: Options, frog: Size, size: FrogSize) -> Size? {
   require options.size == pond.frog_count() and frog < options.size
   claim if result is some(other) {
-    other < options.size
+    other != frog
+      and other < options.size
       and options[other].size == 1
       and size + options[other][0] != pond.shared_room(other, frog)
       and depends_on(pond, options, other, options[other][0], frog)
@@ -211,7 +201,7 @@ fn depends_on(pond: Pond, options: Options, frog: Size, size: Int, stopper: Size
 // The frogs that might touch this one, and so might have stopped it at this size.
 fn stoppers(pond: Pond, options: Options, frog: Size, size: Int) -> List<Size> {
   require options.size == pond.frog_count() and frog < options.size
-  claim every other in result { other < options.size and other != frog }
+  claim every other in result { could_touch(pond, options, frog, size, other) }
   claim every other, sizes in options {
     every other_size in sizes {
       if other != frog and size + other_size == pond.shared_room(frog, other) { result.has(other) }
@@ -238,7 +228,7 @@ fn is_circular(pond: Pond, options: Options, frog: Size, size: FrogSize) -> Bool
 }
 
 // The amounts of open water that the line might have, if this frog had this size.
-pub fn possible_water(
+fn possible_water(
   pond: Pond,
   options: Options,
   frog: Size,

@@ -1,5 +1,5 @@
 import random
-import ./clues { Given }
+import ./clues { Given, Total }
 import ./samples { all_orders, at, in_column, in_row, painted_sizes, pond_with, random_pond }
 
 // Either frog has room to be 5, and their sizes add up to 6 when they touch.
@@ -24,13 +24,17 @@ test "a size is ruled out if a total couldn't be met" {
   // Row 2 is dry only where a frog is 5 wide, and the second frog isn't.
   total = Total { line: in_row(2), water: 5 }
   step = next_step(rivals(), Clues { totals: [total] }, [[3, 5], [1, 3]], [:totals])
-  expect step == Step { frog: 0, size: 3, reason: :water(total) }
+  expect step == Step { frog: 0, size: 3, reason: :water(total, [10]) }
 }
 
 test "two frogs can't have stopped each other" {
   expect step_from([[1, 3, 5], [1, 3, 5]]) == Step { frog: 0, size: 3, reason: :circle([1]) }
   expect deduce(rivals(), Clues {}, Skill.all) == [[1, 5], [1, 5]]
   expect deduce(rivals(), Clues {}, [:overlaps, :stops, :totals]) == [[1, 3, 5], [1, 3, 5]]
+}
+
+test "a frog that nothing could stop isn't said to be in a circle" {
+  expect next_step(rivals(), Clues {}, [[1], [3, 5]], [:circles]) is none
 }
 
 test "no size that some order produces is ever ruled out" (seed: u32) {

@@ -28,14 +28,14 @@ proof fn is_never_circular(pond: Pond, clues: Clues, options: Options, frog: Siz
   ) else return
   prove was_stopped(pond, order, sizes, earlier)
   stopper = order.frogs[earlier]
-  prove stoppers(pond, options, frog, sizes[frog]).has(stopper)
+  touching_frog_is_a_stopper(pond, options, sizes, frog, stopper)
   prove sizes[stopper] == pond.shared_room(frog, stopper) - sizes[frog]
   if sizes[stopper] == pond.room(stopper) { return }
   earliest = order.frogs[..earlier].find_where(
     other => sizes[stopper] + sizes[other] == pond.shared_room(stopper, other)
   ) else return
   prove order.frogs[earliest] != frog
-  prove stoppers(pond, options, stopper, sizes[stopper]).has(order.frogs[earliest])
+  touching_frog_is_a_stopper(pond, options, sizes, stopper, order.frogs[earliest])
 }
 
 // Something stopped the other frog. If only this frog could have, then they touch.
@@ -64,9 +64,21 @@ proof fn touches_its_only_stopper(
   Answer { sizes, order } = answer
   turn = order.frogs.find(frog) else return
   prove was_stopped(pond, order, sizes, turn)
-  found = stoppers(pond, options, frog, sizes[frog])
   earlier = order.frogs[..turn].find_where(
     other => sizes[frog] + sizes[other] == pond.shared_room(frog, other)
   ) else return
-  prove found.has(order.frogs[earlier])
+  touching_frog_is_a_stopper(pond, options, sizes, frog, order.frogs[earlier])
+  prove order.frogs[earlier] == stopper
+}
+
+proof fn touching_frog_is_a_stopper(
+  pond: Pond,
+  options: Options,
+  sizes: [FrogSize],
+  frog: Size,
+  other: Size,
+) {
+  require options.size == pond.frog_count() and frog < options.size and other < options.size
+  require allows(options, sizes) and sizes[frog] + sizes[other] == pond.shared_room(frog, other)
+  claim stoppers(pond, options, frog, sizes[frog]).has(other)
 }

@@ -1,6 +1,7 @@
 // Finds one next move, starting from whatever the player has done.
 import ./arrows { Arrow, circled }
-import ./deduction { Skill, Step, next_step }
+import ./deduction { Skill, next_step }
+import ./reasons { Step }
 import ./verdict { judge }
 import ./worksheet { Worksheet }
 

@@ -86,6 +86,12 @@ pub fn Pond.room(self, frog: Size) -> FrogSize {
 
 // Two frogs touch when their sizes add up to this, and overlap when they add up to more.
 pub fn Pond.shared_room(self, frog: Size, other: Size) -> Int {
+  claim every size: FrogSize {
+    every other_size: FrogSize {
+      @body(frog, size).overlaps(@body(other, other_size)) == (size + other_size > result)
+    }
+  }
+
   2 * @seats[frog].distance_to(@seats[other])
 }
 

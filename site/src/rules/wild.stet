@@ -4,11 +4,12 @@
 // or in the deductions would alter some, so run slow/every_wild_pond.sh after one.
 import random { Rng }
 import ./clues { Clues, Given, Total }
-import ./deduction { Reason, Skill, first_options, next_step }
+import ./deduction { Skill, first_options, next_step }
 import ./order { Order }
 import ./pond { Pond, Side }
 import ./puffing { puff }
 import ./puzzle { Puzzle }
+import ./reasons { Reason }
 import ./square { Cell, FrogSize }
 import ./water { Direction, Line, open_water }
 
@@ -64,7 +65,7 @@ fn richness(puzzle: Puzzle) -> Int {
 
 table effort(reason: Reason) -> Int {
   :overlap(_) or :nothing_stops_it or :strands(_) => 1
-  :water(_)                                       => 2
+  :water(_, _)                                    => 2
   :circle(_)                                      => 3
 }
 

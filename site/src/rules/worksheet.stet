@@ -1,9 +1,10 @@
 // A player's work on one puzzle: the sizes that are still open, the arrows and the line-up.
 import json { Json }
 import ./arrows { Arrow, circled, follow_arrows }
-import ./deduction { Options, first_options, is_ascending }
+import ./deduction { first_options, is_ascending }
 import ./order { Order }
 import ./puzzle { Puzzle }
+import ./reasons { Options }
 import ./square { FrogSize }
 
 // A frog is sized once it has just one option left.
