@@ -1,5 +1,5 @@
 // Goes through wild addresses a thousand at a time. Each has to load, give the pond that it always
-// has, and keep its difficulty's promises.
+// has, keep its difficulty's promises, and be won by following the hints.
 import codec
 import parallel
 import sha256 { Sha256 }
@@ -8,6 +8,7 @@ import /site/src/rules/puzzle { Puzzle }
 import /site/src/rules/square { Cell }
 import /site/src/rules/water { Line }
 import /site/src/rules/wild { Difficulty }
+import ./hinted_play { trouble_with_hints }
 import ./promises { broken_promise }
 
 const batch_size = 1000
@@ -36,12 +37,15 @@ fn main() -> u8 {
 fn problems_in(difficulty: Difficulty, first_seed: Int) -> List<Text> {
   addresses = List.filled_by(batch_size, at => "{difficulty.name}-{first_seed + at}")
   puzzles = parallel.map(addresses, address => load(address))
-  var problems = parallel
-    .filled_by(
-      batch_size,
-      at => broken_promise(difficulty, puzzles[at]).map(why => "{addresses[at]}: {why}"),
-    )
-    .filter_map(problem => problem)
+  faults = parallel.filled_by(batch_size, at => {
+    broken_promise(difficulty, puzzles[at]) else trouble_with_hints(puzzles[at], first_seed + at)
+  })
+
+  var problems = List<Text>()
+  for at, fault in faults {
+    if fault is some(why) { problems.push("{addresses[at]}: {why}") }
+  }
+
   found = "{addresses[0]} {fingerprint(puzzles)}"
   if not recorded.lines().has(found) {
     problems.push("{found}: a pond in this thousand has changed")

@@ -1,11 +1,13 @@
 import random
-import ./level { LessonNumber, Level }
+import ./level { LessonNumber, Level, Seed }
+import ./verdict { Verdict }
+import ./wild { Difficulty }
 
-test "hints lead from any muddle to a solved pond" (lesson: LessonNumber, seed: u32) {
-  var sheet = Worksheet(Level.lesson(lesson).puzzle()), rng = random.new(seed)
+fn verdict_after_hints(level: Level, seed: u32) -> Verdict {
+  var sheet = Worksheet(level.puzzle()), rng = random.new(seed)
   count = sheet.options.size
-  for _ in 0..rng.below(12) {
-    sheet.toggle_option(rng.below(count), 1 + 2 * rng.below(3))
+  for _ in 0..rng.below(3 * count) {
+    sheet.toggle_option(rng.below(count), 1 + 2 * rng.below(5))
     sheet.draw_arrow(Arrow { from: rng.below(count), to: rng.below(count) })
   }
 
@@ -16,5 +18,14 @@ test "hints lead from any muddle to a solved pond" (lesson: LessonNumber, seed: 
     hint.apply(edit sheet)
   }
 
-  expect judge(sheet) == :solved
+  judge(sheet)
+}
+
+test "hints lead from any muddle to a solved pond" (lesson: LessonNumber, seed: u32) {
+  expect verdict_after_hints(:lesson(lesson), seed) == :solved
+}
+
+test "they do on a wild pond too" (difficulty: Difficulty, pond: Seed, seed: u32) {
+  set_time_limit(120s)
+  expect verdict_after_hints(:wild(difficulty, pond), seed) == :solved
 }
