@@ -8,7 +8,11 @@ import ./header { Header }
 import ./line_up { LineUp }
 import ./ox { Ox }
 import ./puff_button { PuffButton }
+import ./sound
 import ./toolbar { Toolbar }
+
+// Nothing goes around rules/progress.stet to write what's saved.
+claim never uses Storage.set except [game.save, game.record_if_solved, sound.toggle]
 
 const config = site.Config { base: "./" }
 

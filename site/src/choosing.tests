@@ -10,6 +10,8 @@ fn go_to(tab: BrowserTab, pond: Str) {
 
 fn title(tab: BrowserTab) -> Text { tab.texts(css(".panel h2")).join("") }
 
+fn saved(tab: BrowserTab) -> Text { tab.stored(:local, "frogs") else panic("nothing is saved") }
+
 test "a solved pond is ticked, and leads to the next" {
   set_time_limit(120s)
   tab = open_tab("/")
@@ -50,6 +52,25 @@ test "leaving in the middle of a show doesn't solve the other pond" {
   wait(8s)
   tab.click("Ponds")
   expect bellies(tab) == "? ? 3" and tab.count(css(".tick")) == 0
+}
+
+test "a show that ends in a stray frog or a missed total doesn't tick the pond" {
+  tab = open_tab("/?pond=3")
+  for (name, size) in [("Ada", 5), ("Bo", each(1, 3)), ("Dot", 3)] { set_size(tab, name, size) }
+  let_them_puff(tab)
+  tab.click("Ponds")
+  expect tab.count(css(".lesson")) == 12 and tab.count(css(".tick")) == 0
+}
+
+test "a wild pond is recorded as solved when its show ends, and no other pond is" {
+  set_time_limit(120s)
+  tab = open_tab("/?pond=gentle-0")
+  for (name, size) in [("Bo", 3), ("Cy", 5), ("Dot", 1), ("Eli", 1)] { set_size(tab, name, size) }
+  tab.click("Let them puff!")
+  wait(3s)
+  expect saved(tab).contains(`"solved":[]`)
+  wait(5s)
+  expect saved(tab).contains(`"solved":["gentle-0"]`)
 }
 
 test "the page opens at the pond that was played last" {

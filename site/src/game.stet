@@ -1,34 +1,26 @@
 // The pond that's open, and the player's work on it, which is saved at every change.
-import json { Json }
 import router
 import storage
 import extra/undo
 import ./rules/arrows { Arrow, circled }
 import ./rules/lessons { lessons }
-import ./rules/level { Level, seed_count }
+import ./rules/level { Level, LoadedLevel, seed_count }
+import ./rules/progress { Progress }
 import ./rules/wild { Difficulty }
 import ./rules/worksheet { SavedWork, Worksheet }
-
-// Levels are saved by their ids.
-data Progress {
-  work: Map<Text, SavedWork> = Map(),
-  solved: List<Text> = [],
-  last_played: Text = "",
-}
-
-Progress is Json
 
 var history = undo.History<SavedWork>.new()
 
 // Undoing after another tab has saved would erase its work.
-live store = storage.slot("frogs", Progress {}, on.outside_change: @history.clear())
+live store = storage.slot("frogs", Progress(), on.outside_change: @history.clear())
 
 // This is read once, so that playing in another tab doesn't change the pond in this one.
 var opening_id = copy @store.value.last_played
 
 pub live level: Level = Level.from_id(router.query("pond") else @opening_id) else :lesson(1)
-pub live puzzle = @level.puzzle()
-live work: SavedWork? = @store.value.work.get(@level.id())
+live loaded = LoadedLevel(@level)
+pub live puzzle = @loaded.puzzle
+live work: SavedWork? = @store.value.work_on(@level)
 
 pub live sheet = if @work is some(work) {
   Worksheet.restore(@puzzle, work)
@@ -74,18 +66,15 @@ task forget_history_in_a_new_pond {
 }
 
 fn save(latest: SavedWork) {
-  id = @level.id()
-  @store.change(progress => {
-    progress.work[id] = latest
-    progress.last_played = id
-  })
+  playing = copy @level
+  @store.change(progress => progress.save_work(playing, latest))
 }
 
-pub fn is_solved(which: Level) -> Bool { @store.value.solved.has(which.id()) }
+pub fn is_solved(which: Level) -> Bool { @store.value.is_solved(which) }
 
-pub fn mark_solved() {
-  id = @level.id()
-  @store.change(progress => if not progress.solved.has(id) { progress.solved.push(id) })
+pub fn record_if_solved() {
+  (playing, answer) = (copy @loaded, copy @sheet)
+  @store.change(progress => progress.record_if_solved(playing, answer))
 }
 
 pub fn open(chosen: Level) { router.push("?pond={chosen.id()}") }

@@ -47,7 +47,7 @@ pub action play() {
     if @judgment is :strayed(stray, _, _) and stray == frog { return }
   }
 
-  if @judgment == :solved { game.mark_solved() }
+  if @judgment == :solved { game.record_if_solved() }
 }
 
 pub fn stop() {

@@ -24,6 +24,14 @@ pub fn Level.from_id(id: Str) -> Level? {
   :wild(try Difficulty.from_name(first), try Seed.of(try seed.to_int()))
 }
 
+// No pond can get another's address, saved work or tick.
+pub proof fn ids_are_distinct(a: Level, b: Level) {
+  claim (a.id() == b.id()) == (a == b)
+  claim Level.from_id(a.id()) == a
+
+  prove Level.from_id(a.id()) == a and Level.from_id(b.id()) == b
+}
+
 pub fn Level.title(self) -> Text {
   match self {
     :lesson(number) => "{number}. {lessons[number - 1].title}"
@@ -44,4 +52,14 @@ pub fn Level.puzzle(self) -> Puzzle {
       read_sketch(lessons[number - 1].sketch) else panic("a lesson has no solution")
     :wild(difficulty, seed) => wild_puzzle(difficulty, seed)
   }
+}
+
+// A level together with its own puzzle, which is too slow to make each time that it's needed.
+pub type LoadedLevel { pub readonly level: Level, pub readonly puzzle: Puzzle }
+  claim @puzzle == @level.puzzle()
+
+pub fn LoadedLevel.new(level: Level) -> LoadedLevel {
+  claim result.level == level
+
+  LoadedLevel { level, puzzle: level.puzzle() }
 }

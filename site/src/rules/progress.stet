@@ -1,0 +1,55 @@
+// What the browser keeps: the work on each pond, and which ponds have been solved.
+import json { Json }
+import ./level { Level, LoadedLevel, ids_are_distinct }
+import ./verdict { judge }
+import ./worksheet { SavedWork, Worksheet }
+
+// Levels are saved by their ids. Only this file can write the fields, so its claims cover every way
+// for a pond to become solved.
+pub type Progress {
+  work: Map<Text, SavedWork> = Map(),
+  solved: List<Text> = [],
+  pub readonly last_played: Text = "",
+}
+
+pub Progress is Json
+
+pub fn Progress.new() -> Progress {
+  claim every level: Level {
+    not result.is_solved(level) and result.work_on(level) is none
+  }
+
+  Progress {}
+}
+
+pub fn Progress.is_solved(self, level: Level) -> Bool { @solved.has(level.id()) }
+
+pub fn Progress.work_on(self, level: Level) -> SavedWork? { @work.get(level.id()) }
+
+pub fn Progress.save_work(edit self, level: Level, latest: SavedWork) {
+  claim @solved == old @solved
+  claim every other: Level {
+    @work_on(other) == if other == level { latest } else { (old self).work_on(other) }
+  } by {
+    ids_are_distinct(level, other)
+  }
+
+  @work[level.id()] = latest
+  @last_played = level.id()
+}
+
+pub fn Progress.record_if_solved(edit self, loaded: LoadedLevel, sheet: Worksheet) {
+  // A pond becomes solved just when a worksheet for that very pond gets a verdict of solved.
+  claim every level: Level {
+    @is_solved(level)
+      == ((old self).is_solved(level)
+        or (level == loaded.level and sheet.puzzle == level.puzzle() and judge(sheet) == :solved))
+  } by {
+    ids_are_distinct(loaded.level, level)
+  }
+
+  claim identical(self, Progress { ..old self, solved: @solved })
+
+  is_won = sheet.puzzle == loaded.puzzle and judge(sheet) == :solved
+  if is_won and not @is_solved(loaded.level) { @solved.push(loaded.level.id()) }
+}

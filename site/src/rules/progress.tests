@@ -1,0 +1,28 @@
+fn winning_sheet(level: Level) -> Worksheet {
+  var sheet = Worksheet(level.puzzle())
+  for frog, size in level.puzzle().sizes { sheet.choose(frog, size) }
+  sheet.line_up(level.puzzle().order.frogs)
+  sheet
+}
+
+test "a win is recorded once, and only for the pond that was won" {
+  var progress = Progress()
+  progress.record_if_solved(LoadedLevel(:lesson(1)), Worksheet(Level.lesson(1).puzzle()))
+  progress.record_if_solved(LoadedLevel(:lesson(1)), winning_sheet(:lesson(2)))
+  expect progress == Progress()
+
+  for _ in 0..2 {
+    progress.record_if_solved(LoadedLevel(:lesson(2)), winning_sheet(:lesson(2)))
+  }
+
+  expect progress.solved == ["2"]
+}
+
+test "progress that's already in a browser is still read" {
+  text = `{"work":{"tricky-5":{"options":[[3]],"arrows":[],"order":[0]}},"solved":["2","tricky-5"],"last_played":"2"}`
+  progress = json.decode<Progress>(text)
+  expect progress.is_solved(:lesson(2)) and progress.is_solved(:wild(:tricky, 5))
+  expect not progress.is_solved(:lesson(5)) and not progress.is_solved(:wild(:gentle, 5))
+  expect progress.work_on(:wild(:tricky, 5)) == SavedWork { options: [[3]], arrows: [], order: [0] }
+  expect progress.last_played == "2"
+}
