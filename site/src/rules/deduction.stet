@@ -49,7 +49,6 @@ pub fn first_options(pond: Pond, clues: Clues, frog: Size) -> List<FrogSize> {
   if clues.given_size(frog) is some(size) { return [size] }
   var sizes = List<FrogSize>()
   for size in 1..=pond.room(frog) by 2 {
-    invariant is_ascending(sizes)
     invariant every other: FrogSize { sizes.has(other) == (other < size) }
 
     sizes.push(size)

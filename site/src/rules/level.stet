@@ -28,8 +28,6 @@ pub fn Level.from_id(id: Str) -> Level? {
 pub proof fn ids_are_distinct(a: Level, b: Level) {
   claim (a.id() == b.id()) == (a == b)
   claim Level.from_id(a.id()) == a
-
-  prove Level.from_id(a.id()) == a and Level.from_id(b.id()) == b
 }
 
 pub fn Level.title(self) -> Text {

@@ -1,6 +1,6 @@
 // What the browser keeps: the work on each pond, and which ponds have been solved.
 import json { Json }
-import ./level { Level, LoadedLevel, ids_are_distinct }
+import ./level { Level, LoadedLevel }
 import ./verdict { judge }
 import ./worksheet { SavedWork, Worksheet }
 
@@ -30,8 +30,6 @@ pub fn Progress.save_work(edit self, level: Level, latest: SavedWork) {
   claim @solved == old @solved
   claim every other: Level {
     @work_on(other) == if other == level { latest } else { (old self).work_on(other) }
-  } by {
-    ids_are_distinct(level, other)
   }
 
   @work[level.id()] = latest
@@ -44,8 +42,6 @@ pub fn Progress.record_if_solved(edit self, loaded: LoadedLevel, sheet: Workshee
     @is_solved(level)
       == ((old self).is_solved(level)
         or (level == loaded.level and sheet.puzzle == level.puzzle() and judge(sheet) == :solved))
-  } by {
-    ids_are_distinct(loaded.level, level)
   }
 
   claim identical(self, Progress { ..old self, solved: @solved })

@@ -81,9 +81,6 @@ fn lively_scene(edit rng: Rng, difficulty: Difficulty) -> Scene {
     var best = scene_of(cells, difficulty) else continue
     var best_score = liveliness(best)
     for _ in 0..nudges {
-      invariant cells.size == difficulty.most_rocks + difficulty.frogs
-      invariant best.pond.side == difficulty.side and best.pond.frog_count() == difficulty.frogs
-
       var moved = copy cells
       moved[rng.below(cells.size)] = random_cell(edit rng, difficulty.side)
       scene = scene_of(moved, difficulty) else continue
