@@ -4,10 +4,11 @@ A logic puzzle in HTML and SVG. Frogs sit in a pond, all hoping to look bigger t
 
 It's written in Stet, whose pages are experimental. This one has been tried only in Chromium.
 
-    stet run --watch    # serves the page, and prints its address (needs Node 22.15 or later)
-    stet test           # runs the tests
-    stet prove          # proves the claims
-    stet release        # writes the site to site/dist
+    stet run --watch           # serves the page, and prints its address (needs Node 22.15 or later)
+    stet test --scripts        # runs the tests, and surveys 15,000 wild ponds
+    slow/every_wild_pond.sh    # surveys all 300,000, in about five minutes
+    stet prove                 # proves the claims
+    stet release               # writes the site to site/dist
 
 ## How to play
 
@@ -24,23 +25,52 @@ The ox gives hints, each with its reason. There are twelve set ponds, a pond of 
 - Each pond's sizes have one solution, which can be found without guessing. Sizes that fit snugly, but that no order produces, aren't a solution.
 - An answer is a size for every frog and a line-up. Any line-up that produces the right sizes wins.
 - Arrows are notes, and aren't judged. A circle of them turns red at once, and one that the line-up goes against is dashed.
+- A given size never changes, and a frog always keeps at least one of its own choices.
+- What the ox says in a hint is true, and following the hints wins.
+- A pond is recorded as solved only after a verdict of solved on that pond.
+- A wild address always gives the same pond, since links, saved work and the pond of the day depend on it.
+- Each frog and each rock has a cell of its own, and a pond has at most 13 frogs, one for each name.
+- A wild pond has what this table says, and each of its frogs would be 3 to 9 wide if it went first. Rocks that the generator puts on one cell become one rock, so about one pond in seven has fewer than the most.
+
+| Difficulty | Cells each way | Frogs | Rocks | Totals | Given sizes |
+|-|-|-|-|-|-|
+| Gentle | 10 | 6 | 1 or 2 | 2 | 2 |
+| Tricky | 13 | 9 | 1 or 2 | 3 | 2 or 3 |
+| Fiendish | 15 | 13 | 1 to 3 | 4 | 2 to 4 |
 
 ## What's proved
 
-The claims are in site/src/rules, which has no vars or views. They cover calls that return, so none says that the code can't panic or that a search ends.
+The claims are in site/src/rules, which has no vars or views, apart from one in cast.stet and one in app.stet. They cover calls that return, so none says that the code can't panic or that a search ends.
 
+- **Ponds** (pond.stet, cast.stet). Every frog and rock is inside the banks on a cell of its own, and there's a name for every frog.
 - **Puffing** (puffing.stet). In any order, no frog ends up overlapping a bank, a rock or another frog. Each would overlap something if it grew once more, and what stopped it was already there in its turn.
 - **One solution** (puzzle.stet). For every puzzle that can be built, set or wild, some order produces sizes that meet the clues, and no order produces other sizes that do. Each pond is put through deduction as it's loaded, and the proof is that this check lets no other kind through.
 - **Totals** (water.stet). The open water in a line is the number of its cells that have no rock and no frog.
-- **The verdict** (verdict.stet). It's "solved" exactly when every frog is marked with its right size and the line-up produces those sizes. Reading the marks from the player's choices is only tested.
-- **Circles** (arrows.stet). Every arrow in a circle of any length is found, and none is found if some order obeys all the arrows. That arrows merely next to a circle are left out is only tested.
-- **Deduction** (deduction.stet), which the hints use, never rules out a size of a solution that the player's marks still allow.
+- **Marks** (worksheet.stet). On every pond, whatever is done or was saved, a given size stays as it is, and each frog keeps at least one size, and only sizes that it has room for. Choosing, crossing out or clearing a size changes no other frog.
+- **The verdict** (verdict.stet). It's "solved" exactly when every frog is marked with its right size alone, and the line-up produces those sizes. A frog is blamed only if it's the first to go wrong, and the totals only if one is missed.
+- **Solved ponds** (progress.stet, level.stet). A pond becomes solved exactly when the worksheet that's handed in is for that very pond and is judged solved. Saving work solves nothing and touches no other pond's work, and no two ponds have one id. Only progress.stet can change those records, and the compiler checks that nothing writes to storage but saving work, recording a win and the sound switch (app.stet). A list of solved ponds that's already in the browser is taken on trust.
+- **Circles** (arrows.stet). An arrow is flagged exactly when it's in a circle, of any length.
+- **The line-up** (arrows.stet, worksheet.stet). Once an arrow is drawn, or a flagged one is erased, the line-up obeys every arrow that isn't in a circle. One that already obeys all the arrows is left alone, and a frog is overtaken only while it waits for one that has an arrow to it.
+- **Deduction** (deduction.stet) never rules out a size of a solution that the player's marks still allow.
+- **Hints** (hints.stet, reasons.stet). Every hint is true, and so is its reason, given the sizes that the player has left. None crosses out a right size, or says that the sizes or the line-up are right when they aren't. Putting a hint into words is only tested.
+- **Wild ponds** (wild.stet) have the width, frogs and totals of their difficulty's row in that file. No more than a third of the sizes are given, and every frog has room to be 3 to 9 wide. The room and the givens hold because the generator checks each draft, and throws away those that fail.
+
+## What's checked as it runs
+
+Each of these panics if it fails. The tests below are the only evidence that none does.
+
+- A set pond's sketch can be solved by deduction.
+- While the line-up is put in step with the arrows, some frog can always go next.
+- When no size is wrong and deduction has no step left, every frog has its size, so there's a hint to give.
 
 ## What's only tested
 
-- That the set ponds pass the check, and that the generator finds wild ones that do.
-- That the line-up follows the arrows, that given sizes can't be changed, and that hints lead from any muddle to a win.
-- All of the page: what it draws and says, taps and drags, the keys, undo, saving, several tabs, and the fit on a phone.
+- **Every wild address.** survey/ loads each one, holds it to the table above, and follows the hints to a win, from a clean sheet and from one random muddle. It also compares all that a player is shown with survey/fingerprints.txt, which has a line for each thousand addresses. That's also the only evidence that the generator's search ends.
+  - The gate surveys 15,000, including the ponds of the day from 2025 to 2032. A change that altered only a few ponds could get past it, so run slow/every_wild_pond.sh after any change in site/src/rules. All 300,000 passed on 2027-01-09.
+  - The survey runs as native code. Page tests hold three addresses to the same ponds in JavaScript.
+- That the set ponds pass the check, and that hints lead from a random muddle to a win on them.
+- That saved work comes back as it was, and that tapping a frog goes round its choices.
+- All of the page: what it draws and says, taps and drags, the keys, undo, saving, several tabs, which pond is today's, handing in the worksheet when a show ends, and the fit on a phone.
 
 Puffing is also compared with a slow model that paints cells. The croaks are run by a test, but nobody has listened to them.
 
@@ -50,5 +80,3 @@ It uses the look, icons, dialog, tooltips, shortcuts, extra/undo, and extra/sort
 
 - widgets/toasts, since a warning about a circle has to stay until it's mended. The ox says it instead.
 - extra/zoomable, since a drag and a double tap already size the frogs, and the largest pond fits a phone.
-
-Changing rules/wild.stet or the deductions changes which pond a wild address leads to. The set ponds are drawn out in rules/lessons.stet, so they stay as they are.
