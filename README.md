@@ -40,7 +40,7 @@ The ox gives hints, each with its reason. There are twelve set ponds, a pond of 
 
 ## What's proved
 
-The claims are in site/src/rules, which has no vars or views, apart from one in cast.stet and one in app.stet. They cover calls that return, so none says that the code can't panic or that a search ends.
+The claims are in site/src/rules, which has no vars or views, apart from one in cast.stet and one in app.stet. They cover calls that return, so none says that the code can't panic or that a search ends. They take a few short definitions as given, such as the distance between two cells and a frog's turn in the line-up, and those are only tested.
 
 - **Ponds** (pond.stet, cast.stet). Every frog and rock is inside the banks on a cell of its own, and there's a name for every frog.
 - **Puffing** (puffing.stet). In any order, no frog ends up overlapping a bank, a rock or another frog. Each would overlap something if it grew once more, and what stopped it was already there in its turn.

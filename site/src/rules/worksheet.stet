@@ -118,7 +118,7 @@ pub spec fn Worksheet.differs_only_at(self, frog: Size, earlier: Worksheet) -> B
 pub fn Worksheet.draw_arrow(edit self, arrow: Arrow) {
   claim @puzzle == old @puzzle and @options == old @options
   claim if arrow.joins_two_of(@options.size) {
-    @follows_its_arrows() and every other: Arrow {
+    @has_followed_its_arrows(old @order) and every other: Arrow {
       @arrows.has(other) == (other == arrow or (old @arrows).has(other))
     }
   } else {
@@ -133,7 +133,11 @@ pub fn Worksheet.draw_arrow(edit self, arrow: Arrow) {
 pub fn Worksheet.erase_arrow(edit self, arrow: Arrow) {
   claim @puzzle == old @puzzle and @options == old @options
   claim @arrows == (old @arrows).filter(other => other != arrow)
-  claim if circled(old @arrows).has(arrow) { @follows_its_arrows() } else { @order == old @order }
+  claim if circled(old @arrows).has(arrow) {
+    @has_followed_its_arrows(old @order)
+  } else {
+    @order == old @order
+  }
 
   was_in_circle = circled(@arrows).has(arrow)
   @arrows.retain(other => other != arrow)
@@ -142,8 +146,9 @@ pub fn Worksheet.erase_arrow(edit self, arrow: Arrow) {
   if was_in_circle { @line_up(follow_arrows(@order, @arrows).frogs) }
 }
 
-pub spec fn Worksheet.follows_its_arrows(self) -> Bool {
-  every arrow in @arrows { arrow.is_obeyed(@order) or circled(@arrows).has(arrow) }
+pub spec fn Worksheet.has_followed_its_arrows(self, earlier: Order) -> Bool {
+  @order == follow_arrows(earlier, @arrows)
+    and every arrow in @arrows { arrow.is_obeyed(@order) or circled(@arrows).has(arrow) }
 }
 
 // Does nothing unless each frog is there once.
