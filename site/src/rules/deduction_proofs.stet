@@ -21,6 +21,7 @@ proof fn is_never_circular(pond: Pond, clues: Clues, options: Options, frog: Siz
   claim not is_circular(pond, options, frog, answer.sizes[frog])
 
   Answer { sizes, order } = answer
+  prove order.frogs.has(frog)  // Every frog has a turn.
   turn = order.frogs.find(frog) else return
   prove was_stopped(pond, order, sizes, turn)
   earlier = order.frogs[..turn].find_where(
@@ -62,17 +63,11 @@ proof fn touches_its_only_stopper(
     and answer.sizes[frog] + answer.sizes[stopper] == pond.shared_room(frog, stopper)
 
   Answer { sizes, order } = answer
+  prove order.frogs.has(frog)  // Every frog has a turn.
   turn = order.frogs.find(frog) else return
   prove was_stopped(pond, order, sizes, turn)
-
-  // The frog had room to spare, so one that went before it is touching it.
-  prove order.frogs[turn] == frog and sizes[frog] < pond.room(frog)
-  prove any at in 0..turn {
-    sizes[frog] + sizes[order.frogs[at]] == pond.shared_room(frog, order.frogs[at])
-  }
-
-  earlier = range_list(0, turn).first_where(
-    at => sizes[frog] + sizes[order.frogs[at]] == pond.shared_room(frog, order.frogs[at])
+  earlier = order.frogs[..turn].find_where(
+    other => sizes[frog] + sizes[other] == pond.shared_room(frog, other)
   ) else return
   touching_frog_is_a_stopper(pond, options, sizes, frog, order.frogs[earlier])
   prove order.frogs[earlier] == stopper
