@@ -53,6 +53,16 @@ test "an arrow that's half drawn is dropped by a second tap or a change of tool"
   expect tab.texts(css(".arrow-list li")) == ["Dot → Cy"]
 }
 
+test "an unsteady tap on a puffed frog's side ends an arrow there" {
+  tab = open_tab("/")
+  tab.click("Arrows")
+  tab.click(frog("Ada"))
+  tab.finger_down(css("#pond"), 300.0, 140.0)
+  tab.finger_move(css("#pond"), 308.0, 140.0)
+  tab.finger_up()
+  expect tab.texts(css(".arrow-list li")) == ["Ada → Bo"]
+}
+
 test "the line-up can be dragged, even against an arrow" {
   tab = open_tab("/")
   draw_arrow(tab, "Ada", "Bo")

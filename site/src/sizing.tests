@@ -108,6 +108,17 @@ test "an unsteady tap is still one tap" {
   }
 }
 
+test "an unsteady tap on a puffed frog's side selects it, and doesn't shrink it" {
+  tab = open_tab("/")
+  set_size(tab, "Cy", 5)
+  tab.press("escape")
+  point_at_cell(tab, 7, 5)
+  tab.pointer_down()
+  tab.point_at(css("#pond"), 228.0, 300.0)
+  tab.pointer_up()
+  expect bellies(tab) == "? 3 5 3" and tab.texts(css(".picker strong")) == ["Cy"]
+}
+
 test "a selected frog's larger sizes are outlined, and only given sizes look given" {
   tab = open_tab("/?pond=2")
   set_size(tab, "Bo", 3)
