@@ -3,7 +3,7 @@ import browser
 import page
 import extra/sortable/dragging
 import ./game
-import ./layout { Point, drawing_width, size_reaching }
+import ./layout { Point, cell_width, drawing_width, size_reaching }
 import ./rules/arrows { Arrow }
 import ./rules/level { Level }
 import ./rules/worksheet { Worksheet }
@@ -17,6 +17,7 @@ pub type Tool = sizes | arrows
 pub var tool = Tool.sizes
 var last_grip: Grip? = none
 var lifted_frog: Size = 0
+var pressed_at = dragging.Point { x: 0.0, y: 0.0 }
 
 live grip: Grip? = if @last_grip?.level == game.level { @last_grip } else { none }
 
@@ -74,7 +75,11 @@ fn finish_arrow(from: Size, end: Size?) {
   if end is some(to) { game.change(sheet => sheet.draw_arrow(Arrow { from, to })) }
 }
 
-pub fn press(frog: Size, event: PointerEvent) { @drag.begin(frog, event.handle, on_handle: true) }
+pub fn press(frog: Size, event: PointerEvent) {
+  if @drag.begin(frog, event.handle, on_handle: true) {
+    @pressed_at = dragging.Point { x: event.client_x, y: event.client_y }
+  }
+}
 
 pub fn is_pressing() -> Bool { @drag.is_pressed }
 
@@ -86,16 +91,16 @@ fn lift(frog: Size) {
 
 fn follow() {
   box = page.rect("#pond") else return
-  pond = game.puzzle.pond
-  scale = F64(drawing_width(pond.side)) / box.width
+  scale = F64(drawing_width(game.puzzle.pond.side)) / box.width
   point = Point { x: (@drag.pointer.x - box.x) * scale, y: (@drag.pointer.y - box.y) * scale }
-  if @grip?.pulled_to is not none or size_reaching(pond.seats[@lifted_frog], point) > 1 {
+  travel = (@drag.pointer.x - @pressed_at.x).hypot(@drag.pointer.y - @pressed_at.y) * scale
+  if @grip?.pulled_to is not none or travel >= F64(cell_width / 2) {
     @last_grip = Grip { level: game.level, frog: @lifted_frog, pulled_to: point }
   }
 }
 
 fn drop() {
-  // A press that never left the frog's seat was just an unsteady tap.
+  // A press that never moved half a cell was just an unsteady tap.
   point = @grip?.pulled_to else return tap(@lifted_frog)
   if @tool == :arrows { return finish_arrow(@lifted_frog, frog_at(point)) }
   dropped = copy @preview

@@ -1,23 +1,18 @@
 // Telling a tap from a drag, wherever on a frog the press lands.
-import test_tabs { BrowserTab, css, open_tab, role }
+import random
+import test_tabs { BrowserTab, css, open_tab }
 import ./playing { bellies, frog }
 
 with test_tabs
 
-// These are in the drawing's units, of which a cell has 40. A frog's rounded corners are left out.
-type Percent = Int where -80 <= it <= 80
-type Slip = Int where -14 <= it <= 14
-
-// Cy sits at this point of the first pond.
+// Cy sits at this point of the first pond, in the drawing's units, of which a cell has 40.
 const seat_x = 180
 const seat_y = 300
 
-fn pond_with_cy(size: Int, browser: Str) -> BrowserTab {
-  tab = open_tab("/?pond=1", browser: browser)
-  tab.press_in(frog("Cy"), "enter")
-  tab.press("{size}")
-  tab.press("escape")
-  tab
+// Leaves nothing selected.
+fn start_over_with_cy(tab: BrowserTab, size: Int) {
+  tab.click("Start over")
+  for key in ["s", "enter", "{size}", "escape"] { tab.press_in(frog("Cy"), key) }
 }
 
 fn press_and_move(tab: BrowserTab, x: Int, y: Int, right: Int, down: Int) {
@@ -31,25 +26,35 @@ fn all_that_a_tap_affects(tab: BrowserTab) -> List<Text> {
   [bellies(tab)] + tab.texts(css(".frog[aria-pressed=true] .tag, .arrow-list li"))
 }
 
-test "a tap that slips less than half a cell does what a steady one does" (
-  across: Percent,
-  along: Percent,
-  right: Slip,
-  down: Slip,
-) {
+test "a tap that slips less than half a cell does what a steady one does" {
   set_time_limit(120s)
-  size = each(1, 5)
-  (steady, unsteady) = (pond_with_cy(size, "steady"), pond_with_cy(size, "unsteady"))
-  (x, y) = (seat_x + 20 * size * across / 100, seat_y + 20 * size * along / 100)
+  size = each(1, 3, 5)
+  (steady, unsteady) = (open_tab("/", browser: "steady"), open_tab("/", browser: "unsteady"))
+  var rng = random.new(size)
+  for _ in 0..4 {
+    // This keeps off the frog's rounded corners.
+    reach = 16 * size
+    (x, y) = (seat_x + rng.between(-reach, reach), seat_y + rng.between(-reach, reach))
+    (right, down) = (rng.between(-14, 14), rng.between(-14, 14))
 
-  // The taps select Cy, give it its next size, start an arrow, and end one from Ada.
-  for keys_first in [List<Text>(), [], ["a"], ["escape", "enter"]] {
-    for tab in [steady, unsteady] {
-      for key in keys_first { tab.press_in(frog("Ada"), key) }
+    // The taps start an arrow, end one from Ada, select Cy, and give it its next size.
+    for tab in [steady, unsteady] { start_over_with_cy(tab, size) }
+    for keys_first in [["a"], ["escape", "enter"], ["s"], List<Text>()] {
+      for tab in [steady, unsteady] {
+        for key in keys_first { tab.press_in(frog("Ada"), key) }
+      }
+
+      press_and_move(steady, x, y, 0, 0)
+      press_and_move(unsteady, x, y, right, down)
+      expect all_that_a_tap_affects(unsteady) == all_that_a_tap_affects(steady)
     }
-
-    press_and_move(steady, x, y, 0, 0)
-    press_and_move(unsteady, x, y, right, down)
-    expect all_that_a_tap_affects(unsteady) == all_that_a_tap_affects(steady)
   }
+}
+
+test "a drag of one cell from a frog's side makes it larger or smaller" {
+  tab = open_tab("/")
+  start_over_with_cy(tab, 3)
+  (right, belly) = each((40, "5"), (-40, "1"))
+  press_and_move(tab, seat_x + 40, seat_y, right, 0)
+  expect bellies(tab) == "? 3 {belly} 3"
 }
