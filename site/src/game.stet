@@ -9,10 +9,7 @@ import ./rules/progress { Progress }
 import ./rules/wild { Difficulty }
 import ./rules/worksheet { SavedWork, Worksheet }
 
-var history = undo.History<SavedWork>.new()
-
-// Undoing after another tab has saved would erase its work.
-live store = storage.slot("frogs", Progress(), on.outside_change: @history.clear())
+live store = storage.slot("frogs", Progress())
 
 // This is read once, so that playing in another tab doesn't change the pond in this one.
 var opening_id = copy @store.value.last_played
@@ -38,25 +35,32 @@ pub fn standing_of(arrow: Arrow) -> Standing {
   if arrow.is_obeyed(@sheet.order) { :followed } else { :ignored }
 }
 
+var history = undo.History<SavedWork>.new()
+var last_saved: SavedWork? = none
+
+// Undoing after another tab has changed this pond would erase its work.
+live is_history_current = @work == @last_saved
+
 pub fn change(make_change: fn(edit Worksheet)) {
   var changed = copy @sheet
   make_change(edit changed)
   if changed == @sheet { return }
+  if not @is_history_current { @history.clear() }
   @history.record(@sheet.saved())
   save(changed.saved())
 }
 
-pub live can_undo = @history.can_undo()
-pub live can_redo = @history.can_redo()
+pub live can_undo = @is_history_current and @history.can_undo()
+pub live can_redo = @is_history_current and @history.can_redo()
 
 pub fn undo_change() {
   var latest = @sheet.saved()
-  if @history.undo(edit latest) { save(latest) }
+  if @can_undo and @history.undo(edit latest) { save(latest) }
 }
 
 pub fn redo_change() {
   var latest = @sheet.saved()
-  if @history.redo(edit latest) { save(latest) }
+  if @can_redo and @history.redo(edit latest) { save(latest) }
 }
 
 task forget_history_in_a_new_pond {
@@ -68,6 +72,7 @@ task forget_history_in_a_new_pond {
 fn save(latest: SavedWork) {
   playing = copy @level
   @store.change(progress => progress.save_work(playing, latest))
+  @last_saved = latest
 }
 
 pub fn is_solved(which: Level) -> Bool { @store.value.is_solved(which) }
