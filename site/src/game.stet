@@ -70,8 +70,8 @@ task forget_history_in_a_new_pond {
 }
 
 fn save(latest: SavedWork) {
-  playing = copy @level
-  @store.change(progress => progress.save_work(playing, latest))
+  (playing, shown) = (copy @level, copy @work)
+  @store.change(progress => progress.save_work(playing, shown, latest))
   @last_saved = latest
 }
 

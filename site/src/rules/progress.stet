@@ -26,10 +26,15 @@ pub fn Progress.is_solved(self, level: Level) -> Bool { @solved.has(level.id()) 
 
 pub fn Progress.work_on(self, level: Level) -> SavedWork? { @work.get(level.id()) }
 
-pub fn Progress.save_work(edit self, level: Level, latest: SavedWork) {
+// `shown` is the work that the player was looking at, which another tab may have changed since.
+pub fn Progress.save_work(edit self, level: Level, shown: SavedWork?, latest: SavedWork) {
   claim @solved == old @solved
+  claim if (old self).work_on(level) == shown { @work_on(level) == latest }
+
+  // No work is ever lost but what the player was looking at.
   claim every other: Level {
-    @work_on(other) == if other == level { latest } else { (old self).work_on(other) }
+    @work_on(other) == (old self).work_on(other)
+      or (other == level and (old self).work_on(other) == shown)
   }
 
   @work[level.id()] = latest
