@@ -95,6 +95,12 @@ test "the game can be played when nothing can be saved" {
   set_size(tab, "Ada", 3)
   set_size(tab, "Cy", 5)
   expect bellies(tab) == "3 3 5 3"
+
+  // Once there's room again, the next move saves those too.
+  tab.set_storage_full(false)
+  tab.click("Size 1")
+  tab.reload()
+  expect bellies(tab) == "3 3 1 3"
 }
 
 test "an unsteady tap is still one tap" {

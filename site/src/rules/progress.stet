@@ -37,7 +37,7 @@ pub fn Progress.save_work(edit self, level: Level, shown: SavedWork?, latest: Sa
       or (other == level and (old self).work_on(other) == shown)
   }
 
-  @work[level.id()] = latest
+  if @work_on(level) == shown { @work[level.id()] = latest }
   @last_played = level.id()
 }
 
