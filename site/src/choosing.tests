@@ -80,6 +80,19 @@ test "the page opens at the pond that was played last" {
   expect title(tab) == "3. Open Water"
 }
 
+test "a wild pond that was resumed can be shared, and Back still leads to it" {
+  set_time_limit(120s)
+  tab = open_tab("/?pond=gentle-0")
+  set_size(tab, "Bo", 3)
+  tab.visit("/")
+  expect title(open_tab(tab.address(), browser: "friend")) == "Gentle pond 0"
+  go_to(tab, "2. The Squeeze")
+  set_size(tab, "Bo", 5)
+  tab.reload()
+  tab.back()
+  expect title(tab) == "Gentle pond 0" and bellies(tab) == "3 3 ? ? ? 3"
+}
+
 test "a wild pond is new each time, and its address gives a friend the same one" {
   tab = open_tab("/")
   go_to(tab, "Gentle: 6 frogs")
