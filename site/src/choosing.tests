@@ -1,5 +1,5 @@
 import test_tabs { BrowserTab, css, open_blank_tab, open_tab, role, wait }
-import ./playing { bellies, draw_arrow, let_them_puff, remark, set_size, size_first_pond }
+import ./playing { bellies, draw_arrow, frog, let_them_puff, remark, set_size, size_first_pond }
 
 with test_tabs
 
@@ -120,4 +120,31 @@ test "in Honolulu it's still yesterday's pond" {
   tab.visit("/")
   go_to(tab, "Today's pond")
   expect title(tab) == "Tricky pond 20877"
+}
+
+type Way = come_back | choose_wild | follow_link | other_tab_plays
+
+test "however a pond was reached, its address gives the same one to a friend and after a reload" {
+  set_time_limit(120s)
+  (tab, other) = (open_tab("/"), open_tab("/?pond=3"))
+  friend = open_blank_tab(browser: "friend")
+  for turn in 0..2 {
+    match each(Way.all) {
+      :come_back => tab.visit("/")
+      :choose_wild => {
+        tab.press_in("Ponds", "enter")
+        tab.press_in("Gentle: 6 frogs", "enter")
+      }
+      :follow_link => tab.visit("/?from=mail&pond=4")
+      :other_tab_plays => for key in ["escape", "enter", "{1 + 2 * turn}"] {
+        other.press_in(frog("Ada"), key)
+      }
+    }
+
+    shown = title(tab)
+    friend.visit(tab.address())
+    expect title(friend) == shown
+    tab.reload()
+    expect title(tab) == shown
+  }
 }
