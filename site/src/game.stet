@@ -11,10 +11,16 @@ import ./rules/worksheet { SavedWork, Worksheet }
 
 live store = storage.slot("frogs", Progress())
 
-// This is read once, so that playing in another tab doesn't change the pond in this one.
-var opening_id = copy @store.value.last_played
+pub live level: Level =
+  Level.from_id(router.query("pond") else @store.value.last_played) else :lesson(1)
 
-pub live level: Level = Level.from_id(router.query("pond") else @opening_id) else :lesson(1)
+// A bare address means whichever pond was played last, so it can't be shared or come back to.
+task put_the_pond_in_the_address {
+  run while router.query("pond") is none
+
+  router.replace("?pond={@level.id()}")
+}
+
 live loaded = LoadedLevel(@level)
 pub live puzzle = @loaded.puzzle
 live work: SavedWork? = @store.value.work_on(@level)
