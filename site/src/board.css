@@ -17,13 +17,15 @@
 .frog { cursor: pointer; outline: none }
 .frog:hover { --outline-width: 2.5 }
 .frog[aria-pressed="true"] { --outline: var(--gold); --outline-width: 4 }
+.frog.strayed { --outline: var(--alarm); --outline-width: 5 }
+
+/* This comes after a frog's other outlines, so that none of them hides the keyboard's place. */
 .frog:focus-visible { --outline: white; --outline-width: 5 }
 
 .outlines { pointer-events: none }
 .hinted { fill: var(--gold); fill-opacity: 0.25; stroke: var(--gold); stroke-width: 3 }
 .ring { fill: none; stroke: var(--gold); stroke-width: 2; stroke-dasharray: 5 5 }
 .overlap { fill: var(--alarm); fill-opacity: 0.55; stroke: var(--alarm); stroke-width: 2 }
-.frog.strayed { --outline: var(--alarm); --outline-width: 5 }
 .marked { fill: none; stroke: var(--alarm); stroke-width: 3; stroke-dasharray: 7 5 }
 .won .figure { animation: cheer 0.7s calc(var(--turn) * 0.08s) 2 }
 
