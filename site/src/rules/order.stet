@@ -20,3 +20,7 @@ pub fn Order.of(frogs: [Size]) -> Order? {
 
 // Turns count from 0. A frog that isn't in this order comes after all that are.
 pub fn Order.turn_of(self, frog: Size) -> Size { @frogs.find(frog) else @frogs.size }
+
+pub proof fn turns_are_places_in_the_line_up(order: Order) {
+  claim every turn, frog in order.frogs { order.turn_of(frog) == turn }
+}

@@ -19,6 +19,14 @@ pub data Square { center: Cell, size: FrogSize }
 
 pub fn Square.covers(self, cell: Cell) -> Bool { 2 * @center.distance_to(cell) < @size }
 
+// A square reaches equally far each way from its center, and is `size` cells across.
+pub proof fn covering_is_being_within_the_sides(square: Square, cell: Cell) {
+  spec top = square.center.row - square.size / 2
+  spec left = square.center.column - square.size / 2
+  claim square.covers(cell)
+    == (top <= cell.row < top + square.size and left <= cell.column < left + square.size)
+}
+
 pub fn Square.overlaps(self, other: Square) -> Bool {
   2 * @center.distance_to(other.center) < @size + other.size
 }

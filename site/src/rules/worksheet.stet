@@ -83,6 +83,11 @@ pub fn Worksheet.reopen(edit self, frog: Size) {
 // Goes up through the frog's sizes, and then back to having none.
 pub fn Worksheet.choose_next(edit self, frog: Size) {
   claim @differs_only_at(frog, old self)
+  claim @options[frog] == match (old self).size_of(frog) {
+    none => [old @options[frog][0]]
+    some(size) if any larger in @choices(frog) { larger > size } => [size + 2]
+    some(_) => @choices(frog)
+  }
 
   match @size_of(frog) {
     none => @choose(frog, @options[frog][0])
