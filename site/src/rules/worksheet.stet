@@ -182,6 +182,21 @@ pub fn Worksheet.saved(self) -> SavedWork {
 pub fn Worksheet.restore(puzzle: Puzzle, work: SavedWork) -> Worksheet {
   claim result.puzzle == puzzle
 
+  // It leaves out nothing else, and adds nothing.
+  claim every frog in 0..min(work.options.size, result.options.size) {
+    result.has_marks_of(work, frog)
+  }
+
+  claim every arrow: Arrow {
+    result.arrows.has(arrow) == (work.arrows.has(arrow) and arrow.joins_two_of(result.options.size))
+  }
+
+  claim every order: Order {
+    if order.frogs == work.order and order.frogs.size == result.options.size {
+      result.order == order
+    }
+  }
+
   var sheet = Worksheet(puzzle)
   for frog in 0..min(work.options.size, sheet.options.size) {
     left = sheet.choices(frog).filter(size => work.options[frog].has(size))
@@ -191,4 +206,25 @@ pub fn Worksheet.restore(puzzle: Puzzle, work: SavedWork) -> Worksheet {
   for arrow in work.arrows { sheet.draw_arrow(arrow) }
   sheet.line_up(work.order)
   sheet
+}
+
+// If any saved size is among the frog's choices, it has just those that are.
+spec fn Worksheet.has_marks_of(self, work: SavedWork, frog: Size) -> Bool {
+  (every size: FrogSize {
+    not (work.options[frog].has(size) and @puzzle.offers(frog, size))
+  })
+    or every size: FrogSize {
+      @options[frog].has(size) == (work.options[frog].has(size) and @puzzle.offers(frog, size))
+    }
+}
+
+// Every move is saved and then restored, so the page shows no more of it than this keeps.
+pub proof fn saved_work_comes_back(sheet: Worksheet) {
+  claim if Worksheet.restore(sheet.puzzle, sheet.saved()) returns restored {
+    restored.order == sheet.order
+      and (every arrow: Arrow { restored.arrows.has(arrow) == sheet.arrows.has(arrow) })
+      and every frog, sizes in sheet.options {
+        every size: FrogSize { restored.options[frog].has(size) == sizes.has(size) }
+      }
+  }
 }
