@@ -10,6 +10,15 @@ It's written in Stet, whose pages are experimental. This one has been tried only
     stet prove                 # proves the claims
     stet release               # writes the site to site/dist
 
+## Open questions
+
+The spec doesn't settle these.
+
+- **Should trying a size keep a frog's crossings-out?** Today, choosing a size replaces them. Clearing it brings every size back, and tapping goes on through sizes that were crossed out. Only Undo restores them. Keeping them would mean saving the choice and the crossings apart.
+- **Should Start over ask first?** Today it doesn't, and Undo lasts only until the page is reloaded or another pond is opened.
+- **Should unfinished wild ponds be listed?** Today their work is kept, but only the one played last can be reached without its address or the browser's history.
+- **Should an address that names no pond say so?** Today it quietly opens First Puff.
+
 ## How to play
 
 1. **Size the frogs.** Drag outward from one, or tap it and then choose or cross out sizes. A dark belly shows a size that's given. A sign on the bank counts the open cells in its row or column.
@@ -28,6 +37,9 @@ The ox gives hints, each with its reason. There are twelve set ponds, a pond of 
 - A given size never changes, and a frog always keeps at least one of its own choices.
 - What the ox says in a hint is true, and following the hints wins.
 - A pond is recorded as solved only after a verdict of solved on that pond.
+- A press is a tap until it has moved half a cell, wherever on a frog it lands.
+- A tab never erases work that it hasn't shown. If it missed another tab's save on the same pond, its next move is dropped, and it shows the newest work instead. Undo and Redo work while the pond is as this tab left it.
+- The bare address opens the pond that was played last, and turns into that pond's own address.
 - A wild address always gives the same pond, since links, saved work and the pond of the day depend on it.
 - Each frog and each rock has a cell of its own, and a pond has at most 13 frogs, one for each name.
 - A wild pond has what this table says, and each of its frogs would be 3 to 9 wide if it went first. Rocks that the generator puts on one cell become one rock, so about one pond in seven has fewer than the most.
@@ -40,15 +52,16 @@ The ox gives hints, each with its reason. There are twelve set ponds, a pond of 
 
 ## What's proved
 
-The claims are in site/src/rules, which has no vars or views, apart from one in cast.stet and one in app.stet. They cover calls that return, so none says that the code can't panic or that a search ends. They take a few short definitions as given, such as the distance between two cells and a frog's turn in the line-up, and those are only tested.
+The claims are in site/src/rules, which has no vars or views, apart from one in cast.stet and one in app.stet. They cover calls that return, so none says that the code can't panic or that a search ends. They take a few short definitions as given, such as which cells make up a row or a column, and those are only tested.
 
 - **Ponds** (pond.stet, cast.stet). Every frog and rock is inside the banks on a cell of its own, and there's a name for every frog.
 - **Puffing** (puffing.stet). In any order, no frog ends up overlapping a bank, a rock or another frog. Each would overlap something if it grew once more, and what stopped it was already there in its turn.
 - **One solution** (puzzle.stet). For every puzzle that can be built, set or wild, some order produces sizes that meet the clues, and no order produces other sizes that do. Each pond is put through deduction as it's loaded, and the proof is that this check lets no other kind through.
 - **Totals** (water.stet). The open water in a line is the number of its cells that have no rock and no frog.
-- **Marks** (worksheet.stet). On every pond, whatever is done or was saved, a given size stays as it is, and each frog keeps at least one size, and only sizes that it has room for. Choosing, crossing out or clearing a size changes no other frog.
+- **Marks** (worksheet.stet). On every pond, whatever is done or was saved, a given size stays as it is, and each frog keeps at least one size, and only sizes that it has room for. Choosing, crossing out or clearing a size changes no other frog, and taps take a frog up through its sizes and then clear it.
+- **Saved work** (worksheet.stet, progress.stet) comes back with the same sizes left, the same arrows and the same line-up. A save replaces a pond's work exactly when that's still the work that the caller says was shown. Passing the right work, and the trip through JSON, are only tested.
 - **The verdict** (verdict.stet). It's "solved" exactly when every frog is marked with its right size alone, and the line-up produces those sizes. A frog is blamed only if it's the first to go wrong, and the totals only if one is missed.
-- **Solved ponds** (progress.stet, level.stet). A pond becomes solved exactly when the worksheet that's handed in is for that very pond and is judged solved. Saving work solves nothing and touches no other pond's work, and no two ponds have one id. Only progress.stet can change those records, and the compiler checks that nothing writes to storage but saving work, recording a win and the sound switch (app.stet). A list of solved ponds that's already in the browser is taken on trust.
+- **Solved ponds** (progress.stet, level.stet). A pond becomes solved exactly when the worksheet that's handed in is for that very pond and is judged solved. Saving work solves nothing and touches no other pond's work, and no two ponds have one id. The compiler checks that nothing writes to storage but saving work, recording a win and the sound switch (app.stet). That the first two go by these rules, and don't replace the whole record, is only tested. A list of solved ponds that's already in the browser is taken on trust.
 - **Circles** (arrows.stet). An arrow is flagged exactly when it's in a circle, of any length.
 - **The line-up** (arrows.stet, worksheet.stet). Once an arrow is drawn, or a flagged one is erased, the line-up obeys every arrow that isn't in a circle. One that already obeys all the arrows is left alone, and a frog is overtaken only while it waits for one that has an arrow to it.
 - **Deduction** (deduction.stet) never rules out a size of a solution that the player's marks still allow.
@@ -69,10 +82,9 @@ Each of these panics if it fails. The tests below are the only evidence that non
   - The gate surveys 15,000, including the ponds of the day from 2025 to 2032. A change that altered only a few ponds could get past it, so run slow/every_wild_pond.sh after any change in site/src/rules. All 300,000 passed on 2027-01-09.
   - The survey runs as native code. Page tests hold three addresses to the same ponds in JavaScript.
 - That the set ponds pass the check, and that hints lead from a random muddle to a win on them.
-- That saved work comes back as it was, and that tapping a frog goes round its choices.
-- All of the page: what it draws and says, taps and drags, the keys, undo, saving, several tabs, which pond is today's, handing in the worksheet when a show ends, and the fit on a phone.
+- All of the page: what it draws and says, taps and drags, the keys, undo, saving, several tabs, the address, which pond is today's, handing in the worksheet when a show ends, and the fit on a phone.
 
-Puffing is also compared with a slow model that paints cells. The croaks are run by a test, but nobody has listened to them.
+Puffing is also compared with a slow model that paints cells. The croaks are run by a test, but nobody has listened to them. Colors, including the keyboard's focus ring, are only checked by eye.
 
 ## Stet's parts
 

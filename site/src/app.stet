@@ -11,7 +11,7 @@ import ./puff_button { PuffButton }
 import ./sound
 import ./toolbar { Toolbar }
 
-// Nothing goes around rules/progress.stet to write what's saved.
+// Only these three write to storage. What they write is left to the page's tests.
 claim never uses Storage.set except [game.save, game.record_if_solved, sound.toggle]
 
 const config = site.Config { base: "./" }
