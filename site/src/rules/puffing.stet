@@ -8,6 +8,11 @@ fn swell(pond: Pond, sizes: [FrogSize], frog: Size) -> FrogSize {
   proved require pond.holds(sizes) and frog < sizes.size
   claim every size: FrogSize { pond.fits(sizes, frog, size) == (size <= result) }
 
+  // Only a frog that has puffed can hold it short of its room.
+  claim result == pond.room(frog) or any other, other_size in sizes {
+    other != frog and other_size > 1 and result + other_size == pond.shared_room(frog, other)
+  }
+
   var largest = pond.room(frog)
   for other, other_size in sizes {
     if other != frog {
@@ -36,6 +41,7 @@ pub fn puff(pond: Pond, order: Order) -> List<FrogSize> {
     invariant every earlier in 0..turn { was_stopped(pond, order, sizes, earlier) }
 
     sizes[frog] = swell(pond, sizes, frog)
+    prove was_stopped(pond, order, sizes, turn)
   }
 
   sizes
