@@ -80,7 +80,7 @@ Each of these panics if it fails. The tests below are the only evidence that non
 
 - **Every wild address.** survey/ loads each one, holds it to the table above, and follows the hints to a win, from a clean sheet and from one random muddle. It also compares all that a player is shown with survey/fingerprints.txt, which has a line for each thousand addresses. That's also the only evidence that the generator's search ends.
   - The gate surveys 15,000, including the ponds of the day from 2025 to 2032. A change that altered only a few ponds could get past it, so run slow/every_wild_pond.sh after any change in site/src/rules. All 300,000 passed on 2027-01-09.
-  - The survey runs as native code. Page tests hold three addresses to the same ponds in JavaScript.
+  - The survey runs as native code, and the gate holds just three addresses to the same ponds in JavaScript. All 300,000 fingerprints matched under `stet test --js` on 2027-01-09, in a one-off run of 40 minutes.
 - That the set ponds pass the check, and that hints lead from a random muddle to a win on them.
 - All of the page: what it draws and says, taps and drags, the keys, undo, saving, several tabs, the address, which pond is today's, handing in the worksheet when a show ends, and the fit on a phone.
 
