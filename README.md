@@ -10,15 +10,6 @@ It's written in Stet, whose pages are experimental. This one has been tried only
     stet prove                 # proves the claims
     stet release               # writes the site to site/dist
 
-## Open questions
-
-The spec doesn't settle these.
-
-- **Should trying a size keep a frog's crossings-out?** Today, choosing a size replaces them. Clearing it brings every size back, and tapping goes on through sizes that were crossed out. Only Undo restores them. Keeping them would mean saving the choice and the crossings apart.
-- **Should Start over ask first?** Today it doesn't, and Undo lasts only until the page is reloaded or another pond is opened.
-- **Should unfinished wild ponds be listed?** Today their work is kept, but only the one played last can be reached without its address or the browser's history.
-- **Should an address that names no pond say so?** Today it quietly opens First Puff.
-
 ## How to play
 
 1. **Size the frogs.** Drag outward from one, or tap it and then choose or cross out sizes. A dark belly shows a size that's given. A sign on the bank counts the open cells in its row or column.
@@ -36,19 +27,21 @@ The ox gives hints, each with its reason. There are twelve set ponds, a pond of 
 - Arrows are notes, and aren't judged. A circle of them turns red at once, and one that the line-up goes against is dashed.
 - A given size never changes, and a frog always keeps at least one of its own choices.
 - What the ox says in a hint is true, and following the hints wins.
-- A pond is recorded as solved only after a verdict of solved on that pond.
+- A pond is recorded as solved only after a verdict of solved on that pond. The solved list that's already in the browser is taken on trust.
+- Start over doesn't ask first. Undo takes it back, until the page is reloaded or another pond is opened.
 - A press is a tap until it has moved half a cell, wherever on a frog it lands.
 - A tab never erases work that it hasn't shown. If it missed another tab's save on the same pond, its next move is dropped, and it shows the newest work instead. Undo and Redo work while the pond is as this tab left it.
 - The bare address opens the pond that was played last, and turns into that pond's own address.
+- Unfinished wild ponds aren't listed. Their work is kept, and their addresses lead back to it.
 - A wild address always gives the same pond, since links, saved work and the pond of the day depend on it.
 - Each frog and each rock has a cell of its own, and a pond has at most 13 frogs, one for each name.
-- A wild pond has what this table says, and each of its frogs would be 3 to 9 wide if it went first. Rocks that the generator puts on one cell become one rock, so about one pond in seven has fewer than the most.
+- A wild pond has what this table says, and each of its frogs would be 3 to 9 wide if it went first. Rocks that the generator puts on one cell stay merged, so a difficulty promises up to 2 or 3 rocks. About one pond in seven has fewer than the most.
 
 | Difficulty | Cells each way | Frogs | Rocks | Totals | Given sizes |
 |-|-|-|-|-|-|
-| Gentle | 10 | 6 | 1 or 2 | 2 | 2 |
-| Tricky | 13 | 9 | 1 or 2 | 3 | 2 or 3 |
-| Fiendish | 15 | 13 | 1 to 3 | 4 | 2 to 4 |
+| Gentle | 10 | 6 | up to 2 | 2 | 2 |
+| Tricky | 13 | 9 | up to 2 | 3 | 2 or 3 |
+| Fiendish | 15 | 13 | up to 3 | 4 | 2 to 4 |
 
 ## What's proved
 
@@ -79,7 +72,7 @@ Each of these panics if it fails. The tests below are the only evidence that non
 ## What's only tested
 
 - **Every wild address.** survey/ loads each one, holds it to the table above, and follows the hints to a win, from a clean sheet and from one random muddle. It also compares all that a player is shown with survey/fingerprints.txt, which has a line for each thousand addresses. That's also the only evidence that the generator's search ends.
-  - The gate surveys 15,000, including the ponds of the day from 2025 to 2032. A change that altered only a few ponds could get past it, so run slow/every_wild_pond.sh after any change in site/src/rules. All 300,000 passed on 2027-01-09.
+  - The gate surveys 15,000 addresses, including the ponds of the day from 2025 to 2032. A change that altered only a few ponds could get past it, so run slow/every_wild_pond.sh after any change in site/src/rules. All 300,000 passed on 2027-01-09.
   - The survey runs as native code, and the gate holds just three addresses to the same ponds in JavaScript. All 300,000 fingerprints matched under `stet test --js` on 2027-01-09, in a one-off run of 40 minutes.
 - That the set ponds pass the check, and that hints lead from a random muddle to a win on them.
 - All of the page: what it draws and says, taps and drags, the keys, undo, saving, several tabs, the address, which pond is today's, handing in the worksheet when a show ends, and the fit on a phone.
