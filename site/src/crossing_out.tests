@@ -1,4 +1,5 @@
 // A frog's chosen size and its crossings-out are separate.
+import random
 import test_tabs { BrowserTab, css, open_tab }
 import ./playing { frog }
 
@@ -20,5 +21,86 @@ test "taps go round the sizes that aren't crossed out" {
   for expected in ["3", "7", "?", "3"] {
     tab.click(frog("Gus"))
     expect belly(tab) == expected and struck(tab) == "1 5"
+  }
+}
+
+// A plain model of the player's notes on Gus, in pond 12.
+data Notes { crossed: List<Int> = [], choice: Int? = none }
+
+type Move = button(Int) | digit(Int) | cross(Int) | tap | backspace | start_over
+
+const gus_sizes: List<Int> = [1, 3, 5, 7]
+
+fn Notes.left(self) -> List<Int> { gus_sizes.filter(size => not @crossed.has(size)) }
+
+fn Notes.width(self) -> Int? {
+  if @left() is [only] { only } else { @choice }
+}
+
+fn Notes.after(self, move: Move) -> Notes {
+  match move {
+    :button(size) => @after(if @width() == size { :backspace } else { :digit(size) })
+    :digit(size) => Notes { crossed: @crossed.filter(other => other != size), choice: size }
+    :cross(size) if @width() == size => self
+    :cross(size) => Notes {
+      ..self,
+      crossed: gus_sizes.filter(other => @crossed.has(other) != (other == size)),
+    }
+    :tap if @left().size == 1 => self
+    :tap => Notes { ..self, choice: @left().first_where(size => size > (@choice else 0)) }
+    :backspace if @left().size > 1 => Notes { ..self, choice: none }
+    :backspace | :start_over => Notes {}
+  }
+}
+
+fn make(tab: BrowserTab, move: Move) {
+  match move {
+    :button(size) => tab.press_in("Size {size}", "enter")
+    :digit(size) => tab.press_in(frog("Gus"), "{size}")
+    :cross(size) => {
+      button = css(".cross[aria-label$=' {size}']")
+      if tab.is_enabled(button) { tab.press_in(button, "enter") }
+    }
+    :tap => tab.press_in(frog("Gus"), "enter")
+    :backspace => tab.press_in(frog("Gus"), "backspace")
+    :start_over => tab.press_in("Start over", "enter")
+  }
+}
+
+fn expect_shown(tab: BrowserTab, notes: Notes) {
+  expect struck(tab) == notes.crossed.map(size => "{size}").join(" ")
+  expect belly(tab) == (notes.width().map(size => "{size}") else "?")
+}
+
+test "any moves on a frog match a plain model, and are undone, redone and saved" {
+  set_time_limit(120s)
+  var rng = random.new(each(1, 2, 3)), notes = Notes {}
+  tab = open_tab("/?pond=12")
+  tab.press_in(frog("Gus"), "enter")
+  for turn in 1..=60 {
+    size = gus_sizes[rng.below(4)]
+    moves: List<Move> = [:button(size), :digit(size), :tap, :tap, :backspace]
+    move = if turn == 45 {
+      Move.start_over
+    } else if rng.chance(0.5) {
+      :cross(size)
+    } else {
+      moves[rng.below(moves.size)]
+    }
+
+    make(tab, move)
+    if notes.after(move) != notes {
+      tab.press_in(frog("Gus"), "ctrl+z")
+      expect_shown(tab, notes)
+      tab.press("ctrl+shift+z")
+    }
+
+    if turn % 20 == 0 {
+      tab.reload()
+      tab.press_in(frog("Gus"), "enter")
+    }
+
+    notes = notes.after(move)
+    expect_shown(tab, notes)
   }
 }
