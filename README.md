@@ -26,7 +26,14 @@ The ox gives hints, each with its reason. There are twelve set ponds, a pond of 
 - An answer is a size for every frog and a line-up. Any line-up that produces the right sizes wins.
 - Arrows are notes, and aren't judged. A circle of them turns red at once, and one that the line-up goes against is dashed.
 - A given size never changes, and a frog always keeps at least one of its own choices.
-- What the ox says in a hint is true, and following the hints wins.
+- A frog's chosen size and its crossings-out are separate. Both are saved and undone, and Start over clears both.
+  - Choosing a size keeps the crossings-out. If that very size was crossed out, it alone comes back.
+  - Crossing out another size, or bringing one back, keeps the choice. The chosen size can't be crossed out.
+  - Taps go up through the sizes that aren't crossed out, and then clear the choice. Clearing keeps the crossings-out.
+  - A frog with just one size not crossed out has that size. A tap doesn't change it, and clearing it brings back all its sizes.
+  - Hints, totals and the verdict count a chosen size as the frog's only one. The ox's "Clear it" drops the choice, and the crossings-out too if the right size is among them.
+  - In older saved work, a frog with one size has it chosen, with nothing crossed out. One with several has the rest crossed out.
+- Whatever is chosen or crossed out, what the ox says in a hint is true, and following the hints wins.
 - A pond is recorded as solved only after a verdict of solved on that pond. The solved list that's already in the browser is taken on trust.
 - Start over doesn't ask first. Undo takes it back, until the page is reloaded or another pond is opened.
 - A press is a tap until it has moved half a cell, wherever on a frog it lands.
@@ -51,14 +58,14 @@ The claims are in site/src/rules, which has no vars or views, apart from one in 
 - **Puffing** (puffing.stet). In any order, no frog ends up overlapping a bank, a rock or another frog. Each would overlap something if it grew once more, and what stopped it was already there in its turn.
 - **One solution** (puzzle.stet). For every puzzle that can be built, set or wild, some order produces sizes that meet the clues, and no order produces other sizes that do. Each pond is put through deduction as it's loaded, and the proof is that this check lets no other kind through.
 - **Totals** (water.stet). The open water in a line is the number of its cells that have no rock and no frog.
-- **Marks** (worksheet.stet). On every pond, whatever is done or was saved, a given size stays as it is, and each frog keeps at least one size, and only sizes that it has room for. Choosing, crossing out or clearing a size changes no other frog, and taps take a frog up through its sizes and then clear it.
-- **Saved work** (worksheet.stet, progress.stet) comes back with the same sizes left, the same arrows and the same line-up. A save replaces a pond's work exactly when that's still the work that the caller says was shown. Passing the right work, and the trip through JSON, are only tested.
+- **Marks** (worksheet.stet). On every pond, whatever is done or was saved, a given size stays as it is, and each frog keeps at least one size, and only sizes that it has room for. A chosen size is never crossed out. Choosing, crossing out, tapping and clearing each do what the rules above say, and change no other frog. If a frog has at least two sizes open, trying one of them and clearing it changes no crossings-out.
+- **Saved work** (worksheet.stet, progress.stet) comes back with the same choices, crossings-out, arrows and line-up. A save replaces a pond's work exactly when that's still the work that the caller says was shown. Passing the right work, the trip through JSON, and what older work means are only tested.
 - **The verdict** (verdict.stet). It's "solved" exactly when every frog is marked with its right size alone, and the line-up produces those sizes. A frog is blamed only if it's the first to go wrong, and the totals only if one is missed.
 - **Solved ponds** (progress.stet, level.stet). A pond becomes solved exactly when the worksheet that's handed in is for that very pond and is judged solved. Saving work solves nothing and touches no other pond's work, and no two ponds have one id. The compiler checks that nothing writes to storage but saving work, recording a win and the sound switch (app.stet). That the first two go by these rules, and don't replace the whole record, is only tested. A list of solved ponds that's already in the browser is taken on trust.
 - **Circles** (arrows.stet). An arrow is flagged exactly when it's in a circle, of any length.
 - **The line-up** (arrows.stet, worksheet.stet). Once an arrow is drawn, or a flagged one is erased, the line-up obeys every arrow that isn't in a circle. One that already obeys all the arrows is left alone, and a frog is overtaken only while it waits for one that has an arrow to it.
 - **Deduction** (deduction.stet) never rules out a size of a solution that the player's marks still allow.
-- **Hints** (hints.stet, reasons.stet). Every hint is true, and so is its reason, given the sizes that the player has left. None crosses out a right size, or says that the sizes or the line-up are right when they aren't. Putting a hint into words is only tested.
+- **Hints** (hints.stet, reasons.stet). Every hint is true, and so is its reason, given the sizes that the player has left. None crosses out a right size, or says that the sizes or the line-up are right when they aren't. "Clear it" keeps a frog's crossings-out unless the right size is among them. Putting a hint into words is only tested.
 - **Wild ponds** (wild.stet) have the width, frogs and totals of their difficulty's row in that file. No more than a third of the sizes are given, and every frog has room to be 3 to 9 wide. The room and the givens hold because the generator checks each draft, and throws away those that fail.
 
 ## What's checked as it runs

@@ -12,7 +12,7 @@ pub fn trouble_with_hints(puzzle: Puzzle, seed: Int) -> Text? {
 
 fn trouble_from(take sheet: Worksheet) -> Text? {
   // A frog is reopened once at most, loses up to four sizes, and needs one arrow.
-  most_hints = 6 * sheet.options.size + sheet.arrows.size
+  most_hints = 6 * sheet.marks.size + sheet.arrows.size
   for _ in 0..most_hints {
     hint = hint_for(sheet)
     if hint is :cross_out(step) and step.reason is :water(_, []) {
@@ -28,9 +28,10 @@ fn trouble_from(take sheet: Worksheet) -> Text? {
 
 fn muddled(puzzle: Puzzle, seed: Int) -> Worksheet {
   var sheet = Worksheet(puzzle), rng = random.new(seed)
-  count = sheet.options.size
+  count = sheet.marks.size
   for _ in 0..rng.below(3 * count) {
     sheet.toggle_option(rng.below(count), 1 + 2 * rng.below(5))
+    if rng.chance(0.3) { sheet.choose(rng.below(count), 1 + 2 * rng.below(5)) }
     sheet.draw_arrow(Arrow { from: rng.below(count), to: rng.below(count) })
   }
 

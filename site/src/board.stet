@@ -97,7 +97,7 @@ view Frog(frog: Size, size: FrogSize?) {
 
 // Once some of a frog's sizes are crossed out, the rest float above it.
 view OptionsLeft(frog: Size) {
-  left = game.sheet.options[frog]
+  left = game.sheet.marks[frog].options()
 
   if not (1 < left.size < game.sheet.choices(frog).size) { return }
 

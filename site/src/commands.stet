@@ -34,7 +34,7 @@ pub fn hear_key(event: KeyEvent) {
 pub fn perform(chosen: Action) {
   match chosen {
     :size(size) => if hand.selected is some(frog) { game.change(sheet => sheet.choose(frog, size)) }
-    :clear_size => if hand.selected is some(frog) { game.change(sheet => sheet.reopen(frog)) }
+    :clear_size => if hand.selected is some(frog) { game.change(sheet => sheet.clear(frog)) }
     :use(tool) => hand.pick_up(tool)
     :hint => hinting.ask()
     :undo => game.undo_change()

@@ -5,7 +5,7 @@ import ./hinting
 import ./show
 
 pub view PuffButton() {
-  unsized = game.sheet.options.count(sizes => sizes.size > 1)
+  unsized = game.sheet.options().count(sizes => sizes.size > 1)
   is_showing = show.turns_taken is not none and not show.is_won
 
   <div class="finale">

@@ -23,7 +23,7 @@ pub view SizePicker() {
 
 view Choice(frog: Size, size: FrogSize) {
   is_chosen = game.sheet.size_of(frog) == size
-  is_crossed = not game.sheet.options[frog].has(size)
+  is_crossed = not game.sheet.marks[frog].open.has(size)
 
   <div class="choice" class.crossed={is_crossed}>
     <button
@@ -32,7 +32,7 @@ view Choice(frog: Size, size: FrogSize) {
       aria-label="Size {size}"
       aria-pressed={is_chosen}
       on.click={game.change(sheet => if is_chosen {
-        sheet.reopen(frog)
+        sheet.clear(frog)
       } else {
         sheet.choose(frog, size)
       })}

@@ -4,7 +4,7 @@ import ./deduction { Answer, Skill, is_possible, next_step }
 import ./puffing { puff, was_stopped }
 import ./reasons { Step }
 import ./verdict { judge }
-import ./worksheet { Worksheet }
+import ./worksheet { Marks, Worksheet }
 
 part hints_proofs
 
@@ -20,10 +20,10 @@ pub fn hint_for(sheet: Worksheet) -> Hint {
 
   puzzle = sheet.puzzle
   for frog, size in puzzle.sizes {
-    if not sheet.options[frog].has(size) { return :reopen(frog) }
+    if not sheet.options()[frog].has(size) { return :reopen(frog) }
   }
 
-  if next_step(puzzle.pond, puzzle.clues, sheet.options, Skill.all) is some(step) {
+  if next_step(puzzle.pond, puzzle.clues, sheet.options(), Skill.all) is some(step) {
     prove is_possible(puzzle.pond, puzzle.clues, Answer {
       sizes: puzzle.sizes,
       order: puzzle.order,
@@ -62,13 +62,13 @@ pub spec fn Hint.is_truthful(self, sheet: Worksheet) -> Bool {
   (pond, sizes) = (sheet.puzzle.pond, sheet.puzzle.sizes)
   match self {
     // "I'd look again at Ada. You've ruled out the right size."
-    :reopen(frog) => frog < sizes.size and not sheet.options[frog].has(sizes[frog])
+    :reopen(frog) => frog < sizes.size and not sheet.options()[frog].has(sizes[frog])
 
     // "Ada can't be 3", and the reason.
     :cross_out(step) => step.frog < sizes.size
       and step.size != sizes[step.frog]
-      and sheet.options[step.frog].has(step.size)
-      and step.is_truthful(pond, sheet.puzzle.clues, sheet.options)
+      and sheet.options()[step.frog].has(step.size)
+      and step.is_truthful(pond, sheet.puzzle.clues, sheet.options())
 
     // "The sizes are right. Ada needs stopping, and Bo could do it by going earlier."
     :draw(arrow) => has_right_sizes(sheet)
@@ -87,7 +87,7 @@ pub spec fn Hint.is_truthful(self, sheet: Worksheet) -> Bool {
 }
 
 pub spec fn has_right_sizes(sheet: Worksheet) -> Bool {
-  every frog, size in sheet.puzzle.sizes { sheet.options[frog] == [size] }
+  every frog, size in sheet.puzzle.sizes { sheet.options()[frog] == [size] }
 }
 
 // At its right size, this frog touches no bank, rock or seat, and no frog that's ahead of it.
@@ -101,8 +101,20 @@ pub spec fn needs_stopping(sheet: Worksheet, frog: Size) -> Bool {
 }
 
 pub fn Hint.apply(self, edit sheet: Worksheet) {
+  // "Clear it" drops the choice, and the crossings-out only if the right size is among them.
+  claim if self is :reopen(frog) and @is_truthful(old sheet) {
+    was_open = (old sheet).marks[frog].open
+    sheet.marks[frog] == Marks {
+      open: if was_open.has(sheet.puzzle.sizes[frog]) { was_open } else { sheet.choices(frog) },
+    }
+  }
+
   match self {
-    :reopen(frog) => sheet.reopen(frog)
+    :reopen(frog) => if sheet.marks[frog].open.has(sheet.puzzle.sizes[frog]) {
+      sheet.clear(frog)
+    } else {
+      sheet.reopen(frog)
+    }
     :cross_out(step) => sheet.toggle_option(step.frog, step.size)
     :draw(arrow) => sheet.draw_arrow(arrow)
     :erase(arrow) => sheet.erase_arrow(arrow)

@@ -5,9 +5,10 @@ import ./wild { Difficulty }
 
 fn verdict_after_hints(level: Level, seed: u32) -> Verdict {
   var sheet = Worksheet(level.puzzle()), rng = random.new(seed)
-  count = sheet.options.size
+  count = sheet.marks.size
   for _ in 0..rng.below(3 * count) {
     sheet.toggle_option(rng.below(count), 1 + 2 * rng.below(5))
+    if rng.chance(0.3) { sheet.choose(rng.below(count), 1 + 2 * rng.below(5)) }
     sheet.draw_arrow(Arrow { from: rng.below(count), to: rng.below(count) })
   }
 

@@ -2,7 +2,7 @@
 import ./puffing { puff }
 import ./square { FrogSize }
 import ./water { open_cells }
-import ./worksheet { Worksheet }
+import ./worksheet { Worksheet, a_given_size_never_changes }
 
 pub type Verdict =
   | unfinished
@@ -17,16 +17,16 @@ pub fn judge(sheet: Worksheet) -> Verdict {
   // The right sizes are accepted with any order that produces them, and nothing else is.
   claim (result == :solved)
     == (outcome == sheet.puzzle.sizes
-      and every frog, size in sheet.puzzle.sizes { sheet.options[frog] == [size] })
-  claim (result == :unfinished) == any sizes in sheet.options { sizes.size > 1 }
+      and every frog, size in sheet.puzzle.sizes { sheet.options()[frog] == [size] })
+  claim (result == :unfinished) == any sizes in sheet.options() { sizes.size > 1 }
 
   // A frog is blamed only if it's the first that goes wrong, and a total only if it's missed.
   claim if result is :strayed(frog, marked, puffed) {
-    sheet.options[frog] == [marked]
+    sheet.options()[frog] == [marked]
       and outcome[frog] == puffed
       and puffed != marked
       and every earlier in sheet.order.frogs[..sheet.order.turn_of(frog)] {
-        sheet.options[earlier] == [outcome[earlier]]
+        sheet.options()[earlier] == [outcome[earlier]]
       }
   }
 
@@ -43,6 +43,11 @@ pub fn judge(sheet: Worksheet) -> Verdict {
     frog = sheet.order.frogs.first_where(frog => puffed[frog] != marked[frog])
       else panic("no frog strayed")
     return :strayed(frog, marked[frog], puffed[frog])
+  }
+
+  // The givens are always met, so only a total can be missed.
+  prove every given in sheet.puzzle.clues.givens { marked.get(given.frog) == given.size } by {
+    a_given_size_never_changes(sheet, given)
   }
 
   if sheet.puzzle.clues.are_met(sheet.puzzle.pond, puffed) { :solved } else { :misses_a_total }

@@ -1,38 +1,61 @@
-// A player's work on one puzzle: the sizes that are still open, the arrows and the line-up.
+// A player's work on one puzzle: the marks on each frog, the arrows and the line-up.
 import json { Json }
 import ./arrows { Arrow, circled, follow_arrows }
+import ./clues { Given }
 import ./deduction { first_options, is_ascending }
 import ./order { Order }
 import ./puzzle { Puzzle }
 import ./reasons { Options }
 import ./square { FrogSize }
 
-// A frog is sized once it has just one option left.
+// What the player has noted on one frog: the sizes that aren't crossed out, and any that's chosen.
+pub data Marks { open: List<FrogSize>, chosen: FrogSize? = none }
+
+// The sizes that hints, totals and the verdict go by. A frog is sized once it has just one.
+pub fn Marks.options(self) -> List<FrogSize> {
+  if @chosen is some(size) { [size] } else { @open }
+}
+
 pub type Worksheet {
   pub readonly puzzle: Puzzle,
-  pub readonly options: Options,
+  pub readonly marks: List<Marks>,
   pub readonly arrows: List<Arrow>,
   pub readonly order: Order,
 }
-  claim @options.size == @order.frogs.size == @puzzle.pond.frog_count()
+  claim @marks.size == @order.frogs.size == @puzzle.pond.frog_count()
   // Every frog keeps at least one size, and only those among its own choices.
-  claim every frog, sizes in @options {
-    not sizes.is_empty()
-      and is_ascending(sizes)
-      and every size in sizes { @puzzle.offers(frog, size) }
+  claim every frog, marks in @marks {
+    not marks.open.is_empty()
+      and is_ascending(marks.open)
+      and every size in marks.open { @puzzle.offers(frog, size) }
   }
-  // A given size never changes.
-  claim every given in @puzzle.clues.givens { @options[given.frog] == [given.size] }
-  claim every arrow in @arrows { arrow.joins_two_of(@options.size) }
+  // A chosen size is never crossed out, and its frog has others to choose from.
+  claim every frog, marks in @marks {
+    if marks.chosen is some(size) {
+      marks.open.has(size) and first_options(@puzzle.pond, @puzzle.clues, frog).size > 1
+    }
+  }
+  claim every arrow in @arrows { arrow.joins_two_of(@marks.size) }
+
+pub proof fn a_given_size_never_changes(sheet: Worksheet, given: Given) {
+  require sheet.puzzle.clues.givens.has(given)
+  claim sheet.marks[given.frog] == Marks { open: [given.size] }
+
+  open = sheet.marks[given.frog].open
+  choices = sheet.choices(given.frog)
+  prove open.size == 1 or open[0] != open[1]
+  prove choices.size == 1 or choices[0] != choices[1]
+}
 
 pub fn Worksheet.new(puzzle: Puzzle) -> Worksheet {
   claim result.puzzle == puzzle and result.arrows.is_empty()
-  claim every frog, sizes in result.options { sizes == result.choices(frog) }
+  claim every frog, marks in result.marks { marks == Marks { open: result.choices(frog) } }
 
   count = puzzle.pond.frog_count()
-  options = List.filled_by(count, frog => first_options(puzzle.pond, puzzle.clues, frog))
+  marks =
+    List.filled_by(count, frog => Marks { open: first_options(puzzle.pond, puzzle.clues, frog) })
   order = Order.of(puzzle.pond.frogs()) else panic("the frogs aren't numbered from 0")
-  Worksheet { puzzle, options, arrows: [], order }
+  Worksheet { puzzle, marks, arrows: [], order }
 }
 
 // The sizes that a player may give this frog.
@@ -45,84 +68,130 @@ pub fn Worksheet.choices(self, frog: Size) -> List<FrogSize> {
 
 pub fn Worksheet.is_given(self, frog: Size) -> Bool { @puzzle.clues.given_size(frog) is not none }
 
-pub fn Worksheet.size_of(self, frog: Size) -> FrogSize? {
-  claim every size: FrogSize { (result == size) == (@options[frog] == [size]) }
+pub fn Worksheet.options(self) -> Options { @marks.map(marks => marks.options()) }
 
-  if @options[frog] is [size] { size } else { none }
+pub fn Worksheet.size_of(self, frog: Size) -> FrogSize? {
+  claim every size: FrogSize { (result == size) == (@marks[frog].options() == [size]) }
+
+  if @marks[frog].options() is [size] { size } else { none }
 }
 
 // The sizes as they're drawn, where a frog that has none yet fills its own cell.
 pub fn Worksheet.sizes(self) -> List<FrogSize> {
-  claim result.size == @options.size
+  claim result.size == @marks.size
   claim every frog, size in result {
-    if @options[frog].size == 1 { @options[frog] == [size] } else { size == 1 }
+    if @options()[frog].size == 1 { @options()[frog] == [size] } else { size == 1 }
   }
 
-  List.filled_by(@options.size, frog => @size_of(frog) else 1)
+  List.filled_by(@marks.size, frog => @size_of(frog) else 1)
 }
 
 pub fn Worksheet.is_complete(self) -> Bool {
-  claim result != any sizes in @options { sizes.size > 1 }
+  claim result != any sizes in @options() { sizes.size > 1 }
 
-  @options.all(sizes => sizes.size == 1)
+  @options().all(sizes => sizes.size == 1)
 }
 
+// If this size was crossed out, it alone comes back.
 pub fn Worksheet.choose(edit self, frog: Size, size: FrogSize) {
+  spec was = old @marks[frog]
   claim @differs_only_at(frog, old self)
-  claim @options[frog] == if @puzzle.offers(frog, size) { [size] } else { old @options[frog] }
+  claim if @puzzle.offers(frog, size) and @choices(frog).size > 1 {
+    @marks[frog].chosen == size and every other: FrogSize {
+      @marks[frog].open.has(other) == (was.open.has(other) or other == size)
+    }
+  } else {
+    @marks[frog] == was
+  }
 
-  if @choices(frog).has(size) { @options[frog] = [size] }
+  choices = @choices(frog)
+  if choices.size == 1 or not choices.has(size) { return }
+  if not @marks[frog].open.has(size) { @toggle_option(frog, size) }
+  @marks[frog].chosen = size
 }
 
+// Drops the choice. A frog with one size open would still have that size, so it gets them all back.
+pub fn Worksheet.clear(edit self, frog: Size) {
+  spec was = old @marks[frog]
+  claim @differs_only_at(frog, old self)
+  claim @marks[frog] == Marks { open: if was.open.size > 1 { was.open } else { @choices(frog) } }
+
+  if @marks[frog].open.size == 1 { @reopen(frog) } else { @marks[frog].chosen = none }
+}
+
+// Drops both the choice and the crossings-out.
 pub fn Worksheet.reopen(edit self, frog: Size) {
-  claim @differs_only_at(frog, old self) and @options[frog] == @choices(frog)
+  claim @differs_only_at(frog, old self) and @marks[frog] == Marks { open: @choices(frog) }
 
-  @options[frog] = @choices(frog)
+  @marks[frog] = Marks { open: @choices(frog) }
 }
 
-// Goes up through the frog's sizes, and then back to having none.
+// Goes up through the sizes that aren't crossed out, and then back to having no choice.
 pub fn Worksheet.choose_next(edit self, frog: Size) {
-  claim @differs_only_at(frog, old self)
-  claim @options[frog] == match (old self).size_of(frog) {
-    none => [old @options[frog][0]]
-    some(size) if any larger in @choices(frog) { larger > size } => [size + 2]
-    some(_) => @choices(frog)
+  spec was = old @marks[frog]
+  spec tried = if was.chosen is some(size) { Int(size) } else { 0 }
+  claim @differs_only_at(frog, old self) and @marks[frog].open == was.open
+  claim if was.open.size == 1 {
+    @marks[frog] == was
+  } else if @marks[frog].chosen is some(next) {
+    next > tried and every size in was.open { size <= tried or size >= next }
+  } else {
+    every size in was.open { size <= tried }
   }
 
-  match @size_of(frog) {
-    none => @choose(frog, @options[frog][0])
-    some(size) if @choices(frog).last() == size => @reopen(frog)
-    some(size) => @choose(frog, size + 2)
+  Marks { open, chosen } = @marks[frog]
+  if open.size == 1 { return }
+  @marks[frog].chosen = if chosen is some(size) {
+    open.first_where(other => other > size)
+  } else {
+    open[0]
   }
 }
 
-// Crosses a size out, or brings it back. A frog's last size can't be crossed out.
+// Crosses a size out, or brings it back. The size that a frog has can't be crossed out, whether it
+// was chosen or is the last one.
 pub fn Worksheet.toggle_option(edit self, frog: Size, size: FrogSize) {
-  spec was = old @options[frog]
-  spec is_allowed = (old @puzzle).offers(frog, size) and was != [size]
-  claim @differs_only_at(frog, old self)
+  spec was = old @marks[frog]
+  spec is_allowed = (old @puzzle).offers(frog, size) and was.open != [size] and was.chosen != size
+  claim @differs_only_at(frog, old self) and @marks[frog].chosen == was.chosen
   claim every other: FrogSize {
-    @options[frog].has(other) == (was.has(other) != (is_allowed and other == size))
+    @marks[frog].open.has(other) == (was.open.has(other) != (is_allowed and other == size))
   }
 
-  left = @choices(frog).filter(choice => @options[frog].has(choice) != (choice == size))
-  prove every other in was { other == size or left.has(other) }
-  prove was.size == 1 or was[0] != was[1]
-  prove left.is_empty() == (was == [size])
-  if not left.is_empty() { @options[frog] = left }
+  if @marks[frog].chosen == size { return }
+  left = @choices(frog).filter(choice => @marks[frog].open.has(choice) != (choice == size))
+  prove every other in was.open { other == size or left.has(other) }
+  prove was.open.size == 1 or was.open[0] != was.open[1]
+  prove left.is_empty() == (was.open == [size])
+  if not left.is_empty() { @marks[frog].open = left }
 }
 
-// Nothing has changed but this frog's options.
+// Trying an open size and clearing it again never changes what was crossed out, on any frog.
+pub proof fn trying_a_size_loses_nothing(sheet: Worksheet, frog: Size, size: FrogSize) {
+  require frog < sheet.marks.size
+  require sheet.marks[frog].open.has(size) and sheet.marks[frog].open.size > 1
+  claim every other, marks in sheet.marks {
+    tried_and_cleared(sheet, frog, size).marks[other].open == marks.open
+  }
+}
+
+fn tried_and_cleared(take sheet: Worksheet, frog: Size, size: FrogSize) -> Worksheet {
+  sheet.choose(frog, size)
+  sheet.clear(frog)
+  sheet
+}
+
+// Nothing has changed but this frog's marks.
 pub spec fn Worksheet.differs_only_at(self, frog: Size, earlier: Worksheet) -> Bool {
   @puzzle == earlier.puzzle
     and @arrows == earlier.arrows
     and @order == earlier.order
-    and every other, sizes in @options { other == frog or sizes == earlier.options[other] }
+    and every other, marks in @marks { other == frog or marks == earlier.marks[other] }
 }
 
 pub fn Worksheet.draw_arrow(edit self, arrow: Arrow) {
-  claim @puzzle == old @puzzle and @options == old @options
-  claim if arrow.joins_two_of(@options.size) {
+  claim @puzzle == old @puzzle and @marks == old @marks
+  claim if arrow.joins_two_of(@marks.size) {
     @has_followed_its_arrows(old @order) and every other: Arrow {
       @arrows.has(other) == (other == arrow or (old @arrows).has(other))
     }
@@ -130,13 +199,13 @@ pub fn Worksheet.draw_arrow(edit self, arrow: Arrow) {
     self == old self
   }
 
-  if not arrow.joins_two_of(@options.size) { return }
+  if not arrow.joins_two_of(@marks.size) { return }
   if not @arrows.has(arrow) { @arrows.push(arrow) }
   @line_up(follow_arrows(@order, @arrows).frogs)
 }
 
 pub fn Worksheet.erase_arrow(edit self, arrow: Arrow) {
-  claim @puzzle == old @puzzle and @options == old @options
+  claim @puzzle == old @puzzle and @marks == old @marks
   claim @arrows == (old @arrows).filter(other => other != arrow)
   claim if circled(old @arrows).has(arrow) {
     @has_followed_its_arrows(old @order)
@@ -160,21 +229,46 @@ pub spec fn Worksheet.has_followed_its_arrows(self, earlier: Order) -> Bool {
 pub fn Worksheet.line_up(edit self, frogs: [Size]) {
   claim identical(self, Worksheet { ..old self, order: @order })
   claim every order: Order {
-    if order.frogs == frogs and frogs.size == @options.size { @order == order }
+    if order.frogs == frogs and frogs.size == @marks.size { @order == order }
   }
 
-  if frogs.size == @options.size and Order.of(frogs) is some(order) { @order = order }
+  if frogs.size == @marks.size and Order.of(frogs) is some(order) { @order = order }
 }
 
-// What the browser keeps of a worksheet.
-pub data SavedWork { options: List<List<Int>>, arrows: List<Arrow>, order: List<Size> }
+// What the browser keeps of a worksheet. Older work has `options` and no `marks`. Both are written,
+// since a tab that's still running an older page needs the options.
+pub data SavedWork {
+  options: List<List<Int>>,
+  marks: List<SavedMarks> = [],
+  arrows: List<Arrow>,
+  order: List<Size>,
+}
+
+// A frog that's saved with no open sizes has nothing crossed out.
+pub data SavedMarks { open: List<Int>, chosen: Int? = none }
+
 pub SavedWork is Json
 
 pub fn Worksheet.saved(self) -> SavedWork {
   SavedWork {
-    options: @options.map(sizes => sizes.map(size => Int(size))),
+    options: @options().map(sizes => sizes.map(size => Int(size))),
+    marks: @marks.map(marks => marks.saved()),
     arrows: @arrows,
     order: @order.frogs,
+  }
+}
+
+fn Marks.saved(self) -> SavedMarks {
+  SavedMarks { open: @open.map(size => Int(size)), chosen: @chosen.map(size => Int(size)) }
+}
+
+// In older work, a frog with one size has it chosen, and one with several has the rest crossed out.
+fn SavedWork.marks_of(self, frog: Size) -> SavedMarks {
+  if frog < @marks.size { return @marks[frog] }
+  match @options.get(frog) {
+    some([size]) => SavedMarks { open: [], chosen: size }
+    some(open) => SavedMarks { open }
+    none => SavedMarks { open: [] }
   }
 }
 
@@ -183,39 +277,42 @@ pub fn Worksheet.restore(puzzle: Puzzle, work: SavedWork) -> Worksheet {
   claim result.puzzle == puzzle
 
   // It leaves out nothing else, and adds nothing.
-  claim every frog in 0..min(work.options.size, result.options.size) {
-    result.has_marks_of(work, frog)
-  }
-
+  claim every frog in 0..result.marks.size { result.has_marks(frog, work.marks_of(frog)) }
   claim every arrow: Arrow {
-    result.arrows.has(arrow) == (work.arrows.has(arrow) and arrow.joins_two_of(result.options.size))
+    result.arrows.has(arrow) == (work.arrows.has(arrow) and arrow.joins_two_of(result.marks.size))
   }
 
   claim every order: Order {
-    if order.frogs == work.order and order.frogs.size == result.options.size {
-      result.order == order
-    }
+    if order.frogs == work.order and order.frogs.size == result.marks.size { result.order == order }
   }
 
   var sheet = Worksheet(puzzle)
-  for frog in 0..min(work.options.size, sheet.options.size) {
-    left = sheet.choices(frog).filter(size => work.options[frog].has(size))
-    if not left.is_empty() { sheet.options[frog] = left }
-  }
-
+  for frog in 0..sheet.marks.size { sheet.restore_marks(frog, work.marks_of(frog)) }
   for arrow in work.arrows { sheet.draw_arrow(arrow) }
   sheet.line_up(work.order)
   sheet
 }
 
-// If any saved size is among the frog's choices, it has just those that are.
-spec fn Worksheet.has_marks_of(self, work: SavedWork, frog: Size) -> Bool {
-  (every size: FrogSize {
-    not (work.options[frog].has(size) and @puzzle.offers(frog, size))
-  })
-    or every size: FrogSize {
-      @options[frog].has(size) == (work.options[frog].has(size) and @puzzle.offers(frog, size))
-    }
+fn Worksheet.restore_marks(edit self, frog: Size, saved: SavedMarks) {
+  claim @differs_only_at(frog, old self) and @has_marks(frog, saved)
+
+  choices = @choices(frog)
+  left = choices.filter(size => saved.open.has(size))
+  @marks[frog] = Marks { open: if left.is_empty() { choices } else { left } }
+  chosen = @marks[frog].open.first_where(size => saved.chosen == Int(size)) else return
+  @choose(frog, chosen)
+}
+
+// Its open sizes are the saved ones that are among its choices, or all its choices if none is. It
+// has the saved choice if that's open, and it has sizes to choose between.
+spec fn Worksheet.has_marks(self, frog: Size, saved: SavedMarks) -> Bool {
+  Marks { open, chosen } = @marks[frog]
+  is_blank = every size in @choices(frog) { not saved.open.has(size) }
+  every size: FrogSize {
+    open.has(size) == (@puzzle.offers(frog, size) and (is_blank or saved.open.has(size)))
+      and (chosen == size)
+        == (saved.chosen == Int(size) and open.has(size) and @choices(frog).size > 1)
+  }
 }
 
 // Every move is saved and then restored, so the page shows no more of it than this keeps.
@@ -223,8 +320,28 @@ pub proof fn saved_work_comes_back(sheet: Worksheet) {
   claim if Worksheet.restore(sheet.puzzle, sheet.saved()) returns restored {
     restored.order == sheet.order
       and (every arrow: Arrow { restored.arrows.has(arrow) == sheet.arrows.has(arrow) })
-      and every frog, sizes in sheet.options {
-        every size: FrogSize { restored.options[frog].has(size) == sizes.has(size) }
+      and every frog, marks in sheet.marks {
+        restored.marks[frog].chosen == marks.chosen
+          and every size: FrogSize { restored.marks[frog].open.has(size) == marks.open.has(size) }
       }
+  }
+
+  prove every frog, marks in sheet.marks {
+    every size: FrogSize {
+      (sheet.saved().marks_of(frog).chosen == Int(size)) == (marks.chosen == size)
+    }
+  }
+
+  // No frog is saved with nothing open.
+  prove every frog, marks in sheet.marks {
+    sheet.choices(frog).has(marks.open[0]) and sheet.saved().marks_of(frog).open.has(marks.open[0])
+  }
+
+  prove if Worksheet.restore(sheet.puzzle, sheet.saved()) returns restored {
+    every frog, marks in sheet.marks {
+      every size: FrogSize {
+        (restored.marks[frog].chosen == size) == (marks.chosen == size)
+      }
+    }
   }
 }

@@ -17,12 +17,12 @@ test "choosing the next size goes round" {
 test "crossing out all but one size chooses it, and that one can't be crossed out" {
   var sheet = first_pond()
   sheet.toggle_option(0, 1)
-  expect sheet.options[0] == [3, 5] and sheet.size_of(0) is none
+  expect sheet.options()[0] == [3, 5] and sheet.size_of(0) is none
   sheet.toggle_option(0, 5)
   sheet.toggle_option(0, 3)
   expect sheet.size_of(0) == 3
   sheet.toggle_option(0, 1)
-  expect sheet.options[0] == [1, 3]
+  expect sheet.options()[0] == [1, 3]
 }
 
 type Frog = Int where 0 <= it < 4
@@ -31,6 +31,7 @@ type Change =
   | choose(Frog, FrogSize)
   | toggle(Frog, FrogSize)
   | next(Frog)
+  | clear(Frog)
   | reopen(Frog)
   | draw(Frog, Frog)
   | reverse
@@ -42,19 +43,20 @@ test "no change alters a given size, and all of them are saved" (changes: List<C
       :choose(frog, size) => sheet.choose(frog, size)
       :toggle(frog, size) => sheet.toggle_option(frog, size)
       :next(frog) => sheet.choose_next(frog)
+      :clear(frog) => sheet.clear(frog)
       :reopen(frog) => sheet.reopen(frog)
       :draw(from, to) => sheet.draw_arrow(Arrow { from, to })
       :reverse => sheet.line_up(sheet.order.frogs.reversed())
     }
   }
 
-  expect sheet.options[1] == [3] and sheet.options[3] == [3]
+  expect sheet.options()[1] == [3] and sheet.options()[3] == [3]
   expect Worksheet.restore(sheet.puzzle, sheet.saved()) == sheet
 }
 
 test "any saved work gives a worksheet that can be played" (work: SavedWork) {
   sheet = Worksheet.restore(first_pond().puzzle, work)
-  for frog, sizes in sheet.options {
+  for frog, sizes in sheet.options() {
     expect not sizes.is_empty() and sizes.all(size => sheet.choices(frog).has(size))
   }
 }
@@ -62,7 +64,7 @@ test "any saved work gives a worksheet that can be played" (work: SavedWork) {
 test "on any pond, a frog goes round all its choices" (level: Level) {
   set_time_limit(120s)
   fresh = Worksheet(level.puzzle())
-  for frog, choices in fresh.options {
+  for frog, choices in fresh.options() {
     if fresh.is_given(frog) { continue }
     var sheet = copy fresh
     for size in choices {
@@ -78,12 +80,28 @@ test "on any pond, a frog goes round all its choices" (level: Level) {
 test "on any pond, saved work comes back as it was" (level: Level, seed: u32) {
   set_time_limit(120s)
   var sheet = Worksheet(level.puzzle()), rng = random.new(seed)
-  count = sheet.options.size
+  count = sheet.marks.size
   for _ in 0..20 {
     sheet.toggle_option(rng.below(count), 1 + 2 * rng.below(5))
+    if rng.chance(0.3) { sheet.choose(rng.below(count), 1 + 2 * rng.below(5)) }
     sheet.draw_arrow(Arrow { from: rng.below(count), to: rng.below(count) })
     if rng.chance(0.3) { sheet.line_up(rng.sample(sheet.order.frogs, count)) }
     expect Worksheet.restore(sheet.puzzle, json.decode<SavedWork>(json.encode(sheet.saved())))
       == sheet
   }
+}
+
+test "a given size isn't a choice, even in older work, so there's nothing to undo" {
+  older = SavedWork { options: [[1, 3, 5], [3], [1, 3, 5], [3]], arrows: [], order: [0, 1, 2, 3] }
+  var sheet = Worksheet.restore(first_pond().puzzle, older)
+  sheet.choose(1, 3)
+  expect sheet == first_pond()
+}
+
+test "work that an older page has written back without its marks keeps its sizes" {
+  var sheet = first_pond()
+  for frog in [0, 2] { sheet.toggle_option(frog, 1) }
+  sheet.choose(2, 5)
+  older = SavedWork { ..sheet.saved(), marks: [] }
+  expect Worksheet.restore(sheet.puzzle, older).options() == [[3, 5], [3], [5], [3]]
 }
