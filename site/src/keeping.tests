@@ -1,6 +1,6 @@
 // Nothing that's saved, won or damaged on one pond costs another pond's work or tick.
 import test_tabs { BrowserTab, css, open_blank_tab }
-import ./playing { bellies, line_up, set_size }
+import ./playing { bellies, frog, line_up, set_size }
 
 with test_tabs
 
@@ -28,4 +28,33 @@ test "a damaged pond and a damaged tick are left out, and the rest outlasts a sa
   expect bellies(tab) == "1 5 ? ? ?" and ticked(tab) == ["1. First Puff"]
   tab.visit("/?pond=1")
   expect bellies(tab) == "3 3 5 3" and line_up(tab) == "Bo Ada Cy Dot"
+}
+
+test "whatever JSON stands in any one place, the other ponds keep their work and ticks" {
+  set_time_limit(120s)
+  sound = `{"options":[[5]],"arrows":[],"order":[]}`
+  (work, solved) = (`"work":{"1":SOUND,"4":SOUND}`, `"solved":["1","4"]`)
+  layout = each(
+    `{"work":{"1":SOUND,"2":JUNK,"4":SOUND},SOLVED}`,
+    `{"work":{"1":SOUND,"2":{"options":[[JUNK]],"arrows":[],"order":[JUNK]},"4":SOUND},SOLVED}`,
+    `{"work":{"1":SOUND,"2":{"options":[],"marks":[JUNK],"arrows":[],"order":[]},"4":SOUND},SOLVED}`,
+    `{WORK,"solved":["1",JUNK,"4"]}`,
+    `{WORK,SOLVED,"last_played":JUNK}`,
+    `{WORK,"solved":JUNK}`,
+    `{"work":JUNK,SOLVED}`,
+  )
+
+  too_deep = "[".repeat(200) + "]".repeat(200)
+  junk = each("null", "-7", "1e999", `"\ud800"`, `{"open":[],"open":[]}`, too_deep)
+  saved = layout.replace("WORK", work).replace("SOLVED", solved).replace("SOUND", sound)
+  tab = open_with(saved.replace("JUNK", junk), "/?pond=2")
+  for key in ["enter", "5"] { tab.press_in(frog("Bo"), key) }
+  tab.reload()
+  expect bellies(tab) == "1 5 ? ? ?"
+  expect ticked(tab).join(", ")
+    == if layout.contains(`"solved":JUNK`) { "" } else { "1. First Puff, 4. After You" }
+  for pond in [1, 4] {
+    tab.visit("/?pond={pond}")
+    expect bellies(tab).starts_with(if layout.contains(`"work":JUNK`) { "?" } else { "5" })
+  }
 }
