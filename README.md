@@ -38,6 +38,7 @@ The ox gives hints, each with its reason. There are twelve set ponds, a pond of 
 - Start over doesn't ask first. Undo takes it back, until the page is reloaded or another pond is opened.
 - A press is a tap until it has moved half a cell, wherever on a frog it lands.
 - A tab never erases work that it hasn't shown. If it missed another tab's save on the same pond, its next move is dropped, and it shows the newest work instead. Undo and Redo work while the pond is as this tab left it.
+- Nothing that's saved, won or damaged on one pond costs another pond's work or tick. Only what can't be read is left out: one pond's work, or one entry in the solved list. Saved text that isn't JSON at all starts afresh.
 - The bare address opens the pond that was played last, and turns into that pond's own address.
 - Unfinished wild ponds aren't listed. Their work is kept, and their addresses lead back to it.
 - A wild address always gives the same pond, since links, saved work and the pond of the day depend on it.
@@ -82,6 +83,7 @@ Each of these panics if it fails. The tests below are the only evidence that non
   - The gate surveys 15,000 addresses, including the ponds of the day from 2025 to 2032. A change that altered only a few ponds could get past it, so run slow/every_wild_pond.sh after any change in site/src/rules. All 300,000 passed on 2027-01-09.
   - The survey runs as native code, and the gate holds just three addresses to the same ponds in JavaScript. All 300,000 fingerprints matched under `stet test --js` on 2027-01-09, in a one-off run of 40 minutes.
 - That the set ponds pass the check, and that hints lead from a random muddle to a win on them.
+- That a damaged entry in what's saved costs nothing else.
 - All of the page: what it draws and says, taps and drags, the keys, undo, saving, several tabs, the address, which pond is today's, handing in the worksheet when a show ends, and the fit on a phone.
 
 Puffing is also compared with a slow model that paints cells. The croaks are run by a test, but nobody has listened to them. Colors, including the keyboard's focus ring, are only checked by eye.

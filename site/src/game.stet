@@ -9,7 +9,7 @@ import ./rules/progress { Progress }
 import ./rules/wild { Difficulty }
 import ./rules/worksheet { SavedWork, Worksheet }
 
-live store = storage.slot("frogs", Progress())
+live store = storage.slot("frogs", Progress(), from_text: Progress.from_text)
 
 pub live level: Level =
   Level.from_id(router.query("pond") else @store.value.last_played) else :lesson(1)

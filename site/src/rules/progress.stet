@@ -12,7 +12,7 @@ pub type Progress {
   pub readonly last_played: Text = "",
 }
 
-pub Progress is Json
+pub Progress is Json { is_saved = true }
 
 pub fn Progress.new() -> Progress {
   claim every level: Level {
@@ -20,6 +20,31 @@ pub fn Progress.new() -> Progress {
   }
 
   Progress {}
+}
+
+pub fn Progress.from_text(text: Str) -> Progress? {
+  json.try_decode<Progress>(text) else salvage(text)
+}
+
+// Leaves out only what can't be read, such as one pond's work or one entry in the solved list.
+// Returns none unless the text is a JSON object.
+fn salvage(text: Str) -> Progress? {
+  // Otherwise a repeated name or deep nesting in one entry would fail the whole text.
+  options = json.Options { allow_duplicates: true, keep_deeper_raw: true }
+  saved = json.parse_with(text, options) catch _ { return none }
+  if saved.root().as_object() is none { return none }
+
+  var progress = Progress { last_played: saved.at("last_played").as_text() else "" }
+  for entry in saved.at("work").as_object() else json.no_members {
+    work = entry.value.decode<SavedWork>() catch _ { continue }
+    progress.work[entry.name] = work
+  }
+
+  for entry in saved.at("solved").as_list() else json.no_items {
+    if entry.as_text() is some(id) { progress.solved.push(id) }
+  }
+
+  progress
 }
 
 pub fn Progress.is_solved(self, level: Level) -> Bool { @solved.has(level.id()) }

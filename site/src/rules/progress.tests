@@ -20,9 +20,18 @@ test "a win is recorded once, and only for the pond that was won" {
 
 test "progress that's already in a browser is still read" {
   text = `{"work":{"tricky-5":{"options":[[3]],"arrows":[],"order":[0]}},"solved":["2","tricky-5"],"last_played":"2"}`
-  progress = json.decode<Progress>(text)
+  progress = Progress.from_text(text) else panic("it can't be read")
   expect progress.is_solved(:lesson(2)) and progress.is_solved(:wild(:tricky, 5))
   expect not progress.is_solved(:lesson(5)) and not progress.is_solved(:wild(:gentle, 5))
   expect progress.work_on(:wild(:tricky, 5)) == SavedWork { options: [[3]], arrows: [], order: [0] }
   expect progress.last_played == "2"
+}
+
+test "all that's written is read back, whole or a part at a time" (progress: Progress) {
+  text = json.encode(progress)
+  expect Progress.from_text(text) == progress and salvage(text) == progress
+}
+
+test "text that isn't a JSON object has nothing to keep" {
+  expect Progress.from_text(each("", "ribbit", "7", "[]", `{"solved":["1"]`)) is none
 }
