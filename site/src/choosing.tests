@@ -1,5 +1,7 @@
 import test_tabs { BrowserTab, css, open_blank_tab, open_tab, role, wait }
-import ./playing { bellies, draw_arrow, frog, let_them_puff, remark, set_size, size_first_pond }
+import ./playing {
+  bellies, draw_arrow, frog, let_them_puff, remark, saved, set_size, size_first_pond,
+}
 
 with test_tabs
 
@@ -9,8 +11,6 @@ fn go_to(tab: BrowserTab, pond: Str) {
 }
 
 fn title(tab: BrowserTab) -> Text { tab.texts(css(".panel h2")).join("") }
-
-fn saved(tab: BrowserTab) -> Text { tab.stored(:local, "frogs") else panic("nothing is saved") }
 
 test "a solved pond is ticked, and leads to the next" {
   set_time_limit(120s)

@@ -26,6 +26,8 @@ pub fn line_up(tab: BrowserTab) -> Text { tab.texts(css(".turn b")).join(" ") }
 
 pub fn remark(tab: BrowserTab) -> Text { tab.texts(css("#remark")).join("") }
 
+pub fn saved(tab: BrowserTab) -> Text { tab.stored(:local, "frogs") else panic("nothing is saved") }
+
 pub fn size_first_pond(tab: BrowserTab) {
   set_size(tab, "Ada", 3)
   set_size(tab, "Cy", 5)
