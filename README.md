@@ -53,7 +53,7 @@ The ox gives hints, each with its reason. There are twelve set ponds, a pond of 
 
 ## What's proved
 
-The claims are in site/src/rules, which has no vars or views, apart from one in cast.stet and one in app.stet. They cover calls that return, so none says that the code can't panic or that a search ends. They take a few short definitions as given, such as which cells make up a row or a column, and those are only tested.
+The claims are in site/src/rules, which has no vars or views, apart from one in cast.stet and two in app.stet. They cover calls that return, so none says that the code can't panic or that a search ends. They take a few short definitions as given, such as which cells make up a row or a column, and those are only tested.
 
 - **Ponds** (pond.stet, cast.stet). Every frog and rock is inside the banks on a cell of its own, and there's a name for every frog.
 - **Puffing** (puffing.stet). In any order, no frog ends up overlapping a bank, a rock or another frog. Each would overlap something if it grew once more, and what stopped it was already there in its turn.
@@ -62,7 +62,7 @@ The claims are in site/src/rules, which has no vars or views, apart from one in 
 - **Marks** (worksheet.stet). On every pond, whatever is done or was saved, a given size stays as it is, and each frog keeps at least one size, and only sizes that it has room for. A chosen size is never crossed out. Choosing, crossing out, tapping and clearing each do what the rules above say, and change no other frog. If a frog has at least two sizes open, trying one of them and clearing it changes no crossings-out.
 - **Saved work** (worksheet.stet, progress.stet) comes back with the same choices, crossings-out, arrows and line-up. A save replaces a pond's work exactly when that's still the work that the caller says was shown. Passing the right work, the trip through JSON, and what older work means are only tested.
 - **The verdict** (verdict.stet). It's "solved" exactly when every frog is marked with its right size alone, and the line-up produces those sizes. A frog is blamed only if it's the first to go wrong, and the totals only if one is missed.
-- **Solved ponds** (progress.stet, level.stet). A pond becomes solved exactly when the worksheet that's handed in is for that very pond and is judged solved. Saving work solves nothing and touches no other pond's work, and no two ponds have one id. The compiler checks that nothing writes to storage but saving work, recording a win and the sound switch (app.stet). That the first two go by these rules, and don't replace the whole record, is only tested. A list of solved ponds that's already in the browser is taken on trust.
+- **Solved ponds** (progress.stet, level.stet). A pond becomes solved exactly when the worksheet that's handed in is for that very pond and is judged solved. Saving work solves nothing and touches no other pond's work, a win changes no work and no other tick, and no two ponds have one id. The compiler checks that nothing writes to storage but saving work, recording a win and the sound switch, and that nothing calls `Progress()` for an empty record but the storage's default (app.stet). That the first two go by these rules, and don't replace the whole record in some other way, is only tested. A list of solved ponds that's already in the browser is taken on trust.
 - **Circles** (arrows.stet). An arrow is flagged exactly when it's in a circle, of any length.
 - **The line-up** (arrows.stet, worksheet.stet). Once an arrow is drawn, or a flagged one is erased, the line-up obeys every arrow that isn't in a circle. One that already obeys all the arrows is left alone, and a frog is overtaken only while it waits for one that has an arrow to it.
 - **Deduction** (deduction.stet) never rules out a size of a solution that the player's marks still allow.

@@ -8,11 +8,15 @@ import ./header { Header }
 import ./line_up { LineUp }
 import ./ox { Ox }
 import ./puff_button { PuffButton }
+import ./rules/progress { Progress }
 import ./sound
 import ./toolbar { Toolbar }
 
 // Only these three write to storage. What they write is left to the page's tests.
 claim never uses Storage.set except [game.save, game.record_if_solved, sound.toggle]
+
+// No move or win starts from an empty record, which would erase the other ponds.
+claim never uses Progress.new except [game.store]
 
 const config = site.Config { base: "./" }
 
