@@ -1,6 +1,6 @@
 // Addresses that name no pond.
-import test_tabs { open_tab }
-import ./playing { set_size }
+import test_tabs { open_blank_tab, open_tab, role }
+import ./playing { frog, set_size }
 
 with test_tabs
 
@@ -15,4 +15,35 @@ test "a mistyped link opens First Puff, and says so until the next move" {
 
 test "a sound address and the bare one get no notice" {
   expect not open_tab(each("/?pond=1", "/?pond=tricky-99999", "/")).is_visible(notice)
+}
+
+type Step = ask | select | move | choose_first | come_back | mistype
+
+test "whatever is saved, the notice shows from a bad address to the next move or change of pond" {
+  set_time_limit(120s)
+  tab = open_blank_tab()
+  won = `{"work":{"1":{"options":[[3],[3],[5],[3]],"arrows":[],"order":[1,0,2,3]}},"solved":["1"],"last_played":"ribbit"}`
+  tab.store(:local, "frogs", won)
+  tab.visit("/?pond=")
+  var is_due = true
+  for size in ["1", "5"] {
+    step = each(Step.all)
+    match step {
+      :ask => tab.press_in("Hint", "enter")
+      :select => for key in ["escape", "enter"] { tab.press_in(frog("Cy"), key) }
+      :move => {
+        for key in ["escape", "enter", size] { tab.press_in(frog("Ada"), key) }
+        expect tab.is_focused(frog("Ada"))
+      }
+      :choose_first => {
+        tab.press_in("Ponds", "enter")
+        tab.press_in(role(:button, "1. First Puff, solved"), "enter")
+      }
+      :come_back => tab.visit("/")
+      :mistype => tab.visit("/?from=mail&pond=gentle")
+    }
+
+    is_due = step == :mistype or (is_due and step is :ask | :select)
+    expect tab.is_visible(notice) == is_due
+  }
 }
