@@ -40,6 +40,7 @@ The ox gives hints, each with its reason. There are twelve set ponds, a pond of 
 - A tab never erases work that it hasn't shown. If it missed another tab's save on the same pond, its next move is dropped, and it shows the newest work instead. Undo and Redo work while the pond is as this tab left it.
 - Nothing that's saved, won or damaged on one pond costs another pond's work or tick. Only what can't be read is left out: one pond's work, or one entry in the solved list. Saved text that isn't JSON at all starts afresh.
 - The bare address opens the pond that was played last, and turns into that pond's own address.
+- An address that names no pond opens First Puff, and shows "That address names no pond." until the next move or change of pond. A move turns it into First Puff's own address. The bare address never shows that notice.
 - Unfinished wild ponds aren't listed. Their work is kept, and their addresses lead back to it.
 - A wild address always gives the same pond, since links, saved work and the pond of the day depend on it.
 - Each frog and each rock has a cell of its own, and a pond has at most 13 frogs, one for each name.
@@ -92,5 +93,5 @@ Puffing is also compared with a slow model that paints cells. The croaks are run
 
 It uses the look, icons, dialog, tooltips, shortcuts, extra/undo, and extra/sortable for the line-up and for drags on the pond. Two that might have fitted were left:
 
-- widgets/toasts, since a warning about a circle has to stay until it's mended. The ox says it instead.
+- widgets/toasts, since a warning about a circle has to stay until it's mended. The ox says it instead. Nor has it a call to take a toast down, as the notice about an address needs, so that's the look's alert.
 - extra/zoomable, since a drag and a double tap already size the frogs, and the largest pond fits a phone.

@@ -36,6 +36,10 @@ main {
   align-items: start;
 }
 
+/* The notice lies over the pond, so that no frog moves from under a finger when it goes. */
+#pond-frame { position: relative }
+#pond-frame .alert { position: absolute; inset: 0.5rem 0 auto; width: fit-content; margin: 0 auto; pointer-events: none }
+
 .panel { display: flex; flex-direction: column; gap: 0.75rem }
 
 .tray {

@@ -24,7 +24,12 @@ view Page() {
   <div class="page" on.keydown={commands.hear_key(event)}>
     <Header/>
     <main>
-      <div id="pond-frame"><Board key={game.level.id()}/></div>
+      <div id="pond-frame">
+        if game.is_address_wrong {
+          <p class="alert warning" role="alert">"That address names no pond."</p>
+        }
+        <Board key={game.level.id()}/>
+      </div>
       <div class="panel">
         <h2>{game.level.title()}</h2>
         <Ox/>

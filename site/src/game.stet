@@ -21,6 +21,8 @@ task put_the_pond_in_the_address {
   router.replace("?pond={@level.id()}")
 }
 
+pub live is_address_wrong = router.query("pond") is some(id) and Level.from_id(id) is none
+
 live loaded = LoadedLevel(@level)
 pub live puzzle = @loaded.puzzle
 live work: SavedWork? = @store.value.work_on(@level)
@@ -79,6 +81,9 @@ fn save(latest: SavedWork) {
   (playing, shown) = (copy @level, copy @work)
   @store.change(progress => progress.save_work(playing, shown, latest))
   @last_saved = latest
+
+  // After a move, this is the pond that's being played, whichever one was meant.
+  if @is_address_wrong { router.replace("?pond={@level.id()}") }
 }
 
 pub fn is_solved(which: Level) -> Bool { @store.value.is_solved(which) }
