@@ -1,4 +1,4 @@
-import test_tabs { css, open_blank_tab, open_tab }
+import test_tabs { BrowserTab, css, open_blank_tab, open_tab }
 import ./playing { bellies, frog }
 
 with test_tabs
@@ -32,4 +32,16 @@ test "saved text that's damaged, or that suits some other pond, is left out" {
 test "nothing that's done at random breaks the page" {
   set_time_limit(120s)
   open_tab("/").run_random_steps(60)
+}
+
+// The lesser of the gaps above and below the header's text, in pixels.
+fn room_around_header(tab: BrowserTab) -> F64 {
+  text = tab.bounding_box(css(".masthead > div"))
+  min(text.y, tab.bounding_box(css("#pond")).y - text.y - text.height)
+}
+
+test "the header has room on a phone that's held sideways" {
+  tab = open_tab("/")
+  tab.resize(844, 390)
+  expect room_around_header(tab) >= 8.0
 }
