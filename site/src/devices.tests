@@ -45,3 +45,15 @@ test "the header has room on a phone that's held sideways" {
   tab.resize(844, 390)
   expect room_around_header(tab) >= 8.0
 }
+
+test "the header has room in a window of any shape" {
+  set_time_limit(120s)
+  (tab, height) = (open_tab("/"), each(390, 900))
+  var cramped_widths = List<Int>()
+  for width in 320..=1280 by 40 {
+    tab.resize(width, height)
+    if room_around_header(tab) < 8.0 { cramped_widths.push(width) }
+  }
+
+  expect cramped_widths == []
+}
