@@ -23,8 +23,9 @@
   padding: 0 1rem 1rem;
 }
 
-.page > header { display: flex; align-items: center; gap: 0.25rem; height: 4.5rem }
+.page > header { display: flex; align-items: center; gap: 0.25rem; min-height: 4.5rem }
 .masthead { display: flex; align-items: center; gap: 0.45em; margin-right: auto; font-size: 1.7rem }
+.masthead > div { margin-block: 0.75rem }
 .masthead h1 { margin: 0; font-size: 0.85em; line-height: 1.15 }
 .masthead p { margin: 0; color: var(--muted-foreground); font-size: 0.85rem }
 h2 { margin: 0; font-family: var(--font-heading); font-size: 1.3rem }
@@ -73,7 +74,7 @@ dialog.titled { width: min(52rem, 100vw - 1rem); max-width: none }
 
 @media (max-width: 54rem) {
   .page { max-width: 38rem; padding-inline: 0.5rem }
-  .page > header { height: 3.5rem }
+  .page > header { min-height: 3.5rem }
   .masthead { font-size: 1.15rem }
   h2 { font-size: 1.05rem }
   main { grid-template-columns: minmax(0, 1fr); gap: 0.6rem }
