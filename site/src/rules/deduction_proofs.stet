@@ -30,7 +30,6 @@ proof fn is_never_circular(pond: Pond, clues: Clues, options: Options, frog: Siz
   prove was_stopped(pond, order, sizes, earlier)
   stopper = order.frogs[earlier]
   touching_frog_is_a_stopper(pond, options, sizes, frog, stopper)
-  prove sizes[stopper] == pond.shared_room(frog, stopper) - sizes[frog]
   if sizes[stopper] == pond.room(stopper) { return }
   earliest = order.frogs[..earlier].find_where(
     other => sizes[stopper] + sizes[other] == pond.shared_room(stopper, other)
@@ -70,7 +69,6 @@ proof fn touches_its_only_stopper(
     other => sizes[frog] + sizes[other] == pond.shared_room(frog, other)
   ) else return
   touching_frog_is_a_stopper(pond, options, sizes, frog, order.frogs[earlier])
-  prove order.frogs[earlier] == stopper
 }
 
 proof fn touching_frog_is_a_stopper(

@@ -36,6 +36,7 @@ pub fn puff(pond: Pond, order: Order) -> List<FrogSize> {
 
   var sizes = List<FrogSize>.filled(pond.frog_count(), 1)
   for turn, frog in order.frogs {
+    // Nothing overlaps at any point in the puffing.
     invariant pond.holds(sizes)
     invariant every later in turn..sizes.size { sizes[order.frogs[later]] == 1 }
     invariant every earlier in 0..turn { was_stopped(pond, order, sizes, earlier) }
