@@ -60,7 +60,7 @@ The claims are in site/src/rules, which has no vars or views, apart from one in 
 - **Puffing** (puffing.stet). In any order, no frog ends up overlapping a bank, a rock or another frog. Each would overlap something if it grew once more, and what stopped it was already there in its turn.
 - **One solution** (puzzle.stet). For every puzzle that can be built, set or wild, some order produces sizes that meet the clues, and no order produces other sizes that do. Each pond is put through deduction as it's loaded, and the proof is that this check lets no other kind through.
 - **Totals** (water.stet). The open water in a line is the number of its cells that have no rock and no frog.
-- **Marks** (worksheet.stet). On every pond, whatever is done or was saved, a given size stays as it is, and each frog keeps at least one size, and only sizes that it has room for. A chosen size is never crossed out. Choosing, crossing out, tapping and clearing each do what the rules above say, and change no other frog. If a frog has at least two sizes open, trying one of them and clearing it changes no crossings-out.
+- **Marks** (worksheet.stet). On every pond, whatever is done or was saved, a given size stays as it is, and each frog keeps at least one size, and only sizes that it has room for. A chosen size is never crossed out, and counts as the frog's only one. Choosing, crossing out, tapping and clearing each do what the rules above say, and change no other frog. If a frog has at least two sizes open, trying one of them and clearing it changes no crossings-out.
 - **Saved work** (worksheet.stet, progress.stet) comes back with the same choices, crossings-out, arrows and line-up. A save replaces a pond's work exactly when that's still the work that the caller says was shown. Passing the right work, the trip through JSON, and what older work means are only tested.
 - **The verdict** (verdict.stet). It's "solved" exactly when every frog is marked with its right size alone, and the line-up produces those sizes. A frog is blamed only if it's the first to go wrong, and the totals only if one is missed.
 - **Solved ponds** (progress.stet, level.stet). A pond becomes solved exactly when the worksheet that's handed in is for that very pond and is judged solved. Saving work solves nothing and touches no other pond's work, a win changes no work and no other tick, and no two ponds have one id. The compiler checks that nothing writes to storage but saving work, recording a win and the sound switch, and that nothing calls `Progress()` for an empty record but the storage's default (app.stet). That the first two go by these rules, and don't replace the whole record in some other way, is only tested. A list of solved ponds that's already in the browser is taken on trust.
@@ -85,7 +85,7 @@ Each of these panics if it fails. The tests below are the only evidence that non
   - The survey runs as native code, and the gate holds just three addresses to the same ponds in JavaScript. All 300,000 fingerprints matched under `stet test --js` on 2027-01-09, in a one-off run of 40 minutes.
 - That the set ponds pass the check, and that hints lead from a random muddle to a win on them.
 - That a damaged entry in what's saved costs nothing else.
-- All of the page: what it draws and says, taps and drags, the keys, undo, saving, several tabs, the address, which pond is today's, handing in the worksheet when a show ends, and the fit on a phone.
+- All of the page: what it draws and says, taps and drags, the keys, undo, saving, several tabs, the address, which pond is today's, handing in the worksheet when a show ends, the fit on a phone, and the room around the header.
 
 Puffing is also compared with a slow model that paints cells. The croaks are run by a test, but nobody has listened to them. Colors, including the keyboard's focus ring, are only checked by eye.
 

@@ -70,6 +70,14 @@ pub fn Worksheet.is_given(self, frog: Size) -> Bool { @puzzle.clues.given_size(f
 
 pub fn Worksheet.options(self) -> Options { @marks.map(marks => marks.options()) }
 
+// The claims on hints and the verdict all rest on this.
+pub proof fn a_chosen_size_is_the_only_option(sheet: Worksheet, size: FrogSize) {
+  claim every frog, marks in sheet.marks {
+    sheet.options()[frog].has(size)
+      == (marks.chosen == size or (marks.chosen is none and marks.open.has(size)))
+  }
+}
+
 pub fn Worksheet.size_of(self, frog: Size) -> FrogSize? {
   claim every size: FrogSize { (result == size) == (@marks[frog].options() == [size]) }
 
