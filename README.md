@@ -1,6 +1,6 @@
 # Frogs Puffing in Turn
 
-A logic puzzle in HTML and SVG. Frogs sit in a pond, all hoping to look bigger than an ox. One at a time, each swelled into the largest square that fit. From a few of their sizes and a few totals of open water, find every size, and an order of puffing that produces them.
+A logic puzzle in HTML and SVG. Frogs sit in a pond, all hoping to look bigger than an ox. One at a time, each swelled into the largest square that fit. From a few of their sizes, a few totals of open water and what the ox saw, find every size, and an order of puffing that produces them.
 
 It's written in Stet, whose pages are experimental. This one has been tried only in Chromium.
 
@@ -13,18 +13,28 @@ It's written in Stet, whose pages are experimental. This one has been tried only
 ## How to play
 
 1. **Size the frogs.** Drag outward from one, or tap it and then choose or cross out sizes. A dark belly shows a size that's given. A sign on the bank counts the open cells in its row or column.
-2. **Work out who went first.** Draw an arrow from a frog to one that puffed after it, and the line-up follows. You can also drag the line-up itself.
+2. **Work out who went first.** Draw an arrow from a frog to one that puffed after it, and the line-up follows. You can also drag the line-up itself. An arrow with an eye on it is a sighting: the ox saw that frog go first.
 3. **Let them puff.** They take their turns, and stop at the first frog that isn't the size you marked.
 
-The ox gives hints, each with its reason. There are twelve set ponds, a pond of the day, and wild ponds at three difficulties, each with an address to share. Work is saved in the browser. "How to play" lists the keys.
+The ox gives hints, each with its reason. There are fourteen set ponds, a pond of the day, and four kinds of wild pond, each with an address to share. Work is saved in the browser. "How to play" lists the keys.
 
 ## The rules that it keeps
 
 - A frog sits on a cell, and its size is its width: 1, 3, 5 and so on. One that's waiting fills its own cell.
 - In its turn, a frog takes the largest centered square that fits. Touching at a corner stops it.
-- Each pond's sizes have one solution, which can be found without guessing. Sizes that fit snugly, but that no order produces, aren't a solution.
-- An answer is a size for every frog and a line-up. Any line-up that produces the right sizes wins.
-- Arrows are notes, and aren't judged. A circle of them turns red at once, and one that the line-up goes against is dashed.
+- A sighting says that one frog puffed before another, though not necessarily just before.
+- A pond's solution is the sizes that meet its givens and totals, and that come from some order that obeys all its sightings. Each pond has one, which can be found without guessing. Sizes that fit snugly, but that no such order produces, aren't a solution.
+- Every sighting is needed: without any one of them, other sizes would fit the pond too.
+- An answer is a size for every frog and a line-up. Any line-up that produces the right sizes wins, even against a sighting.
+- A stray frog is reported first, and then a missed total. If there's neither and the sizes are wrong, the ox names the first listed sighting that the line-up goes against.
+- The player's arrows are notes, and aren't judged. A circle of them turns red at once, and one that the line-up goes against is dashed.
+- Sightings are part of the pond, so nothing erases them. They're listed by the earlier frog's name, and then the later's.
+  - A fresh line-up obeys them. It can be dragged against one, which is then dashed.
+  - Drawing an arrow that's already a sighting adds no arrow, but the line-up follows. A hint may offer that, to put a line-up right.
+  - A circle may run through sightings, but only the player's own arrows in it turn red. Whenever the line-up follows the arrows, it obeys every sighting and every arrow that isn't red.
+  - A hint names each sighting that its reason depends on. The ox never offers to erase one, or to draw an arrow that contradicts them.
+- No arrow hides a frog's size or letter.
+- On a phone that's held sideways, the whole pond fits on the screen.
 - A given size never changes, and a frog always keeps at least one of its own choices.
 - A frog's chosen size and its crossings-out are separate. Both are saved and undone, and Start over clears both.
   - Choosing a size keeps the crossings-out. If that very size was crossed out, it alone comes back.
@@ -33,7 +43,7 @@ The ox gives hints, each with its reason. There are twelve set ponds, a pond of 
   - A frog with just one size not crossed out has that size. A tap doesn't change it, and clearing it brings back all its sizes.
   - Hints, totals and the verdict count a chosen size as the frog's only one. The ox's "Clear it" drops the choice, and the crossings-out too if the right size is among them.
   - In older saved work, a frog with one size has it chosen, with nothing crossed out. One with several has the rest crossed out.
-- Whatever is chosen or crossed out, what the ox says in a hint is true, and following the hints wins.
+- Whatever is marked, drawn or dragged, what the ox says in a hint is true, and following the hints wins.
 - A pond is recorded as solved only after a verdict of solved on that pond. The solved list that's already in the browser is taken on trust.
 - Start over doesn't ask first. Undo takes it back, until the page is reloaded or another pond is opened.
 - A press is a tap until it has moved half a cell, wherever on a frog it lands.
@@ -41,16 +51,19 @@ The ox gives hints, each with its reason. There are twelve set ponds, a pond of 
 - Nothing that's saved, won or damaged on one pond costs another pond's work or tick. Only what can't be read is left out: one pond's work, or one entry in the solved list. Saved text that isn't JSON at all starts afresh.
 - The bare address opens the pond that was played last, and turns into that pond's own address.
 - An address that names no pond opens First Puff, and shows "That address names no pond." until the next move or change of pond. A move turns it into First Puff's own address. The bare address never shows that notice.
+- "Next pond" goes through the set ponds, and from the last to a watched pond. From a wild pond it goes to another of that kind.
 - Unfinished wild ponds aren't listed. Their work is kept, and their addresses lead back to it.
 - A wild address always gives the same pond, since links, saved work and the pond of the day depend on it.
 - Each frog and each rock has a cell of its own, and a pond has at most 13 frogs, one for each name.
 - A wild pond has what this table says, and each of its frogs would be 3 to 9 wide if it went first. Rocks that the generator puts on one cell stay merged, so a difficulty promises up to 2 or 3 rocks. About one pond in seven has fewer than the most.
+- Lining up biggest first, with ties in name order, never wins a watched pond.
 
-| Difficulty | Cells each way | Frogs | Rocks | Totals | Given sizes |
-|-|-|-|-|-|-|
-| Gentle | 10 | 6 | up to 2 | 2 | 2 |
-| Tricky | 13 | 9 | up to 2 | 3 | 2 or 3 |
-| Fiendish | 15 | 13 | up to 3 | 4 | 2 to 4 |
+| Difficulty | Cells each way | Frogs | Rocks | Totals | Given sizes | Sightings |
+|-|-|-|-|-|-|-|
+| Gentle | 10 | 6 | up to 2 | 2 | 2 | none |
+| Tricky | 13 | 9 | up to 2 | 3 | 2 or 3 | none |
+| Fiendish | 15 | 13 | up to 3 | 4 | 2 to 4 | none |
+| Watched | 13 | 9 | up to 2 | 2 | at most 2 | 2 to 4 |
 
 ## What's proved
 
