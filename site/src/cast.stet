@@ -1,4 +1,5 @@
 // What the page calls the frogs and the lines, and the frogs' colors.
+import ./rules/arrows { Arrow }
 import ./rules/pond { Pond }
 import ./rules/water { Line }
 
@@ -27,7 +28,13 @@ pub fn initial_of(frog: Size) -> Text { name_of(frog).first_bytes(1) }
 
 expect Set.of(Frog.all.map(frog => initial_of(Int(frog)))).size == Frog.all.size
 
+// So what's sorted by frog is sorted by name.
+expect Frog.all.map(frog => frog.title).is_sorted()
+
 pub fn hue_of(frog: Size) -> Int { Frog.all[frog].hue }
+
+// Such as "Dot before Bo".
+pub fn in_words(arrow: Arrow) -> Text { "{name_of(arrow.from)} before {name_of(arrow.to)}" }
 
 // Such as "row 3". People count from 1.
 pub fn line_name(line: Line) -> Text { "{line.direction.name} {line.index + 1}" }

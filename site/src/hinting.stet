@@ -1,5 +1,5 @@
 // The hint that's on show, and how it's put into words.
-import ./cast { line_name, listed, name_of, names_of }
+import ./cast { in_words, line_name, listed, name_of, names_of }
 import ./game
 import ./hand
 import ./rules/hints { Hint, hint_for }
@@ -53,6 +53,7 @@ fn reason_for(step: Step) -> Text {
     :nothing_stops_it => "Nothing could be touching {name} at that size."
     :strands(other) => "Only {name} could have stopped {name_of(other)}, so they have to touch."
     :circle(others) => "Only {names_of(others, conjunction: "or")} could stop {name} there, but would need {name} to go first. That's a circle."
+    :too_late(others, sightings) => "Only {names_of(others, conjunction: "or")} could stop {name} there, but I saw {listed(sightings.map(in_words), "and")}."
     :water(total, amounts) =>
       "The open water in {line_name(total.line)} would come to {instead_of(total.water, amounts)}."
   }

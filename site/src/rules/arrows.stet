@@ -6,6 +6,7 @@ part arrows_proofs
 
 pub data Arrow { from: Size, to: Size }
 pub Arrow is Json
+pub Arrow is Ordered
 
 pub fn Arrow.joins_two_of(self, frog_count: Size) -> Bool {
   @from != @to and @from < frog_count and @to < frog_count
@@ -36,7 +37,7 @@ pub fn circled(arrows: [Arrow]) -> List<Arrow> {
 }
 
 // This frog, and all those that arrows lead to from it.
-fn followers(arrows: [Arrow], frog: Size) -> List<Size> {
+pub fn followers(arrows: [Arrow], frog: Size) -> List<Size> {
   claim result.has(frog) and is_closed(arrows, result)
   claim are_never_earlier(arrows, result, frog)
   claim are_led_to(arrows, result, frog)
@@ -151,7 +152,7 @@ spec fn is_closed(arrows: [Arrow], frogs: [Size]) -> Bool {
   }
 }
 
-spec fn are_never_earlier(arrows: [Arrow], frogs: [Size], first: Size) -> Bool {
+pub spec fn are_never_earlier(arrows: [Arrow], frogs: [Size], first: Size) -> Bool {
   every order: Order {
     if obeys_all(order, arrows) {
       every frog in frogs { order.turn_of(first) <= order.turn_of(frog) }

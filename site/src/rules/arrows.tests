@@ -1,6 +1,4 @@
-import ./samples { all_orders, in_order }
-
-fn arrow(from: Size, to: Size) -> Arrow { Arrow { from, to } }
+import ./samples { all_orders, arrow, in_order }
 
 test "two routes to one frog aren't a circle" {
   expect circled([arrow(0, 1), arrow(0, 2), arrow(1, 3), arrow(2, 3)]).is_empty()

@@ -1,16 +1,17 @@
 // Rules out sizes one at a time, for reasons that a player could see. It never guesses.
+import ./arrows { Arrow, followers, obeys_all }
 import ./clues { Clues }
 import ./order { Order }
 import ./pond { Pond }
 import ./puffing { was_stopped }
-import ./reasons { Options, Reason, Step, allows, could_touch }
+import ./reasons { Options, Reason, Step, allows, could_touch, must_follow }
 import ./square { FrogSize }
 import ./water { Line, each_frog_takes_its_span, open_cells, open_water }
 
 part deduction_proofs
 
 // The kinds of reason, from the easiest to see to the hardest.
-pub type Skill = overlaps | causes | stops | circles | totals
+pub type Skill = overlaps | causes | stops | sightings | circles | totals
 
 // Some sizes, and an order that might lead to them.
 pub data Answer { sizes: List<FrogSize>, order: Order }
@@ -20,6 +21,7 @@ pub spec fn is_possible(pond: Pond, clues: Clues, answer: Answer) -> Bool {
   pond.holds(answer.sizes)
     and clues.describe(pond, answer.sizes)
     and answer.order.frogs.size == answer.sizes.size
+    and obeys_all(answer.order, clues.sightings)
     and every turn in 0..answer.sizes.size { was_stopped(pond, answer.order, answer.sizes, turn) }
 }
 
@@ -137,6 +139,12 @@ fn objection(
     } else {
       none
     }
+    :sightings => {
+      if clues.sightings.is_empty() or size >= pond.room(frog) { return none }
+      others = stoppers(pond, options, frog, size)
+      if others.is_empty() or not are_seen_after(clues.sightings, frog, others) { return none }
+      :too_late(others, chains_to(clues.sightings, frog, others))
+    }
     :totals => {
       for total in clues.totals {
         amounts = possible_water(pond, options, frog, size, total.line)
@@ -224,6 +232,33 @@ fn is_circular(pond: Pond, options: Options, frog: Size, size: FrogSize) -> Bool
   size < pond.room(frog) and stoppers(pond, options, frog, size).all(other => {
     depends_on(pond, options, other, pond.shared_room(frog, other) - size, frog)
   })
+}
+
+// Whether a sighting, or a chain of them, leads from this frog to each of the others.
+fn are_seen_after(sightings: [Arrow], frog: Size, others: [Size]) -> Bool {
+  claim if result {
+    every other in others { must_follow(sightings, frog, other) }
+  }
+
+  later = followers(sightings, frog)
+  others.all(other => later.has(other))
+}
+
+// Just the sightings that it takes to lead from this frog to the others, with each chain in order.
+fn chains_to(sightings: [Arrow], frog: Size, others: [Size]) -> List<Arrow> {
+  proved require are_seen_after(sightings, frog, others)
+  claim every sighting in result { sightings.has(sighting) }
+  claim every other in others { must_follow(result, frog, other) }
+
+  // Where there are two ways to a frog, this keeps the one that goes through the others.
+  var kept: List<Arrow> = sightings
+  for sighting in sightings.sorted_by(sighting => others.has(sighting.to)) {
+    fewer = kept.filter(other => other != sighting)
+    if are_seen_after(fewer, frog, others) { kept = fewer }
+  }
+
+  later = followers(kept, frog)
+  kept.sorted_by(sighting => later.find(sighting.to) else panic("a sighting leads nowhere"))
 }
 
 // The amounts of open water that the line might have, if this frog had this size.

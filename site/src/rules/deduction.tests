@@ -1,6 +1,6 @@
 import random
 import ./clues { Given, Total }
-import ./samples { all_orders, at, in_column, in_row, painted_sizes, pond_with, random_pond }
+import ./samples { all_orders, arrow, at, in_column, in_row, painted_sizes, pond_with, random_pond }
 
 // Either frog has room to be 5, and their sizes add up to 6 when they touch.
 fn rivals() -> Pond { pond_with(10, [at(4, 3), at(4, 6)]) }
@@ -46,5 +46,30 @@ test "no size that some order produces is ever ruled out" (seed: u32) {
     totals = lines.map(line => Total { line, water: open_water(pond, sizes, line) })
     options = deduce(pond, Clues { givens: [Given { frog: 0, size: sizes[0] }], totals }, Skill.all)
     for frog, size in sizes { expect options[frog].has(size) }
+  }
+}
+
+test "a frog can't have been stopped by one that was seen to go later" {
+  clues = Clues { sightings: [arrow(1, 0)] }
+  expect next_step(rivals(), clues, [[1, 3, 5], [1, 3, 5]], [:sightings])
+    == Step { frog: 1, size: 1, reason: :too_late([0], [arrow(1, 0)]) }
+  expect deduce(rivals(), clues, Skill.all) == [[1], [5]]
+}
+
+test "a reason names its chains of sightings in order, and no other sighting" {
+  sightings: List<Arrow> = [arrow(0, 4), arrow(1, 0), arrow(2, 1), arrow(2, 3), arrow(3, 0)]
+  expect chains_to(sightings, 1, [4]) == [arrow(1, 0), arrow(0, 4)]
+  expect chains_to(sightings, 2, [0, 1]) == [arrow(2, 1), arrow(1, 0)]
+  expect chains_to(sightings, 2, [1, 3]) == [arrow(2, 1), arrow(2, 3)]
+}
+
+test "true sightings never rule out the sizes that were seen" (seed: u32) {
+  pond = random_pond(seed)
+  var rng = random.new(seed)
+  for order in all_orders(pond.frog_count()) {
+    pairs = List.filled_by(4, _ => arrow(rng.below(order.frogs.size), rng.below(order.frogs.size)))
+    options =
+      deduce(pond, Clues { sightings: pairs.filter(pair => pair.is_obeyed(order)) }, Skill.all)
+    for frog, size in painted_sizes(pond, order.frogs) { expect options[frog].has(size) }
   }
 }

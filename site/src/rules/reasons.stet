@@ -1,6 +1,8 @@
 // The reasons for ruling out a size, and what it takes for each to be true. That's written in a
 // player's terms, and shares no code with the search for them in deduction.stet.
+import ./arrows { Arrow, obeys_all }
 import ./clues { Clues, Total }
+import ./order { Order }
 import ./pond { Pond }
 import ./square { FrogSize }
 import ./water { open_cells }
@@ -18,6 +20,7 @@ pub type Reason =
   | strands(other: Size)
   | water(total: Total, amounts: List<Int>)
   | circle(others: List<Size>)
+  | too_late(others: List<Size>, sightings: List<Arrow>)
 
 // The frog can't be this size, for this reason.
 pub data Step { frog: Size, size: FrogSize, reason: Reason }
@@ -65,6 +68,21 @@ pub spec fn Step.is_truthful(self, pond: Pond, clues: Clues, options: Options) -
             [frog],
           )
       }
+
+    // "Only Bo or Cy could stop Ada there, but I saw Ada before Bo and Bo before Cy." The sightings
+    // that it names are enough by themselves.
+    :too_late(others, sightings) => not others.is_empty()
+      and has_only_these_to_stop_it(pond, options, frog, size, others)
+      and (every sighting in sightings { clues.sightings.has(sighting) })
+      and every other in others {
+        could_touch(pond, options, frog, size, other) and must_follow(sightings, frog, other)
+      }
+  }
+}
+
+pub spec fn must_follow(sightings: [Arrow], frog: Size, other: Size) -> Bool {
+  every order: Order {
+    if obeys_all(order, sightings) { order.turn_of(frog) <= order.turn_of(other) }
   }
 }
 

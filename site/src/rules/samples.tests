@@ -1,5 +1,6 @@
 // Ponds for the tests of the rules, and a slow model of puffing that paints cells.
 import random
+import ./arrows { Arrow }
 import ./order { Order }
 import ./pond { Pond, Side }
 import ./square { Cell, Coordinate, FrogSize }
@@ -23,6 +24,8 @@ pub fn random_pond(seed: u32) -> Pond {
   rng.shuffle(edit cells)
   pond_with(side, cells[..1 + rng.below(5)], rocks: cells[5..5 + rng.below(3)])
 }
+
+pub fn arrow(from: Size, to: Size) -> Arrow { Arrow { from, to } }
 
 pub fn in_order(frogs: [Size]) -> Order { Order.of(frogs) else panic("that isn't an order") }
 

@@ -66,7 +66,7 @@ fn richness(puzzle: Puzzle) -> Int {
 table effort(reason: Reason) -> Int {
   :overlap(_) or :nothing_stops_it or :strands(_) => 1
   :water(_, _)                                    => 2
-  :circle(_)                                      => 3
+  :circle(_) or :too_late(_, _)                   => 3
 }
 
 // A pond whose frogs have all puffed.
