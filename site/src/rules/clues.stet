@@ -19,6 +19,15 @@ pub fn Clues.given_size(self, frog: Size) -> FrogSize? {
   @givens.first_where(given => given.frog == frog)?.size
 }
 
+pub fn Clues.without(self, sighting: Arrow) -> Clues {
+  claim result.givens == @givens and result.totals == @totals
+  claim every other: Arrow {
+    result.sightings.has(other) == (@sightings.has(other) and other != sighting)
+  }
+
+  Clues { ..self, sightings: @sightings.filter(other => other != sighting) }
+}
+
 // The sizes meet the givens and the totals. Sightings are about the order, and not the sizes.
 pub spec fn Clues.describe(self, pond: Pond, sizes: [FrogSize]) -> Bool {
   sizes.size == pond.frog_count()

@@ -66,11 +66,27 @@ pub fn deduce(pond: Pond, clues: Clues, skills: [Skill]) -> Options {
     if is_possible(pond, clues, answer) { allows(result, answer.sizes) }
   }
 
-  var options = List.filled_by(pond.frog_count(), frog => first_options(pond, clues, frog))
+  options = List.filled_by(pond.frog_count(), frog => first_options(pond, clues, frog))
+  narrowed(pond, clues, options, skills)
+}
+
+// Goes on from these options, and rules out all that it can.
+pub fn narrowed(pond: Pond, clues: Clues, start: Options, skills: [Skill]) -> Options {
+  require start.size == pond.frog_count()
+  claim result.size == start.size
+  claim every answer: Answer {
+    if is_possible(pond, clues, answer) and allows(start, answer.sizes) {
+      allows(result, answer.sizes)
+    }
+  }
+
+  var options = copy start
   loop {
     // No step loses an answer, so an answer that's left alone at the end is the only one.
     invariant every answer: Answer {
-      if is_possible(pond, clues, answer) { allows(options, answer.sizes) }
+      if is_possible(pond, clues, answer) and allows(start, answer.sizes) {
+        allows(options, answer.sizes)
+      }
     }
 
     step = next_step(pond, clues, options, skills) else return options

@@ -1,10 +1,11 @@
 // A pond with clues that are known to have just one solution.
 import ./arrows { Arrow, obeys_all }
 import ./clues { Clues }
-import ./deduction { Answer, Skill, deduce, is_possible }
+import ./deduction { Answer, Skill, deduce, is_possible, narrowed }
 import ./order { Order }
 import ./pond { Pond }
 import ./puffing { puff }
+import ./reasons { Options }
 import ./square { FrogSize }
 
 pub type Puzzle {
@@ -20,6 +21,10 @@ pub type Puzzle {
   claim every order: Order {
     if fits_the_clues(@pond, @clues, order) { puff(@pond, order) == @sizes }
   }
+  // Without any one of the sightings, other sizes would fit too.
+  claim every sighting in @clues.sightings {
+    has_other_sizes(@pond, @clues.without(sighting), @sizes)
+  }
   claim are_listed(@clues.sightings, @pond.frog_count())
 
 // The order obeys every sighting, and produces sizes that meet the givens and totals.
@@ -29,12 +34,18 @@ pub spec fn fits_the_clues(pond: Pond, clues: Clues, order: Order) -> Bool {
     and clues.describe(pond, puff(pond, order))
 }
 
+spec fn has_other_sizes(pond: Pond, clues: Clues, sizes: [FrogSize]) -> Bool {
+  any order: Order {
+    fits_the_clues(pond, clues, order) and puff(pond, order) != sizes
+  }
+}
+
 // Each sighting is of two frogs, and they're sorted by the earlier frog and then by the later.
 fn are_listed(sightings: [Arrow], frog_count: Size) -> Bool {
   sightings.all(sighting => sighting.joins_two_of(frog_count)) and sightings == sightings.sorted()
 }
 
-// Returns none unless deduction leads to a solution.
+// Returns none unless deduction leads to a solution, and that needs every sighting.
 pub fn Puzzle.of(pond: Pond, clues: Clues) -> Puzzle? {
   claim if result is some(puzzle) { puzzle.pond == pond and puzzle.clues == clues }
 
@@ -43,6 +54,10 @@ pub fn Puzzle.of(pond: Pond, clues: Clues) -> Puzzle? {
   if options.any(left => left.size != 1) { return none }
   sizes = options.map(left => left[0])
   order = try order_for(pond, clues, sizes)
+  for sighting in clues.sightings {
+    fewer = clues.without(sighting)
+    if not finds_other_sizes(pond, fewer, deduce(pond, fewer, Skill.all), sizes) { return none }
+  }
 
   // Whatever another order leads to is a possible answer, and deduction has left only one of those.
   prove every other: Order {
@@ -58,6 +73,27 @@ pub fn Puzzle.of(pond: Pond, clues: Clues) -> Puzzle? {
 pub spec fn Puzzle.offers(self, frog: Size, size: FrogSize) -> Bool {
   @pond.has_room(frog, size)
     and every given in @clues.givens { given.frog != frog or given.size == size }
+}
+
+// Deduction can stall though only one set of sizes fits, so this tries each option that's left.
+fn finds_other_sizes(pond: Pond, clues: Clues, options: Options, sizes: [FrogSize]) -> Bool {
+  require options.size == pond.frog_count()
+  claim if result { has_other_sizes(pond, clues, sizes) }
+
+  frog = options.find_where(left => left.size != 1) else {
+    others = options.map(left => left[0])
+    return others != sizes and order_for(pond, clues, others) is not none
+  }
+
+  for size in options[frog] {
+    var guess = copy options
+    guess[frog] = [size]
+    if finds_other_sizes(pond, clues, narrowed(pond, clues, guess, Skill.all), sizes) {
+      return true
+    }
+  }
+
+  false
 }
 
 fn order_for(pond: Pond, clues: Clues, sizes: [FrogSize]) -> Order? {

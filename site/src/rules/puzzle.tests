@@ -1,5 +1,6 @@
+import random
 import ./clues { Given, Total }
-import ./samples { arrow, at, in_row, pond_with }
+import ./samples { all_orders, arrow, at, in_row, painted_sizes, pond_with, random_pond }
 
 fn rivals() -> Pond { pond_with(10, [at(4, 3), at(4, 6)]) }
 
@@ -31,4 +32,21 @@ test "a sighting can settle which of two solutions it is" {
 test "sightings that no order obeys, or that go against a given size, make no puzzle" {
   expect sizes_for(Clues { sightings: [arrow(0, 1), arrow(1, 0)] }) is none
   expect sizes_for(Clues { givens: [Given { frog: 0, size: 1 }], sightings: [arrow(0, 1)] }) is none
+}
+
+test "nor does a sighting that isn't needed" {
+  expect sizes_for(Clues { givens: [Given { frog: 0, size: 1 }], sightings: [arrow(1, 0)] }) is none
+}
+
+test "the search finds other sizes just when some order leads to them" (seed: u32) {
+  pond = random_pond(seed)
+  var rng = random.new(seed)
+  orders = all_orders(pond.frog_count())
+  seen = orders[rng.below(orders.size)]
+  pairs = List.filled_by(6, _ => arrow(rng.below(seen.frogs.size), rng.below(seen.frogs.size)))
+  clues = Clues { sightings: pairs.filter(pair => pair.is_obeyed(seen)) }
+  sizes = painted_sizes(pond, seen.frogs)
+  obedient = orders.filter(order => clues.sightings.all(sighting => sighting.is_obeyed(order)))
+  expect finds_other_sizes(pond, clues, deduce(pond, clues, Skill.all), sizes)
+    == obedient.any(order => painted_sizes(pond, order.frogs) != sizes)
 }
