@@ -2,7 +2,7 @@
 import router
 import storage
 import extra/undo
-import ./rules/arrows { Arrow, circled }
+import ./rules/arrows { Arrow }
 import ./rules/lessons { lessons }
 import ./rules/level { Level, LoadedLevel, seed_count }
 import ./rules/progress { Progress }
@@ -33,7 +33,7 @@ pub live sheet = if @work is some(work) {
   Worksheet(@puzzle)
 }
 
-pub live circled_arrows = circled(@sheet.arrows)
+pub live circled_arrows = @sheet.red_arrows()
 
 // Whether the line-up goes by an arrow.
 pub type Standing = followed | ignored | circled

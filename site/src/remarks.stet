@@ -39,7 +39,7 @@ pub fn on_work(sheet: Worksheet) -> Remark? {
 }
 
 fn on_circles(sheet: Worksheet) -> Remark? {
-  arrows = circled(sheet.arrows)
+  arrows = circled(sheet.arrows_and_sightings())
   if arrows.is_empty() { return none }
   frogs = sheet.puzzle.pond.frogs().filter(frog => arrows.any(arrow => arrow.from == frog))
   doubt(

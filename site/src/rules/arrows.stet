@@ -63,12 +63,13 @@ pub fn followers(arrows: [Arrow], frog: Size) -> List<Size> {
 }
 
 // Holds each frog back until those with arrows to it have gone, and otherwise keeps the order.
-// Arrows in a circle can't all be obeyed, so they're left out.
-pub fn follow_arrows(order: Order, arrows: [Arrow]) -> Order {
+// Arrows in a circle can't all be obeyed, so they're left out, apart from any that are `fixed`.
+// Those mustn't make a circle by themselves.
+pub fn follow_arrows(order: Order, arrows: [Arrow], fixed: [Arrow] = []) -> Order {
   claim result.frogs.size == order.frogs.size
   claim every arrow in arrows {
     if arrow.joins_two_of(order.frogs.size) {
-      arrow.is_obeyed(result) or circled(arrows).has(arrow)
+      arrow.is_obeyed(result) or (circled(arrows).has(arrow) and not fixed.has(arrow))
     }
   }
 
@@ -80,7 +81,7 @@ pub fn follow_arrows(order: Order, arrows: [Arrow]) -> Order {
   }
 
   in_circles = circled(arrows)
-  sound = arrows.filter(arrow => not in_circles.has(arrow))
+  sound = arrows.filter(arrow => fixed.has(arrow) or not in_circles.has(arrow))
   var gone = List<Size>(), waiting = copy order.frogs
   while not waiting.is_empty() {
     invariant gone.size + waiting.size == order.frogs.size

@@ -1,8 +1,10 @@
 // Ponds for the tests of the rules, and a slow model of puffing that paints cells.
 import random
 import ./arrows { Arrow }
+import ./clues { Clues, Given, Total }
 import ./order { Order }
 import ./pond { Pond, Side }
+import ./puzzle { Puzzle }
 import ./square { Cell, Coordinate, FrogSize }
 import ./water { Line }
 
@@ -77,3 +79,15 @@ pub fn painted_sizes(pond: Pond, order: [Size]) -> List<FrogSize> {
 pub fn in_row(index: Coordinate) -> Line { Line { direction: :row, index } }
 
 pub fn in_column(index: Coordinate) -> Line { Line { direction: :column, index } }
+
+// Cy (2) was seen before Eli (4), and Fay (5) before Cy. The sizes are 3, 3, 3, 1, 1 and 5.
+pub fn hearsay() -> Puzzle {
+  seats = [at(1, 8), at(2, 2), at(2, 5), at(4, 7), at(7, 2), at(7, 5)]
+  clues = Clues {
+    givens: [Given { frog: 3, size: 1 }],
+    totals: [Total { line: in_column(4), water: 2 }, Total { line: in_column(8), water: 7 }],
+    sightings: [arrow(2, 4), arrow(5, 2)],
+  }
+
+  Puzzle.of(pond_with(10, seats, rocks: [at(4, 5)]), clues) else panic("it isn't a puzzle")
+}

@@ -1,6 +1,6 @@
 // A player's work on one puzzle: the marks on each frog, the arrows and the line-up.
 import json { Json }
-import ./arrows { Arrow, circled, follow_arrows }
+import ./arrows { Arrow, circled, follow_arrows, obeys_all }
 import ./clues { Given }
 import ./deduction { first_options, is_ascending }
 import ./order { Order }
@@ -19,6 +19,7 @@ pub fn Marks.options(self) -> List<FrogSize> {
 pub type Worksheet {
   pub readonly puzzle: Puzzle,
   pub readonly marks: List<Marks>,
+  // The player's own. Sightings belong to the puzzle, so no move can erase one.
   pub readonly arrows: List<Arrow>,
   pub readonly order: Order,
 }
@@ -35,7 +36,9 @@ pub type Worksheet {
       marks.open.has(size) and first_options(@puzzle.pond, @puzzle.clues, frog).size > 1
     }
   }
-  claim every arrow in @arrows { arrow.joins_two_of(@marks.size) }
+  claim every arrow in @arrows {
+    arrow.joins_two_of(@marks.size) and not @puzzle.clues.sightings.has(arrow)
+  }
 
 pub proof fn a_given_size_never_changes(sheet: Worksheet, given: Given) {
   require sheet.puzzle.clues.givens.has(given)
@@ -50,11 +53,13 @@ pub proof fn a_given_size_never_changes(sheet: Worksheet, given: Given) {
 pub fn Worksheet.new(puzzle: Puzzle) -> Worksheet {
   claim result.puzzle == puzzle and result.arrows.is_empty()
   claim every frog, marks in result.marks { marks == Marks { open: result.choices(frog) } }
+  claim obeys_all(result.order, puzzle.clues.sightings)
 
   count = puzzle.pond.frog_count()
   marks =
     List.filled_by(count, frog => Marks { open: first_options(puzzle.pond, puzzle.clues, frog) })
-  order = Order.of(puzzle.pond.frogs()) else panic("the frogs aren't numbered from 0")
+  by_name = Order.of(puzzle.pond.frogs()) else panic("the frogs aren't numbered from 0")
+  order = follow_arrows(by_name, puzzle.clues.sightings, fixed: puzzle.clues.sightings)
   Worksheet { puzzle, marks, arrows: [], order }
 }
 
@@ -197,40 +202,70 @@ pub spec fn Worksheet.differs_only_at(self, frog: Size, earlier: Worksheet) -> B
     and every other, marks in @marks { other == frog or marks == earlier.marks[other] }
 }
 
+pub fn Worksheet.sightings(self) -> [Arrow] { @puzzle.clues.sightings }
+
+pub fn Worksheet.arrows_and_sightings(self) -> List<Arrow> {
+  claim every arrow: Arrow {
+    result.has(arrow) == (@arrows.has(arrow) or @sightings().has(arrow))
+  }
+
+  @arrows + @sightings()
+}
+
+// The player's own arrows that are in a circle, which may run through sightings.
+pub fn Worksheet.red_arrows(self) -> List<Arrow> {
+  claim every arrow: Arrow {
+    result.has(arrow)
+      == (circled(@arrows_and_sightings()).has(arrow) and not @sightings().has(arrow))
+  }
+
+  circled(@arrows_and_sightings()).filter(arrow => @arrows.has(arrow))
+}
+
+// One that's already a sighting isn't added, but the line-up still follows.
 pub fn Worksheet.draw_arrow(edit self, arrow: Arrow) {
   claim @puzzle == old @puzzle and @marks == old @marks
   claim if arrow.joins_two_of(@marks.size) {
     @has_followed_its_arrows(old @order) and every other: Arrow {
-      @arrows.has(other) == (other == arrow or (old @arrows).has(other))
+      @arrows.has(other)
+        == ((other == arrow and not @sightings().has(arrow)) or (old @arrows).has(other))
     }
   } else {
     self == old self
   }
 
   if not arrow.joins_two_of(@marks.size) { return }
-  if not @arrows.has(arrow) { @arrows.push(arrow) }
-  @line_up(follow_arrows(@order, @arrows).frogs)
+  if not @arrows_and_sightings().has(arrow) { @arrows.push(arrow) }
+  @follow_its_arrows()
 }
 
 pub fn Worksheet.erase_arrow(edit self, arrow: Arrow) {
   claim @puzzle == old @puzzle and @marks == old @marks
   claim @arrows == (old @arrows).filter(other => other != arrow)
-  claim if circled(old @arrows).has(arrow) {
+  claim if (old self).red_arrows().has(arrow) {
     @has_followed_its_arrows(old @order)
   } else {
     @order == old @order
   }
 
-  was_in_circle = circled(@arrows).has(arrow)
+  was_in_circle = @red_arrows().has(arrow)
   @arrows.retain(other => other != arrow)
 
   // The rest of its circle may be possible to follow now.
-  if was_in_circle { @line_up(follow_arrows(@order, @arrows).frogs) }
+  if was_in_circle { @follow_its_arrows() }
+}
+
+fn Worksheet.follow_its_arrows(edit self) {
+  claim identical(self, Worksheet { ..old self, order: @order })
+  claim @has_followed_its_arrows(old @order)
+
+  @order = follow_arrows(@order, @arrows_and_sightings(), fixed: @sightings())
 }
 
 pub spec fn Worksheet.has_followed_its_arrows(self, earlier: Order) -> Bool {
-  @order == follow_arrows(earlier, @arrows)
-    and every arrow in @arrows { arrow.is_obeyed(@order) or circled(@arrows).has(arrow) }
+  @order == follow_arrows(earlier, @arrows_and_sightings(), fixed: @sightings())
+    and obeys_all(@order, @sightings())
+    and every arrow in @arrows { arrow.is_obeyed(@order) or @red_arrows().has(arrow) }
 }
 
 // Does nothing unless each frog is there once.
@@ -287,7 +322,10 @@ pub fn Worksheet.restore(puzzle: Puzzle, work: SavedWork) -> Worksheet {
   // It leaves out nothing else, and adds nothing.
   claim every frog in 0..result.marks.size { result.has_marks(frog, work.marks_of(frog)) }
   claim every arrow: Arrow {
-    result.arrows.has(arrow) == (work.arrows.has(arrow) and arrow.joins_two_of(result.marks.size))
+    result.arrows.has(arrow)
+      == (work.arrows.has(arrow)
+        and arrow.joins_two_of(result.marks.size)
+        and not puzzle.clues.sightings.has(arrow))
   }
 
   claim every order: Order {

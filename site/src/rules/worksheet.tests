@@ -1,5 +1,6 @@
 import random
 import ./level { Level }
+import ./samples { all_orders, arrow, hearsay }
 
 // Frogs 0 and 2 have room to be 5, and frogs 1 and 3 are given as 3.
 fn first_pond() -> Worksheet { Worksheet(Level.lesson(1).puzzle()) }
@@ -104,4 +105,52 @@ test "work that an older page has written back without its marks keeps its sizes
   sheet.choose(2, 5)
   older = SavedWork { ..sheet.saved(), marks: [] }
   expect Worksheet.restore(sheet.puzzle, older).options() == [[3, 5], [3], [5], [3]]
+}
+
+test "a fresh line-up obeys the sightings, and is otherwise by name" {
+  expect Worksheet(hearsay()).order.frogs == [0, 1, 3, 5, 2, 4]
+}
+
+test "drawing a sighting adds no arrow, but the line-up follows, and erasing one does nothing" {
+  var sheet = Worksheet(hearsay())
+  sheet.line_up([4, 2, 5, 0, 1, 3])
+  dragged = copy sheet
+  sheet.erase_arrow(arrow(2, 4))
+  expect sheet == dragged
+  sheet.draw_arrow(arrow(2, 4))
+  expect sheet.arrows.is_empty() and sheet.order.frogs == [5, 2, 4, 0, 1, 3]
+}
+
+test "a circle through sightings has only the player's arrows red, until one is erased" {
+  var sheet = Worksheet(hearsay())
+  for drawn in [arrow(4, 0), arrow(0, 5), arrow(3, 1)] { sheet.draw_arrow(drawn) }
+  expect sheet.red_arrows() == [arrow(4, 0), arrow(0, 5)]
+  expect sheet.order.frogs == [3, 1, 5, 2, 4, 0]
+  sheet.erase_arrow(arrow(4, 0))
+  expect sheet.red_arrows().is_empty() and sheet.order.frogs == [3, 1, 0, 5, 2, 4]
+}
+
+type HeardFrog = Int where 0 <= it < 6
+
+test "an arrow is red just when no order obeys them all, and the rest are followed" (
+  pairs: List<(HeardFrog, HeardFrog)>,
+  seed: u32,
+) {
+  var sheet = Worksheet(hearsay()), rng = random.new(seed)
+  for (from, to) in pairs.filter(((from, to)) => from != to) {
+    sheet.line_up(rng.sample(sheet.order.frogs, 6))
+    sheet.draw_arrow(arrow(from, to))
+    red = sheet.red_arrows()
+    expect arrow(5, 2).is_obeyed(sheet.order) and arrow(2, 4).is_obeyed(sheet.order)
+    expect sheet.arrows.all(drawn => drawn.is_obeyed(sheet.order) or red.has(drawn))
+  }
+
+  wanted = sheet.arrows + [arrow(5, 2), arrow(2, 4)]
+  expect sheet.red_arrows().is_empty()
+    == all_orders(6).any(order => wanted.all(drawn => drawn.is_obeyed(order)))
+}
+
+test "a saved arrow that's a sighting is left out" {
+  work = SavedWork { options: [], arrows: [arrow(5, 2), arrow(1, 0)], order: [] }
+  expect Worksheet.restore(hearsay(), work).arrows == [arrow(1, 0)]
 }
