@@ -1,6 +1,7 @@
 // Finds one next move, starting from whatever the player has done.
-import ./arrows { Arrow, circled }
+import ./arrows { Arrow, circled, obeys_all }
 import ./deduction { Answer, Skill, is_possible, next_step }
+import ./order { Order }
 import ./puffing { puff, was_stopped }
 import ./reasons { Step }
 import ./verdict { judge }
@@ -17,6 +18,14 @@ pub type Hint =
 
 pub fn hint_for(sheet: Worksheet) -> Hint {
   claim result.is_truthful(sheet)
+
+  // The ox never goes back on what he saw.
+  claim if result is :erase(arrow) { not sheet.sightings().has(arrow) }
+  claim if result is :draw(arrow) {
+    any order: Order {
+      obeys_all(order, sheet.sightings()) and arrow.is_obeyed(order)
+    }
+  }
 
   puzzle = sheet.puzzle
   for frog, size in puzzle.sizes {
@@ -53,7 +62,8 @@ fn hint_to_stop(sheet: Worksheet, frog: Size) -> Hint {
   arrow = Arrow { from: stopper else panic("nothing stops this frog"), to: frog }
   prove was_stopped(pond, order, sizes, order.turn_of(frog))
   prove arrow.is_obeyed(order)
-  contrary = circled(sheet.arrows + [arrow]).first_where(drawn => not drawn.is_obeyed(order))
+  contrary =
+    circled(sheet.arrows_and_sightings() + [arrow]).first_where(drawn => not drawn.is_obeyed(order))
   if contrary is some(drawn) { :erase(drawn) } else { :draw(arrow) }
 }
 

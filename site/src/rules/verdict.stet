@@ -1,4 +1,5 @@
 // Judges a worksheet by letting its frogs puff. Arrows are the player's notes, and aren't judged.
+import ./arrows { Arrow }
 import ./puffing { puff }
 import ./square { FrogSize }
 import ./water { open_cells }
@@ -9,6 +10,8 @@ pub type Verdict =
   // The first frog in the line-up that didn't end up the size that it was marked.
   | strayed(frog: Size, marked: FrogSize, puffed: FrogSize)
   | misses_a_total
+  // The first listed sighting that the line-up goes against, when nothing else shows it's wrong.
+  | not_as_seen(sighting: Arrow)
   | solved
 
 pub fn judge(sheet: Worksheet) -> Verdict {
@@ -36,6 +39,13 @@ pub fn judge(sheet: Worksheet) -> Verdict {
     }
   }
 
+  // A sighting is blamed only if nothing else can be, and only if it's the first that's disobeyed.
+  claim if result is :not_as_seen(sighting) {
+    outcome == sheet.sizes()
+      and sheet.puzzle.clues.describe(sheet.puzzle.pond, outcome)
+      and sheet.sightings().first_where(seen => not seen.is_obeyed(sheet.order)) == sighting
+  }
+
   if not sheet.is_complete() { return :unfinished }
   marked = sheet.sizes()
   puffed = puff(sheet.puzzle.pond, sheet.order)
@@ -50,5 +60,8 @@ pub fn judge(sheet: Worksheet) -> Verdict {
     a_given_size_never_changes(sheet, given)
   }
 
-  if sheet.puzzle.clues.are_met(sheet.puzzle.pond, puffed) { :solved } else { :misses_a_total }
+  if not sheet.puzzle.clues.are_met(sheet.puzzle.pond, puffed) { return :misses_a_total }
+  if puffed == sheet.puzzle.sizes { return :solved }
+  sighting = sheet.sightings().first_where(seen => not seen.is_obeyed(sheet.order))
+  :not_as_seen(sighting else panic("the puzzle has a second solution"))
 }

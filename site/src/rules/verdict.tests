@@ -1,6 +1,6 @@
 import ./arrows { Arrow }
 import ./level { LessonNumber, Level }
-import ./samples { all_orders }
+import ./samples { all_orders, arrow, hearsay, painted_sizes }
 
 fn marked(lesson: LessonNumber, sizes: [FrogSize]) -> Worksheet {
   var sheet = Worksheet(Level.lesson(lesson).puzzle())
@@ -33,4 +33,23 @@ test "a good order is accepted in spite of a bad arrow" {
   sheet.draw_arrow(Arrow { from: 0, to: 1 })
   sheet.line_up([1, 0, 2, 3])
   expect judge(sheet) == :solved
+}
+
+test "with sightings, each line-up with its own sizes gets the verdict that the rules give" {
+  var sheet = Worksheet(hearsay()), verdicts = Set<Verdict>()
+  for order in all_orders(6) {
+    sizes = painted_sizes(sheet.puzzle.pond, order.frogs)
+    if sizes[3] != 1 { continue }
+    for frog, size in sizes { sheet.choose(frog, size) }
+    sheet.line_up(order.frogs)
+    verdicts.add(judge(sheet))
+    expect judge(sheet) == match sizes {
+      [3, 3, 3, 1, 1, 5] => :solved
+      [3, 3, 3, 1, 5, 1] if order.turn_of(4) < order.turn_of(2) => :not_as_seen(arrow(2, 4))
+      [3, 3, 3, 1, 5, 1] => :not_as_seen(arrow(5, 2))
+      else => :misses_a_total
+    }
+  }
+
+  expect verdicts.size == 4
 }
