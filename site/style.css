@@ -10,6 +10,8 @@
   --water: light-dark(#2b7f9c, #154459);
   --alarm: #d92d3a;
   --gold: #ffe066;
+  --sighting: #ffc94d;
+  --sighting-edge: #4a2c14;
   --swell: 0.38s cubic-bezier(0.3, 1.35, 0.5, 1);
 }
 

@@ -5,6 +5,10 @@
 .shaft { stroke: var(--fill); stroke-width: 3.2 }
 .head { fill: var(--fill); stroke: var(--edge); stroke-width: 1.4 }
 
+.sighting { --fill: var(--sighting); --edge: var(--sighting-edge) }
+.eye path { fill: #fffef6; stroke: var(--edge); stroke-width: 1.8 }
+.eye circle { fill: var(--edge) }
+
 [data-standing="ignored"] .shaft { stroke-dasharray: 2 7 }
 .arrow[data-standing="circled"] { --fill: var(--alarm); --edge: white; animation: flash 0.5s 3 }
 

@@ -10,11 +10,12 @@ pub view Arrows() {
   seats = game.puzzle.pond.seats
 
   <g class="arrows" aria-hidden="true">
-    for arrow in game.sheet.arrows key (arrow.from, arrow.to) {
+    for arrow in game.sheet.arrows_and_sightings() key (arrow.from, arrow.to) {
       <ArrowArt
         from={center_of(seats[arrow.from])}
         to={center_of(seats[arrow.to])}
         standing={game.standing_of(arrow)}
+        is_sighting={game.sheet.sightings().has(arrow)}
       />
     }
     if hand.selected is some(frog) and hand.arrow_tip is some(tip) {
@@ -25,14 +26,16 @@ pub view Arrows() {
 
 // It's drawn along the x axis and then turned. It bows to its left, so that two arrows between the
 // same frogs don't hide each other.
-view ArrowArt(from: Point, to: Point, standing: Standing) {
+view ArrowArt(from: Point, to: Point, standing: Standing, is_sighting: Bool = false) {
   (across, down) = (to.x - from.x, to.y - from.y)
   length = across.hypot(down)
   tip = max(length - clearance, clearance + 1.0)
-  shaft = "M{clearance} -4Q{length / 2.0} {-4.0 - (tip - clearance) / 6.0} {tip - 6.0} -6"
+  bow = (tip - clearance) / 6.0
+  shaft = "M{clearance} -4Q{length / 2.0} {-4.0 - bow} {tip - 6.0} -6"
 
   <g
     class="arrow"
+    class.sighting={is_sighting}
     data-standing={standing.name}
     transform="translate({from.x.to_fixed(0)} {from.y.to_fixed(0)}) rotate({down.atan2(across).to_degrees().to_fixed(0)})"
   >
@@ -43,5 +46,11 @@ view ArrowArt(from: Point, to: Point, standing: Standing) {
       transform="translate({tip.to_fixed(0)} -4) rotate(18)"
     />
     <path class="shaft" d={shaft}/>
+    if is_sighting {
+      <g class="eye" transform="translate({length / 2.0 - 4.0} {-4.5 - bow / 2.0})">
+        <path d="M-11 0Q0 -13 11 0Q0 13 -11 0Z"/>
+        <circle r="3.6"/>
+      </g>
+    }
   </g>
 }

@@ -1,4 +1,4 @@
-.lessons { display: grid; grid-template-columns: repeat(6, 1fr); gap: 0.4rem }
+.lessons { display: grid; grid-template-columns: repeat(7, 1fr); gap: 0.4rem }
 .lesson { position: relative; display: grid; align-content: start; justify-content: stretch; gap: 0.3rem; padding: 0.3rem; border-radius: 12px; font-size: 0.8rem; font-weight: 600; text-align: center }
 .lesson:hover { background: var(--muted) }
 .lesson[aria-current] { box-shadow: 0 0 0 2px var(--primary) }

@@ -59,7 +59,7 @@ test "a show that ends in a stray frog or a missed total doesn't tick the pond" 
   for (name, size) in [("Ada", 5), ("Bo", each(1, 3)), ("Dot", 3)] { set_size(tab, name, size) }
   let_them_puff(tab)
   tab.click("Ponds")
-  expect tab.count(css(".lesson")) == 12 and tab.count(css(".tick")) == 0
+  expect tab.count(css(".lesson")) == 14 and tab.count(css(".tick")) == 0
 }
 
 test "a wild pond is recorded as solved when its show ends, and no other pond is" {

@@ -27,6 +27,10 @@ pub view Help() {
           "Draw an arrow from a frog to one that puffed after it, and the line-up follows. Arrows that go round in a circle turn red."
         </li>
         <li>
+          <b>"Use what the ox saw. "</b>
+          "In some ponds, an arrow with an eye on it is a sighting: one frog puffed before the other, though not necessarily just before. The sizes have to come from an order that obeys every sighting. You can't erase one, and it's dashed while your line-up goes against it."
+        </li>
+        <li>
           <b>"Let them puff! "</b>
           "The sizes have one solution, and any line-up that produces them wins."
         </li>

@@ -1,7 +1,7 @@
-// The order in which the frogs will puff, and the list of arrows.
+// The order in which the frogs will puff, and the lists of sightings and arrows.
 import icons { Icon }
 import extra/sortable { Sortable }
-import ./cast { name_of }
+import ./cast { in_words, name_of }
 import ./frog_art { Portrait }
 import ./game
 import ./show
@@ -26,6 +26,7 @@ pub view LineUp() {
       </span>
     }
   </Sortable>
+  if not game.sheet.sightings().is_empty() { <SightingList/> }
   if not game.sheet.arrows.is_empty() { <ArrowList/> }
 }
 
@@ -33,6 +34,16 @@ fn move_frog(move: sortable.Move<Size>) {
   var frogs = copy game.sheet.order.frogs
   move.apply(edit frogs, frog => frog)
   game.change(sheet => sheet.line_up(frogs))
+}
+
+view SightingList() {
+  <ul class="sighting-list" aria-label="Sightings">
+    for sighting in game.sheet.sightings() key (sighting.from, sighting.to) {
+      <li data-standing={game.standing_of(sighting).name}>
+        <Icon name={icons.eye}/>"Seen: {in_words(sighting)}"
+      </li>
+    }
+  </ul>
 }
 
 view ArrowList() {

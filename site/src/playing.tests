@@ -37,3 +37,16 @@ pub fn let_them_puff(tab: BrowserTab) {
   tab.click("Let them puff!")
   wait(8s)
 }
+
+// Takes every hint until the ox has no more to offer, and returns what he said.
+pub fn follow_hints(tab: BrowserTab) -> List<Text> {
+  var said = List<Text>()
+  for _ in 0..60 {
+    tab.press_in("Hint", "enter")
+    if tab.count(css(".speech button")) == 0 { return said }
+    said.push(remark(tab))
+    tab.press_in(css(".speech button"), "enter")
+  }
+
+  panic("the hints go on and on")
+}

@@ -1,6 +1,8 @@
-// The ponds that come with the page. The first four each teach one idea.
+// The ponds that come with the page. The first four each teach one idea, and so do the last two.
+import ./arrows { Arrow }
 
-pub data Lesson { title: Text, advice: Text, sketch: Text }
+// A sighting numbers the frogs from 0, in reading order.
+pub data Lesson { title: Text, advice: Text, sketch: Text, sightings: List<Arrow> = [] }
 
 pub const lessons: List<Lesson> = [
   Lesson {
@@ -208,7 +210,7 @@ pub const lessons: List<Lesson> = [
   },
   Lesson {
     title: "The Ox's Ford",
-    advice: "The last pond. I'm beginning to feel a little crowded myself.",
+    advice: "This is where I cross. I'm beginning to feel a little crowded myself.",
     sketch: """
       . . . . . . . . . . . . . . .
       . # . . . . . . . . . . . . .
@@ -227,5 +229,40 @@ pub const lessons: List<Lesson> = [
       . . . . . . . . . . . . . . .
       15 - - - - - - - - - 2 - - - -
       """,
+  },
+  Lesson {
+    title: "Eyewitness",
+    advice: "Two sets of sizes fit this total, but I saw Dot puff before Bo. A frog can't have been stopped by one that went later.",
+    sketch: """
+      . . . . . . . . .
+      . . ? . . . . . .
+      . . . . . ? . . .
+      . ? . . . . . . .
+      . . . . . . . . .
+      . . . . . . . . .
+      . . # . . ? . . .
+      . . . . . . . . .
+      . . . . . . . . .
+      - - - 4 - - - - -
+      """,
+    sightings: [Arrow { from: 3, to: 1 }],
+  },
+  Lesson {
+    title: "Hearsay",
+    advice: "I never saw whether Fay or Eli went first. But put my two sightings end to end, and you'll know who couldn't have stopped whom.",
+    sketch: """
+      . . . . . . . . . .
+      . . . . . . . . ? .
+      . . ? . . ? . . . .
+      . . . . . . . . . .
+      . . . . . # . 1 . .
+      . . . . . . . . . .
+      . . . . . . . . . .
+      . . ? . . ? . . . .
+      . . . . . . . . . .
+      . . . . . . . . . .
+      - - - - 2 - - - 7 -
+      """,
+    sightings: [Arrow { from: 2, to: 4 }, Arrow { from: 5, to: 2 }],
   },
 ]

@@ -46,8 +46,10 @@ pub fn Level.advice(self) -> Text {
 
 pub fn Level.puzzle(self) -> Puzzle {
   match self {
-    :lesson(number) =>
-      read_sketch(lessons[number - 1].sketch) else panic("a lesson has no solution")
+    :lesson(number) => {
+      lesson = lessons[number - 1]
+      read_sketch(lesson.sketch, sightings: lesson.sightings) else panic("a lesson has no solution")
+    }
     :wild(difficulty, seed) => wild_puzzle(difficulty, seed)
   }
 }

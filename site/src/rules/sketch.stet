@@ -6,6 +6,7 @@
 //     . . . ? .
 //     . . . . .
 //     - - - - 4         The last line has the columns' totals.
+import ./arrows { Arrow }
 import ./clues { Clues, Given, Total }
 import ./pond { Pond, Side }
 import ./puzzle { Puzzle }
@@ -13,10 +14,10 @@ import ./square { Cell, Coordinate, FrogSize }
 import ./water { Line }
 
 // Returns none if the sketch is malformed, or can't be solved by deduction.
-pub fn read_sketch(sketch: Str) -> Puzzle? {
+pub fn read_sketch(sketch: Str, sightings: [Arrow] = []) -> Puzzle? {
   lines = sketch.lines()
   side = try Side.of(lines.size - 1)
-  var rocks = List<Cell>(), seats = List<Cell>(), clues = Clues {}
+  var rocks = List<Cell>(), seats = List<Cell>(), clues = Clues { sightings }
   for row in 0..side {
     (cells, total) = lines[row].cut('=')
     if total is some(water) {
