@@ -1,5 +1,5 @@
 #!/bin/sh
-# Surveys all 300,000 wild addresses, in about five minutes on four cores. Run it from the project's
+# Surveys all 400,000 wild addresses, in about eight minutes on four cores. Run it from the project's
 # top after any change in site/src/rules.
 set -e
 stet build survey/survey.stet -o tmp/survey

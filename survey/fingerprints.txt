@@ -298,3 +298,103 @@ fiendish-96000 e61533947dc7fcd1
 fiendish-97000 0e8cbed71ad27572
 fiendish-98000 c8a7c02cf25508aa
 fiendish-99000 de79dc6a820ba575
+watched-0 ac065e76027aa467
+watched-1000 daed43dec6a7c2e5
+watched-2000 4a29273d30564507
+watched-3000 93d3816293768e0b
+watched-4000 00fc82bd833c0d09
+watched-5000 5405f2f7bf0ae1e1
+watched-6000 11d938ece4ab7747
+watched-7000 1869db0af35391d0
+watched-8000 f2488bd2a5382612
+watched-9000 253fa65f79990566
+watched-10000 79a784952ba45a22
+watched-11000 6fc21119b5ee2b9c
+watched-12000 9d3cdd1cdcdc57b0
+watched-13000 7b59792c1b29c9a8
+watched-14000 5aff39cf9e688826
+watched-15000 189cf55bf27b9f61
+watched-16000 29af3fd02877f435
+watched-17000 9f78ba0577be023e
+watched-18000 cdb12c71292d5e3f
+watched-19000 54c32d25fba9022c
+watched-20000 a8420c15e8ff08c6
+watched-21000 5f3a9b96eb30f88d
+watched-22000 ac9ae427dcd2f3e6
+watched-23000 77a313526d339dd1
+watched-24000 1a330cb161c9fac7
+watched-25000 3048ff6f4519b7d9
+watched-26000 00a97c8fb3729e9c
+watched-27000 8afb31367e290a97
+watched-28000 75a3d6a78b1a4d75
+watched-29000 fea328293d50abb8
+watched-30000 1f7b5d6867335298
+watched-31000 862136a87d51b5fa
+watched-32000 f18653e39ba86e64
+watched-33000 93996c472a8d1957
+watched-34000 b6b8bb8836d7ebd6
+watched-35000 726e013a6447188f
+watched-36000 3fb2f7e53640bb01
+watched-37000 60c42c2ae514e0c4
+watched-38000 01ef64a2770267a9
+watched-39000 598bda2a020a9a73
+watched-40000 b1192bc29b429939
+watched-41000 7ba324608a241189
+watched-42000 c50206fed4221744
+watched-43000 8a12c145cc7bdc8c
+watched-44000 8b3704139ca5adee
+watched-45000 7d12b54caee2f276
+watched-46000 72c056a73741b43a
+watched-47000 800265ec5724261b
+watched-48000 d561563c4cbec798
+watched-49000 ffd9bb9df3949930
+watched-50000 f451d130eee9aaed
+watched-51000 a033dbad039063f0
+watched-52000 8824eb89cf6b121b
+watched-53000 84d0e62ee7b15cbf
+watched-54000 9dd9d790f33a6599
+watched-55000 124182636f85b323
+watched-56000 c4a6fa4a24746694
+watched-57000 9756e4b994813550
+watched-58000 b28762c3bafc5bca
+watched-59000 21e804e83866cd2e
+watched-60000 858ef674ba75cc21
+watched-61000 aa1698da0ddcbfbf
+watched-62000 c6c8d13093683498
+watched-63000 662709427393d406
+watched-64000 a769eaa762cf2e50
+watched-65000 a617708e36b6b566
+watched-66000 76cf22748e47517b
+watched-67000 80515f156cc06546
+watched-68000 834a799562813c63
+watched-69000 75467f553bed503f
+watched-70000 becd3c598b51cb2d
+watched-71000 be88e4960717fa8d
+watched-72000 13ac84d3912e7752
+watched-73000 b7caff9e83ea6ca8
+watched-74000 b20c86d4f072dd21
+watched-75000 a6a1e1376f5daa41
+watched-76000 97b952f373676a9d
+watched-77000 54e405fae096af91
+watched-78000 c43bbb573f287e6f
+watched-79000 b42bb41d627eff70
+watched-80000 2603dc79362f3a34
+watched-81000 c23f86e1b13af9b6
+watched-82000 954fcc9b34d621ad
+watched-83000 35289c8c35a4bad4
+watched-84000 4cda0dcdf067b960
+watched-85000 d3a73346d77574ed
+watched-86000 21406ac17d2870d9
+watched-87000 373ca9b9fc8e62b9
+watched-88000 e095a9c9501485a3
+watched-89000 f01fd95127293762
+watched-90000 74ffb76e45be8478
+watched-91000 2b37becea2626a61
+watched-92000 40f181d75ed456fc
+watched-93000 986f44aa0bad63be
+watched-94000 4f8e81b9cd0c7bf1
+watched-95000 c7d53506ad69cb98
+watched-96000 5d8589ad0df001a4
+watched-97000 5e81ead3ff47ca1e
+watched-98000 d717a0f9bdc94a38
+watched-99000 00d606bf10b7aa71

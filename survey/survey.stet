@@ -74,6 +74,7 @@ fn picture_of(puzzle: Puzzle) -> Text {
     picture.add("{across} {down}\n")
   }
 
+  for sighting in puzzle.clues.sightings { picture.add("{sighting.from} before {sighting.to}\n") }
   picture
 }
 

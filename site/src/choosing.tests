@@ -1,6 +1,6 @@
 import test_tabs { BrowserTab, css, open_blank_tab, open_tab, role, wait }
 import ./playing {
-  bellies, draw_arrow, frog, let_them_puff, remark, saved, set_size, size_first_pond,
+  bellies, draw_arrow, follow_hints, frog, let_them_puff, remark, saved, set_size, size_first_pond,
 }
 
 with test_tabs
@@ -29,6 +29,25 @@ test "a solved pond is ticked, and leads to the next" {
   // has the second.
   expect tab.count(css(".lesson:nth-child(1) .body[width='197']")) == 1
   expect tab.count(css(".lesson:nth-child(2) .body[width='197']")) == 0
+}
+
+test "the next ponds after 12 are 13, 14 and then watched ones" {
+  set_time_limit(120s)
+  tab = open_tab("/?pond=12")
+  expect not remark(tab).contains("last")
+  for next in ["13. Eyewitness", "14. Hearsay", "Watched pond ", "Watched pond "] {
+    address = tab.address()
+    _ = follow_hints(tab)
+    let_them_puff(tab)
+    tab.click("Next pond")
+    expect title(tab).starts_with(next) and tab.address() != address
+  }
+}
+
+test "the chooser offers a watched pond" {
+  tab = open_tab("/")
+  go_to(tab, "Watched: 9 frogs")
+  expect tab.address().starts_with("/?pond=watched-") and tab.count(css(".sighting")) >= 2
 }
 
 test "a selection and a hint stay behind, and Back returns to the work" {

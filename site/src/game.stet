@@ -98,7 +98,7 @@ pub fn open(chosen: Level) { router.push("?pond={chosen.id()}") }
 pub fn open_next() {
   open(match @level {
     :lesson(number) if number < lessons.size => :lesson(number + 1)
-    :lesson(_) => new_wild_pond(:fiendish)
+    :lesson(_) => new_wild_pond(:watched)
     :wild(difficulty, _) => new_wild_pond(difficulty)
   })
 }

@@ -7,7 +7,7 @@ with test_tabs
 const notice = "That address names no pond."
 
 test "a mistyped link opens First Puff, and says so until the next move" {
-  tab = open_tab("/?pond={each("15", "Tricky-5", "tricky-100000")}")
+  tab = open_tab("/?pond={each("15", "Tricky-5", "tricky-100000", "watched-100000")}")
   expect tab.is_visible("1. First Puff") and tab.is_visible(notice)
   set_size(tab, "Ada", 3)
   expect tab.is_visible("1. First Puff") and not tab.is_visible(notice)

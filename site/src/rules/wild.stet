@@ -11,31 +11,44 @@ import ./puffing { puff }
 import ./puzzle { Puzzle }
 import ./reasons { Reason }
 import ./square { Cell, FrogSize }
+import ./watched { is_watched, watched_puzzle }
 import ./water { Direction, Line, open_water }
 
+// A row's place picks its random numbers, so a new one has to go last.
 pub table Difficulty | label: Str | side: Side | frogs: Size | most_rocks: Size | totals: Size {
   gentle             | "Gentle"   | 10         | 6           | 2                | 2
   tricky             | "Tricky"   | 13         | 9           | 2                | 3
   fiendish           | "Fiendish" | 15         | 13          | 3                | 4
+  watched            | "Watched"  | 13         | 9           | 2                | 2
 }
 
 const fewest_givens = 2
 const nudges = 400
-const drafts = 8
+const orders_to_watch = 16
+
+// A watched draft takes longer to find, and its pond should open as quickly as a fiendish one.
+fn drafts_for(difficulty: Difficulty) -> Int {
+  if difficulty == :watched { 2 } else { 8 }
+}
 
 // The richest of a few drafts. The same seed always gives the same puzzle.
 pub fn wild_puzzle(difficulty: Difficulty, seed: Int) -> Puzzle {
-  claim suits(result.pond, difficulty) and has_few_clues(result.clues, difficulty)
+  claim suits(result.pond, difficulty) and has_its_clues(result, difficulty)
 
   var rng = random.stream(seed, Int(difficulty))
   var puzzles = List<Puzzle>()
-  while puzzles.size < drafts {
+  while puzzles.size < drafts_for(difficulty) {
     invariant every draft in puzzles {
-      suits(draft.pond, difficulty) and has_few_clues(draft.clues, difficulty)
+      suits(draft.pond, difficulty) and has_its_clues(draft, difficulty)
     }
 
     scene = lively_scene(edit rng, difficulty)
-    if hide_sizes(scene, edit rng, difficulty) is some(puzzle) { puzzles.push(puzzle) }
+    draft = match difficulty {
+      :watched => watch(scene, edit rng)
+      else => hide_sizes(scene, edit rng, difficulty)
+    }
+
+    if draft is some(puzzle) { puzzles.push(puzzle) }
   }
 
   puzzles.max_by(richness) else panic("there are no drafts")
@@ -47,8 +60,10 @@ spec fn suits(pond: Pond, difficulty: Difficulty) -> Bool {
     and every frog in 0..pond.frog_count() { 3 <= pond.room(frog) <= 9 }
 }
 
-spec fn has_few_clues(clues: Clues, difficulty: Difficulty) -> Bool {
-  clues.totals.size == difficulty.totals and clues.givens.size <= difficulty.frogs / 3
+spec fn has_its_clues(puzzle: Puzzle, difficulty: Difficulty) -> Bool {
+  puzzle.clues.totals.size == difficulty.totals
+    and puzzle.clues.givens.size <= difficulty.frogs / 3
+    and if difficulty == :watched { is_watched(puzzle) } else { puzzle.clues.sightings.is_empty() }
 }
 
 // How much thought a puzzle takes, going by the steps that deduce it.
@@ -160,8 +175,9 @@ fn interest(size: FrogSize, room: FrogSize) -> Int {
 
 // Picks some totals, and then hides each size that can be deduced without being given.
 fn hide_sizes(scene: Scene, edit rng: Rng, difficulty: Difficulty) -> Puzzle? {
+  proved require difficulty != :watched
   claim if result is some(puzzle) {
-    puzzle.pond == scene.pond and has_few_clues(puzzle.clues, difficulty)
+    puzzle.pond == scene.pond and has_its_clues(puzzle, difficulty)
   }
 
   totals = telling_totals(scene)
@@ -179,6 +195,26 @@ fn hide_sizes(scene: Scene, edit rng: Rng, difficulty: Difficulty) -> Puzzle? {
 
   if clues.givens.size > max(fewest_givens, difficulty.frogs / 3) { return none }
   Puzzle.of(scene.pond, clues)
+}
+
+// Few orders make a watched pond, and another order costs much less to try than another scene. The
+// largest frog always goes first, so that the scene keeps its giant.
+fn watch(scene: Scene, edit rng: Rng) -> Puzzle? {
+  claim if result is some(puzzle) {
+    puzzle.pond == scene.pond and has_its_clues(puzzle, :watched)
+  }
+
+  lines = telling_totals(scene).map(total => total.line)
+  if lines.size < Difficulty.watched.totals { return none }
+  giant = try scene.pond.frogs().max_by(frog => scene.sizes[frog])
+  others = scene.pond.frogs().filter(frog => frog != giant)
+  for _ in 0..orders_to_watch {
+    order = Order.of([giant] + rng.sample(others, others.size)) else panic("a frog was lost")
+    chosen = rng.sample(lines, Difficulty.watched.totals)
+    if watched_puzzle(scene.pond, order, chosen, edit rng) is some(puzzle) { return puzzle }
+  }
+
+  none
 }
 
 // The totals of the lines that several frogs might reach, but not too many to keep in mind.
