@@ -5,14 +5,16 @@
 .figure { transition: scale var(--swell) }
 .waiting .figure { scale: 0.84 }
 
+.label { pointer-events: none }
+
 /* A frog wears its initial on its seat, unless it's too small to have room there. */
-.tag { translate: 16px 15px; transition: translate var(--swell), scale var(--swell); pointer-events: none }
+.tag { translate: 16px 15px; transition: translate var(--swell), scale var(--swell) }
 .puffed .tag { translate: 0 0; scale: 1.2 }
 .tag circle { fill: #fffef6; stroke: #22352b; stroke-width: 1.2 }
 .tag text { fill: #22352b; font-size: 10px; font-weight: 800; text-anchor: middle }
 
-.options rect { fill: #fffef6 }
-.options text { fill: #22352b; font-size: 11px; font-weight: 800; text-anchor: middle }
+.float { fill: #fffef6 }
+.options { fill: #22352b; stroke: #fffef6; stroke-width: 5; stroke-linejoin: round; paint-order: stroke; font-size: 11px; font-weight: 800; text-anchor: middle }
 
 .frog { cursor: pointer; outline: none }
 .frog:hover { --outline-width: 2.5 }

@@ -1,7 +1,7 @@
 // The drawing of the pond.
 import ./arrow_art { Arrows }
 import ./cast { initial_of, name_of }
-import ./frog_art { FrogArt }
+import ./frog_art { BellyText, FrogArt }
 import ./game
 import ./hand
 import ./hinting
@@ -37,6 +37,7 @@ pub view Board() {
     for frog, size in show.drawn_sizes key frog { <Frog frog={frog} size={size}/> }
     <Outlines sizes={sizes}/>
     <Arrows/>
+    for frog, size in show.drawn_sizes key frog { <Label frog={frog} size={size}/> }
   </svg>
 }
 
@@ -67,7 +68,7 @@ view Outlines(sizes: [FrogSize]) {
 
 view Frog(frog: Size, size: FrogSize?) {
   seat = game.puzzle.pond.seats[frog]
-  belly = size.map(known => "{known}") else "?"
+  left_count = sizes_left(frog).size
 
   <g
     id="frog-{frog}"
@@ -75,11 +76,10 @@ view Frog(frog: Size, size: FrogSize?) {
     class.waiting={size is none}
     class.strayed={show.has_strayed(frog)}
     style.--turn="{game.sheet.order.turn_of(frog)}"
-    class.puffed={(size else 1) > 1}
     transform="translate({middle(seat.column)} {middle(seat.row)})"
     role="button"
     tabindex="0"
-    aria-label="{name_of(frog)}, size {belly}, row {seat.row + 1}, column {seat.column + 1}"
+    aria-label="{name_of(frog)}, size {belly_for(size)}, row {seat.row + 1}, column {seat.column + 1}"
     aria-pressed={hand.selected == frog}
     on.pointerdown={hand.press(frog, event)}
     on.click={hand.tap(frog)}
@@ -88,21 +88,44 @@ view Frog(frog: Size, size: FrogSize?) {
   >
     <path class="lily-pad" d="M0 0L-21 9A23 23 0 1 1 -14 18Z"/>
     <g class="figure">
-      <FrogArt frog={frog} size={size else 1} belly={belly} is_given={game.sheet.is_given(frog)}/>
+      <FrogArt frog={frog} size={size else 1} is_given={game.sheet.is_given(frog)}/>
     </g>
-    <g class="tag"><circle r="7.5"/><text y="3.6">{initial_of(frog)}</text></g>
-    if size is none { <OptionsLeft frog={frog}/> }
+    if left_count > 0 {
+      <rect class="float" x={-5 * left_count - 4} y="-33" width={10 * left_count + 8} height="15" rx="7.5"/>
+    }
   </g>
 }
 
-// Once some of a frog's sizes are crossed out, the rest float above it.
-view OptionsLeft(frog: Size) {
-  left = game.sheet.marks[frog].options()
+// A frog's size, its letter and the sizes that it has left. They're drawn last, so that no arrow can
+// hide them.
+view Label(frog: Size, size: FrogSize?) {
+  seat = game.puzzle.pond.seats[frog]
+  left = sizes_left(frog)
 
-  if not (1 < left.size < game.sheet.choices(frog).size) { return }
-
-  <g class="options">
-    <rect x={-5 * left.size - 4} y="-33" width={10 * left.size + 8} height="15" rx="7.5"/>
-    <text y="-21.5">{left.map(size => "{size}").join("·")}</text>
+  <g
+    id="frog-{frog}-label"
+    class="label"
+    class.waiting={size is none}
+    class.puffed={(size else 1) > 1}
+    style.--turn="{game.sheet.order.turn_of(frog)}"
+    transform="translate({middle(seat.column)} {middle(seat.row)})"
+    aria-hidden="true"
+  >
+    <g class="figure">
+      <BellyText frog={frog} size={size else 1} text={belly_for(size)} is_given={game.sheet.is_given(frog)}/>
+    </g>
+    <g class="tag"><circle r="7.5"/><text y="3.6">{initial_of(frog)}</text></g>
+    if not left.is_empty() {
+      <text class="options" y="-21.5">{left.map(option => "{option}").join("·")}</text>
+    }
   </g>
+}
+
+fn belly_for(size: FrogSize?) -> Text { size.map(known => "{known}") else "?" }
+
+// Once some of a waiting frog's sizes are crossed out, the rest float above it.
+fn sizes_left(frog: Size) -> List<FrogSize> {
+  left = game.sheet.marks[frog].options()
+  is_shown = show.drawn_sizes[frog] is none and 1 < left.size < game.sheet.choices(frog).size
+  if is_shown { left } else { [] }
 }

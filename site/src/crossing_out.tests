@@ -1,12 +1,14 @@
 // A frog's chosen size and its crossings-out are separate.
 import random
 import test_tabs { BrowserTab, css, open_blank_tab, open_tab }
-import ./playing { bellies, frog, point_at_cell, remark }
+import ./playing { bellies, frog, label_texts, point_at_cell, remark }
 
 with test_tabs
 
 // These three are about the selected frog.
-fn belly(tab: BrowserTab) -> Text { tab.texts(css(".frog[aria-pressed=true] .size")).join("") }
+fn belly(tab: BrowserTab) -> Text {
+  label_texts(tab, ".frog[aria-pressed=true]", ".size").join("")
+}
 
 fn struck(tab: BrowserTab) -> Text { tab.texts(css(".crossed .choose")).join(" ") }
 

@@ -2,6 +2,7 @@
   --skin: hsl(var(--hue) 62% 62%);
   --shade: hsl(var(--hue) 50% 47%);
   --line: hsl(var(--hue) 55% 17%);
+  --belly: hsl(var(--hue) 75% 92%);
 }
 
 .body {
@@ -13,13 +14,13 @@
 
 .features { scale: var(--scale); transition: scale var(--swell); pointer-events: none }
 .foot { fill: var(--shade) }
-.belly { fill: hsl(var(--hue) 75% 92%) }
+.belly { fill: var(--belly) }
 .cheek { fill: #ff6f7d; opacity: 0.5 }
 .eye { fill: #fffef6; stroke: var(--shade); stroke-width: 1.3 }
 .glint { fill: white }
 .mouth { fill: none; stroke: var(--line); stroke-width: 0.9; stroke-linecap: round }
-.size { fill: var(--line); font-size: 13.5px; font-weight: 800; text-anchor: middle }
-.given .belly { fill: var(--line) }
+.size { fill: var(--line); stroke: var(--belly); stroke-width: 3; stroke-linejoin: round; paint-order: stroke; font-size: 13.5px; font-weight: 800; text-anchor: middle }
+.given { --belly: var(--line) }
 .given .size { fill: white }
 .portrait { width: 1.6em; height: 1.6em; flex: none }
 

@@ -3,7 +3,7 @@ import ./cast { hue_of }
 import ./layout { cell_width }
 
 // The body keeps small corners as it grows, so that it's plain which cells it covers.
-pub view FrogArt(frog: Size, size: Int = 1, belly: Str = "", is_given: Bool = false) {
+pub view FrogArt(frog: Size, size: Int = 1, is_given: Bool = false) {
   width = size * cell_width - 3
 
   <g
@@ -36,8 +36,14 @@ pub view FrogArt(frog: Size, size: Int = 1, belly: Str = "", is_given: Bool = fa
         </g>
       }
       <path class="mouth" d="M-12 -6.4Q0 -2.4 12 -6.4M-1.8 -9v.3M1.8 -9v.3"/>
-      <text class="size" y="13.6">{belly}</text>
     </g>
+  </g>
+}
+
+// What's written on a frog's belly. It's drawn apart from the frog, so that arrows can pass under it.
+pub view BellyText(frog: Size, size: Int, text: Str, is_given: Bool) {
+  <g class="frog-art" class.given={is_given} style.--hue="{hue_of(frog)}">
+    <g class="features" style.--scale="{size}"><text class="size" y="13.6">{text}</text></g>
   </g>
 }
 

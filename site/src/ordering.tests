@@ -72,3 +72,14 @@ test "the line-up can be dragged, even against an arrow" {
   expect line_up(tab) == "Bo Cy Ada Dot"
   expect tab.texts(css("li[data-standing=ignored]")) == ["Ada → Bo"]
 }
+
+test "every size and letter is drawn over the arrows" {
+  tab = open_tab("/?pond=12")
+  tab.click(frog("Gus"))
+  tab.click("Cross out 1")
+  draw_arrow(tab, "Hal", "Eli")
+  for (piece, count) in [(".size", 13), (".tag", 13), (".options", 1)] {
+    expect tab.count(css("#pond {piece}")) == count
+    expect tab.count(css("#pond .arrows ~ .label {piece}")) == count
+  }
+}

@@ -1,5 +1,7 @@
 import test_tabs { css, open_tab, wait }
-import ./playing { bellies, draw_arrow, frog, let_them_puff, remark, set_size, size_first_pond }
+import ./playing {
+  bellies, draw_arrow, frog, label_texts, let_them_puff, remark, set_size, size_first_pond,
+}
 
 with test_tabs
 
@@ -38,7 +40,7 @@ test "a wrong order stops at the frog that strays" {
   tab = open_tab("/")
   size_first_pond(tab)
   let_them_puff(tab)
-  expect bellies(tab) == "5 ? ? ?" and tab.texts(css(".strayed .tag")) == ["A"]
+  expect bellies(tab) == "5 ? ? ?" and label_texts(tab, ".strayed", ".tag") == ["A"]
   expect tab.texts(css(".puffing b")) == ["Ada"]
   expect remark(tab).starts_with("Ada swelled to 5, and not 3, since nothing was in the way yet.")
   expect tab.attribute(css(".marked"), "d") == "M80 80h120v120h-120z"

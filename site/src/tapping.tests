@@ -1,7 +1,7 @@
 // Telling a tap from a drag, wherever on a frog the press lands.
 import random
 import test_tabs { BrowserTab, css, open_tab }
-import ./playing { bellies, frog }
+import ./playing { bellies, frog, label_texts }
 
 with test_tabs
 
@@ -23,7 +23,9 @@ fn press_and_move(tab: BrowserTab, x: Int, y: Int, right: Int, down: Int) {
 }
 
 fn all_that_a_tap_affects(tab: BrowserTab) -> List<Text> {
-  [bellies(tab)] + tab.texts(css(".frog[aria-pressed=true] .tag, .arrow-list li"))
+  [bellies(tab)]
+    + label_texts(tab, ".frog[aria-pressed=true]", ".tag")
+    + tab.texts(css(".arrow-list li"))
 }
 
 test "a tap that slips less than half a cell does what a steady one does" {
