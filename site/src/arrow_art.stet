@@ -1,12 +1,10 @@
 // The arrows that are drawn over the pond.
+import ./arrow_route { Disc, degrees_toward, route_for }
 import ./game { Standing }
 import ./hand
 import ./layout { Point, center_of }
 
-// How far an arrow stops short of the center of a frog.
-const clearance = 16.0
-
-pub view Arrows() {
+pub view Arrows(labels: [Disc]) {
   seats = game.puzzle.pond.seats
 
   <g class="arrows" aria-hidden="true">
@@ -15,42 +13,46 @@ pub view Arrows() {
         from={center_of(seats[arrow.from])}
         to={center_of(seats[arrow.to])}
         standing={game.standing_of(arrow)}
+        labels={labels}
         is_sighting={game.sheet.sightings().has(arrow)}
       />
     }
     if hand.selected is some(frog) and hand.arrow_tip is some(tip) {
-      <ArrowArt from={center_of(seats[frog])} to={tip} standing={:ignored}/>
+      <ArrowArt from={center_of(seats[frog])} to={tip} standing={:ignored} labels={[]}/>
     }
   </g>
 }
 
-// It's drawn along the x axis and then turned. It bows to its left, so that two arrows between the
-// same frogs don't hide each other.
-view ArrowArt(from: Point, to: Point, standing: Standing, is_sighting: Bool = false) {
-  (across, down) = (to.x - from.x, to.y - from.y)
-  length = across.hypot(down)
-  tip = max(length - clearance, clearance + 1.0)
-  bow = (tip - clearance) / 6.0
-  shaft = "M{clearance} -4Q{length / 2.0} {-4.0 - bow} {tip - 6.0} -6"
+// It's drawn along the x axis and then turned. A sighting's eye is turned back, so that it's level.
+view ArrowArt(from: Point, to: Point, standing: Standing, labels: [Disc], is_sighting: Bool = false) {
+  route = route_for(from, to, labels, is_sighting)
+  heading = degrees_toward(from, to)
+  shaft = "M{pair(route.tail)}Q{pair(route.control)} {pair(route.behind_tip(6.0))}"
 
   <g
     class="arrow"
     class.sighting={is_sighting}
     data-standing={standing.name}
-    transform="translate({from.x.to_fixed(0)} {from.y.to_fixed(0)}) rotate({down.atan2(across).to_degrees().to_fixed(0)})"
+    transform={placed(from, heading)}
   >
     <path class="casing" d={shaft}/>
     <path
       class="head"
       d="M0 0L-13 -7L-10 0L-13 7Z"
-      transform="translate({tip.to_fixed(0)} -4) rotate(18)"
+      transform={placed(route.tip, degrees_toward(route.control, route.tip))}
     />
     <path class="shaft" d={shaft}/>
     if is_sighting {
-      <g class="eye" transform="translate({length / 2.0 - 4.0} {-4.5 - bow / 2.0})">
+      <g class="eye" transform={placed(route.point_at(route.eye_at), -heading)}>
         <path d="M-11 0Q0 -13 11 0Q0 13 -11 0Z"/>
         <circle r="3.6"/>
       </g>
     }
   </g>
+}
+
+fn pair(point: Point) -> Text { "{point.x.to_fixed(0)} {point.y.to_fixed(0)}" }
+
+fn placed(point: Point, degrees: F64) -> Text {
+  "translate({pair(point)}) rotate({degrees.to_fixed(0)})"
 }

@@ -1,5 +1,6 @@
 // The drawing of the pond.
 import ./arrow_art { Arrows }
+import ./arrow_route { label_discs }
 import ./cast { initial_of, name_of }
 import ./frog_art { BellyText, FrogArt }
 import ./game
@@ -15,6 +16,7 @@ pub view Board() {
   pond = game.puzzle.pond
   width = drawing_width(pond.side)
   sizes: List<FrogSize> = show.drawn_sizes.map(size => size else 1)
+  labels = pond.frogs().flat_map(frog => label_discs(pond.seats[frog], sizes[frog], sizes_left(frog).size))
 
   <svg
     id="pond"
@@ -36,7 +38,7 @@ pub view Board() {
     <Rocks pond={pond}/>
     for frog, size in show.drawn_sizes key frog { <Frog frog={frog} size={size}/> }
     <Outlines sizes={sizes}/>
-    <Arrows/>
+    <Arrows labels={labels}/>
     for frog, size in show.drawn_sizes key frog { <Label frog={frog} size={size}/> }
   </svg>
 }

@@ -11,7 +11,7 @@ test "an arrow is drawn from the earlier frog, and the line-up follows it" {
   expect line_up(tab) == "Bo Ada Cy Dot" and tab.texts(css(".turn small")) == ["1", "2", "3", "4"]
   expect tab.texts(css(".arrow-list li")) == ["Bo → Ada"]
   expect tab.attribute(css(".arrow"), "transform") == "translate(260 140) rotate(180)"
-  expect tab.attribute(css(".arrow .head"), "transform") == "translate(104 -4) rotate(18)"
+  expect tab.attribute(css(".arrow .head"), "transform") == "translate(96 -4) rotate(18)"
 }
 
 test "a circle is flagged as soon as it closes, until one of its arrows is erased" {
@@ -82,4 +82,12 @@ test "every size and letter is drawn over the arrows" {
     expect tab.count(css("#pond {piece}")) == count
     expect tab.count(css("#pond .arrows ~ .label {piece}")) == count
   }
+}
+
+test "the arrow from Hal to Eli in pond 12 stops short of the E" {
+  tab = open_tab("/?pond=12")
+  draw_arrow(tab, "Hal", "Eli")
+  (letter, head) =
+    (tab.bounding_box(css("#frog-4-label .tag text")), tab.bounding_box(css(".head")))
+  expect head.x >= letter.x + letter.width
 }
