@@ -82,6 +82,19 @@ dialog.titled { width: min(52rem, 100vw - 1rem); max-width: none }
   main { grid-template-columns: minmax(0, 1fr); gap: 0.6rem }
 }
 
+/* On a phone that's held sideways, the pond is as tall as the screen allows, and stays in view while
+   the panel scrolls beside it. */
+@media (max-height: 30rem) and (min-width: 35rem) {
+  .page { --pond-width: min(100dvh - 4rem, 50vw); padding-inline: 0.5rem; max-width: 56rem }
+  .page > header { min-height: 3.5rem }
+  .masthead { font-size: 1.15rem }
+  .masthead p { display: none }
+  h2 { font-size: 1.05rem }
+  main { grid-template-columns: var(--pond-width) minmax(0, 1fr); gap: 0.75rem }
+  #pond-frame { position: sticky; top: 0.5rem }
+  .toolbar { flex-wrap: wrap }
+}
+
 @media (prefers-reduced-motion: reduce) {
   * { animation: none !important; transition: none !important }
 }

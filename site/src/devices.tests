@@ -1,5 +1,5 @@
 import test_tabs { BrowserTab, css, open_blank_tab, open_tab }
-import ./playing { bellies, frog }
+import ./playing { bellies, frog, let_them_puff, size_first_pond }
 
 with test_tabs
 
@@ -56,4 +56,32 @@ test "the header has room in a window of any shape" {
   }
 
   expect cramped_widths == []
+}
+
+fn is_pond_on_screen(tab: BrowserTab, width: Int, height: Int) -> Bool {
+  pond = tab.bounding_box(css("#pond"))
+  min(pond.x, pond.y) >= 0.0
+    and pond.x + pond.width <= F64(width)
+    and pond.y + pond.height <= F64(height)
+}
+
+test "the whole pond fits a phone that's held sideways, and stays there as the panel scrolls" {
+  set_time_limit(120s)
+  (width, height) = each((844, 390), (568, 320), (667, 375), (932, 430))
+  tab = open_tab("/?pond=12")
+  tab.resize(width, height)
+  expect is_pond_on_screen(tab, width, height)
+  expect tab.bounding_box(css("#pond")).height >= 0.8 * F64(height)
+  tab.click(frog("Ada"))
+  expect not tab.overflows_horizontally(css("html, .tray"))
+  tab.drag(css(".turn b", text: "Max"), css(".turn b", text: "Lou"))
+  expect tab.bounding_box(css(".masthead")).y < 0.0 and is_pond_on_screen(tab, width, height)
+}
+
+test "on a phone that's held sideways, the verdict comes into view beside the pond" {
+  tab = open_tab("/")
+  tab.resize(667, 320)
+  size_first_pond(tab)
+  let_them_puff(tab)
+  expect tab.bounding_box(css(".speech")).y >= 0.0 and is_pond_on_screen(tab, 667, 320)
 }

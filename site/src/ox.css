@@ -1,4 +1,4 @@
-.ox { --edge: var(--border); --bubble: var(--paper); display: flex; align-items: center; gap: 0.75rem }
+.ox { --edge: var(--border); --bubble: var(--paper); display: flex; align-items: center; gap: 0.75rem; scroll-margin-top: 0.5rem }
 .ox[data-mood="doubtful"] { --edge: var(--alarm); --bubble: light-dark(#fff1ee, #35201f) }
 .ox[data-mood="impressed"] { --edge: #d6a514; --bubble: light-dark(#fff6cf, #353018) }
 

@@ -25,7 +25,7 @@ fn choose_remark() -> Remark {
 }
 
 pub view Ox() {
-  <div class="ox" data-mood={@remark.mood.name}>
+  <div id="ox" class="ox" data-mood={@remark.mood.name}>
     <OxHead/>
     <div class="speech" tabindex="-1">
       <p id="remark" role="status">{@remark.words}</p>

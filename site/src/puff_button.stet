@@ -31,8 +31,9 @@ pub view PuffButton() {
   </div>
 }
 
-// On a phone, the pond may be off the top of the screen.
+// On a phone, the ox and the pond may be off the top of the screen.
 fn start() {
+  Window.scroll_into_view("ox")
   Window.scroll_into_view("pond-frame")
   hinting.put_away()
   show.play()
