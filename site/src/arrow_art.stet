@@ -24,7 +24,13 @@ pub view Arrows(labels: [Disc]) {
 }
 
 // It's drawn along the x axis and then turned. A sighting's eye is turned back, so that it's level.
-view ArrowArt(from: Point, to: Point, standing: Standing, labels: [Disc], is_sighting: Bool = false) {
+view ArrowArt(
+  from: Point,
+  to: Point,
+  standing: Standing,
+  labels: [Disc],
+  is_sighting: Bool = false,
+) {
   route = route_for(from, to, labels, is_sighting)
   heading = degrees_toward(from, to)
   shaft = "M{pair(route.tail)}Q{pair(route.control)} {pair(route.behind_tip(6.0))}"

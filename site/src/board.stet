@@ -16,7 +16,8 @@ pub view Board() {
   pond = game.puzzle.pond
   width = drawing_width(pond.side)
   sizes: List<FrogSize> = show.drawn_sizes.map(size => size else 1)
-  labels = pond.frogs().flat_map(frog => label_discs(pond.seats[frog], sizes[frog], sizes_left(frog).size))
+  labels =
+    pond.frogs().flat_map(frog => label_discs(pond.seats[frog], sizes[frog], sizes_left(frog).size))
 
   <svg
     id="pond"
@@ -93,13 +94,20 @@ view Frog(frog: Size, size: FrogSize?) {
       <FrogArt frog={frog} size={size else 1} is_given={game.sheet.is_given(frog)}/>
     </g>
     if left_count > 0 {
-      <rect class="float" x={-5 * left_count - 4} y="-33" width={10 * left_count + 8} height="15" rx="7.5"/>
+      <rect
+        class="float"
+        x={-5 * left_count - 4}
+        y="-33"
+        width={10 * left_count + 8}
+        height="15"
+        rx="7.5"
+      />
     }
   </g>
 }
 
-// A frog's size, its letter and the sizes that it has left. They're drawn last, so that no arrow can
-// hide them.
+// A frog's size, its letter and the sizes that it has left. They're drawn last, so that no arrow
+// can hide them.
 view Label(frog: Size, size: FrogSize?) {
   seat = game.puzzle.pond.seats[frog]
   left = sizes_left(frog)
@@ -114,7 +122,12 @@ view Label(frog: Size, size: FrogSize?) {
     aria-hidden="true"
   >
     <g class="figure">
-      <BellyText frog={frog} size={size else 1} text={belly_for(size)} is_given={game.sheet.is_given(frog)}/>
+      <BellyText
+        frog={frog}
+        size={size else 1}
+        text={belly_for(size)}
+        is_given={game.sheet.is_given(frog)}
+      />
     </g>
     <g class="tag"><circle r="7.5"/><text y="3.6">{initial_of(frog)}</text></g>
     if not left.is_empty() {

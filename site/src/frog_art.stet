@@ -40,7 +40,8 @@ pub view FrogArt(frog: Size, size: Int = 1, is_given: Bool = false) {
   </g>
 }
 
-// What's written on a frog's belly. It's drawn apart from the frog, so that arrows can pass under it.
+// What's written on a frog's belly. It's drawn apart from the frog, so that arrows can pass under
+// it.
 pub view BellyText(frog: Size, size: Int, text: Str, is_given: Bool) {
   <g class="frog-art" class.given={is_given} style.--hue="{hue_of(frog)}">
     <g class="features" style.--scale="{size}"><text class="size" y="13.6">{text}</text></g>

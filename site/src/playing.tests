@@ -6,7 +6,8 @@ pub fn bellies(tab: BrowserTab) -> Text { tab.texts(css("#pond .size")).join(" "
 
 pub fn frog(name: Str) -> Text { css(".frog[aria-label^='{name},']") }
 
-// The text of one part of the label, such as ".tag", on the frog that matches a selector, if any does.
+// The text of one part of the label, such as ".tag", on the frog that matches a selector, if any
+// does.
 pub fn label_texts(tab: BrowserTab, selector: Str, piece: Str) -> List<Text> {
   if tab.count(css(selector)) == 0 { return [] }
   id = tab.attribute(css(selector), "id") else panic("the frog has no id")

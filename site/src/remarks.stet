@@ -29,9 +29,8 @@ pub fn on_losing(sheet: Worksheet, verdict: Verdict) -> Remark? {
       "{name_of(frog)} only got to {puffed}, and not {marked}. An earlier frog was in the way."
     )
     :misses_a_total => on_totals(sheet)
-    :not_as_seen(sighting) => doubt(
-      "That's not what I saw. {name_of(sighting.from)} went before {name_of(sighting.to)}."
-    )
+    :not_as_seen(sighting) =>
+      doubt("That's not what I saw. {name_of(sighting.from)} went before {name_of(sighting.to)}.")
     :unfinished | :solved => none
   }
 }
