@@ -2,13 +2,13 @@
 //
 // Links and saved work rely on what this picks, just as they do on wild.stet.
 import random { Rng }
-import ./arrows { Arrow }
+import ./arrows { Arrow, obeys_all }
 import ./clues { Clues, Given, Total }
 import ./deduction { Skill, deduce }
 import ./order { Order }
 import ./pond { Pond }
 import ./puffing { puff }
-import ./puzzle { Puzzle }
+import ./puzzle { Puzzle, fits_the_clues }
 import ./square { FrogSize }
 import ./water { Line, open_water }
 
@@ -39,6 +39,9 @@ pub fn watched_puzzle(pond: Pond, order: Order, lines: [Line], edit rng: Rng) ->
   }
 
   if not (2 <= clues.sightings.size <= 4) { return none }
+
+  // So the puzzle's solution is the sizes that biggest first was tried on.
+  prove fits_the_clues(pond, clues, order)
   Puzzle.of(pond, clues)
 }
 
@@ -49,6 +52,8 @@ fn is_deduced(pond: Pond, clues: Clues) -> Bool {
 // The ox sees who went first of any two that wanted the same water. He sees it of a few other pairs
 // too, which can only matter as the links of a chain.
 fn noticed_sightings(pond: Pond, order: Order, edit rng: Rng) -> List<Arrow> {
+  claim obeys_all(order, result)
+
   var noticed = List<Arrow>()
   for turn, from in order.frogs {
     for to in order.frogs[turn + 1..] {
@@ -62,6 +67,12 @@ fn noticed_sightings(pond: Pond, order: Order, edit rng: Rng) -> List<Arrow> {
 
 // Frogs of one size go in name order.
 fn biggest_first(sizes: [FrogSize]) -> Order {
+  claim result.frogs.size == sizes.size
+  claim every turn in 1..sizes.size {
+    (ahead, behind) = (result.frogs[turn - 1], result.frogs[turn])
+    sizes[ahead] > sizes[behind] or (sizes[ahead] == sizes[behind] and ahead < behind)
+  }
+
   frogs = List<Size>.filled_by(sizes.size, frog => frog)
   Order.of(frogs.sorted_by(frog => (-sizes[frog], frog))) else panic("a frog was lost")
 }
