@@ -5,8 +5,8 @@ A logic puzzle in HTML and SVG. Frogs sit in a pond, all hoping to look bigger t
 It's written in Stet, whose pages are experimental. This one has been tried only in Chromium.
 
     stet run --watch           # serves the page, and prints its address (needs Node 22.15 or later)
-    stet test --scripts        # runs the tests, and surveys 15,000 wild ponds
-    slow/every_wild_pond.sh    # surveys all 300,000, in about five minutes
+    stet test --scripts        # runs the tests, and surveys 20,000 wild ponds
+    slow/every_wild_pond.sh    # surveys all 400,000, in about eight minutes
     stet prove                 # proves the claims
     stet release               # writes the site to site/dist
 
@@ -33,8 +33,8 @@ The ox gives hints, each with its reason. There are fourteen set ponds, a pond o
   - Drawing an arrow that's already a sighting adds no arrow, but the line-up follows. A hint may offer that, to put a line-up right.
   - A circle may run through sightings, but only the player's own arrows in it turn red. Whenever the line-up follows the arrows, it obeys every sighting and every arrow that isn't red.
   - A hint names each sighting that its reason depends on. The ox never offers to erase one, or to draw an arrow that contradicts them.
-- No arrow hides a frog's size or letter.
-- On a phone that's held sideways, the whole pond fits on the screen.
+- No arrow hides a frog's size or letter, which are drawn over it. It stops short or bends, so that they don't hide its head or its eye.
+- On a phone that's held sideways, the whole pond fits on the screen, and stays there while the panel scrolls beside it.
 - A given size never changes, and a frog always keeps at least one of its own choices.
 - A frog's chosen size and its crossings-out are separate. Both are saved and undone, and Start over clears both.
   - Choosing a size keeps the crossings-out. If that very size was crossed out, it alone comes back.
@@ -71,36 +71,38 @@ The claims are in site/src/rules, which has no vars or views, apart from one in 
 
 - **Ponds** (pond.stet, cast.stet). Every frog and rock is inside the banks on a cell of its own, and there's a name for every frog.
 - **Puffing** (puffing.stet). In any order, no frog ends up overlapping a bank, a rock or another frog. Each would overlap something if it grew once more, and what stopped it was already there in its turn.
-- **One solution** (puzzle.stet). For every puzzle that can be built, set or wild, some order produces sizes that meet the clues, and no order produces other sizes that do. Each pond is put through deduction as it's loaded, and the proof is that this check lets no other kind through.
+- **One solution** (puzzle.stet). For every puzzle that can be built, set or wild, some order that obeys the sightings produces sizes that meet the givens and totals, and no such order produces other sizes that do. Without any one sighting, one does. Each pond is put through deduction and a search as it's loaded, and the proof is that this check lets no other kind through.
 - **Totals** (water.stet). The open water in a line is the number of its cells that have no rock and no frog.
 - **Marks** (worksheet.stet). On every pond, whatever is done or was saved, a given size stays as it is, and each frog keeps at least one size, and only sizes that it has room for. A chosen size is never crossed out, and counts as the frog's only one. Choosing, crossing out, tapping and clearing each do what the rules above say, and change no other frog. If a frog has at least two sizes open, trying one of them and clearing it changes no crossings-out.
 - **Saved work** (worksheet.stet, progress.stet) comes back with the same choices, crossings-out, arrows and line-up. A save replaces a pond's work exactly when that's still the work that the caller says was shown. Passing the right work, the trip through JSON, and what older work means are only tested.
-- **The verdict** (verdict.stet). It's "solved" exactly when every frog is marked with its right size alone, and the line-up produces those sizes. A frog is blamed only if it's the first to go wrong, and the totals only if one is missed.
+- **The verdict** (verdict.stet). It's "solved" exactly when every frog is marked with its right size alone, and the line-up produces those sizes. A frog is blamed only if it's the first to go wrong, and the totals only if one is missed. A sighting is blamed only if neither can be, and it's the first listed one that the line-up goes against.
 - **Solved ponds** (progress.stet, level.stet). A pond becomes solved exactly when the worksheet that's handed in is for that very pond and is judged solved. Saving work solves nothing and touches no other pond's work, a win changes no work and no other tick, and no two ponds have one id. The compiler checks that nothing writes to storage but saving work, recording a win and the sound switch, and that nothing calls `Progress()` for an empty record but the storage's default (app.stet). That the first two go by these rules, and don't replace the whole record in some other way, is only tested. A list of solved ponds that's already in the browser is taken on trust.
-- **Circles** (arrows.stet). An arrow is flagged exactly when it's in a circle, of any length.
-- **The line-up** (arrows.stet, worksheet.stet). Once an arrow is drawn, or a flagged one is erased, the line-up obeys every arrow that isn't in a circle. One that already obeys all the arrows is left alone, and a frog is overtaken only while it waits for one that has an arrow to it.
+- **Circles** (arrows.stet, worksheet.stet). The player's arrow is flagged exactly when it's in a circle of any length, which may run through sightings. A sighting is never flagged.
+- **The line-up** (arrows.stet, worksheet.stet). A fresh one obeys every sighting. Once an arrow is drawn, or a flagged one is erased, it obeys every sighting and every arrow that isn't flagged. Neither move changes the sightings, and none of the player's arrows is ever a sighting. A line-up that already obeys them all is left alone, and a frog is overtaken only while it waits for one that has an arrow or a sighting to it.
 - **Deduction** (deduction.stet) never rules out a size of a solution that the player's marks still allow.
-- **Hints** (hints.stet, reasons.stet). Every hint is true, and so is its reason, given the sizes that the player has left. None crosses out a right size, or says that the sizes or the line-up are right when they aren't. "Clear it" keeps a frog's crossings-out unless the right size is among them. Putting a hint into words is only tested.
-- **Wild ponds** (wild.stet) have the width, frogs and totals of their difficulty's row in that file. No more than a third of the sizes are given, and every frog has room to be 3 to 9 wide. The room and the givens hold because the generator checks each draft, and throws away those that fail.
+- **Hints** (hints.stet, reasons.stet). Every hint is true, and so is its reason, given the sizes that the player has left. None crosses out a right size, or says that the sizes or the line-up are right when they aren't. "Clear it" keeps a frog's crossings-out unless the right size is among them. The sightings that a reason names are the pond's own, and are enough for it. No hint erases a sighting, or draws an arrow that contradicts them. That it names no spare sighting, and putting a hint into words, are only tested.
+- **Wild ponds** (wild.stet, watched.stet) have the width, frogs and totals of their difficulty's row in that file. No more than a third of the sizes are given, and every frog has room to be 3 to 9 wide. A watched pond has at most 2 givens and 2 to 4 sightings, and biggest first doesn't produce its sizes. No other kind has sightings. The room, the older kinds' givens, the number of sightings and the rule about biggest first hold because the generator checks each draft, and throws away those that fail.
 
 ## What's checked as it runs
 
 Each of these panics if it fails. The tests below are the only evidence that none does.
 
 - A set pond's sketch can be solved by deduction.
-- While the line-up is put in step with the arrows, some frog can always go next.
+- While the line-up is put in step with the arrows and sightings, some frog can always go next.
+- Each sighting that a hint names lies on a chain from its frog.
 - When no size is wrong and deduction has no step left, every frog has its size, so there's a hint to give.
 
 ## What's only tested
 
 - **Every wild address.** survey/ loads each one, holds it to the table above, and follows the hints to a win, from a clean sheet and from one random muddle. It also compares all that a player is shown with survey/fingerprints.txt, which has a line for each thousand addresses. That's also the only evidence that the generator's search ends.
-  - The gate surveys 15,000 addresses, including the ponds of the day from 2025 to 2032. A change that altered only a few ponds could get past it, so run slow/every_wild_pond.sh after any change in site/src/rules. All 300,000 passed on 2027-01-09.
-  - The survey runs as native code, and the gate holds just three addresses to the same ponds in JavaScript. All 300,000 fingerprints matched under `stet test --js` on 2027-01-09, in a one-off run of 40 minutes.
+  - The gate surveys 20,000 addresses, including the ponds of the day from 2025 to 2032. A change that altered only a few ponds could get past it, so run slow/every_wild_pond.sh after any change in site/src/rules. All 400,000 passed on 2027-01-09.
+  - The survey runs as native code, and the gate holds just five addresses to the same ponds in JavaScript. One-off runs under `stet test --js` on 2027-01-09 matched the fingerprints of all 300,000 gentle, tricky and fiendish ponds, before sightings were added, and of 5,000 watched ones.
 - That the set ponds pass the check, and that hints lead from a random muddle to a win on them.
+- That frogs are numbered in name order, so that sightings are listed by name.
 - That a damaged entry in what's saved costs nothing else.
-- All of the page: what it draws and says, taps and drags, the keys, undo, saving, several tabs, the address, which pond is today's, handing in the worksheet when a show ends, the fit on a phone, and the room around the header.
+- All of the page: what it draws and says, taps and drags, the keys, undo, saving, several tabs, the address, which pond is today's, handing in the worksheet when a show ends, arrows keeping clear of labels, the fit on a phone, and the room around the header.
 
-Puffing is also compared with a slow model that paints cells. The croaks are run by a test, but nobody has listened to them. Colors, including the keyboard's focus ring, are only checked by eye.
+Puffing is also compared with a slow model that paints cells, and eight watched ponds with a search of every order. How quickly a pond opens was only measured by hand: in JavaScript, a watched pond takes 43 ms to make on average and a fiendish one 60 ms, though about one watched pond in a hundred takes twice as long as a fiendish one. The croaks are run by a test, but nobody has listened to them. Colors, including the keyboard's focus ring, are only checked by eye.
 
 ## Stet's parts
 

@@ -60,7 +60,7 @@ proof fn is_stopped_in_time(
   ) else return
   stopper = order.frogs[earlier]
   touching_frog_is_a_stopper(pond, options, sizes, frog, stopper)
-  prove order.turn_of(stopper) < order.turn_of(frog)
+  prove order.turn_of(stopper) < order.turn_of(frog)  // So this order is the counterexample.
   prove not must_follow(clues.sightings, frog, stopper)
 }
 
