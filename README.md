@@ -12,7 +12,7 @@ It's written in Stet, whose pages are experimental. This one has been tried only
 
 ## How to play
 
-1. **Size the frogs.** Drag outward from one, or tap it and then choose or cross out sizes. A dark belly shows a size that's given. A sign on the bank counts the open cells in its row or column.
+1. **Size the frogs.** Drag outward from one, or tap it and then choose or cross out sizes. "Cross out overlaps", or the key O, crosses out those that would overlap a frog that has its size. A dark belly shows a size that's given. A sign on the bank counts the open cells in its row or column.
 2. **Work out who went first.** Draw an arrow from a frog to one that puffed after it, and the line-up follows. You can also drag the line-up itself. An arrow with an eye on it is a sighting: the ox saw that frog go first.
 3. **Let them puff.** They take their turns, and stop at the first frog that isn't the size you marked.
 
@@ -34,6 +34,8 @@ The ox gives hints, each with its reason. There are fourteen set ponds, a pond o
   - A circle may run through sightings, but only the player's own arrows in it turn red. Whenever the line-up follows the arrows, it obeys every sighting and every arrow that isn't red.
   - A hint names each sighting that its reason depends on. The ox never offers to erase one, or to draw an arrow that contradicts them.
 - No arrow hides a frog's size or letter, which are drawn over it. It stops short or bends, so that they don't hide its head or its eye.
+  - An arrow that would run under its own frog's size or letter starts beyond it, so that no speck of its tail is left on the other side.
+  - A sighting bends, to either side, to keep each sighting's head clear of the others. The player's arrows never move a sighting.
 - On a phone that's held sideways, the whole pond fits on the screen, and stays there while the panel scrolls beside it.
 - A given size never changes, and a frog always keeps at least one of its own choices.
 - A frog's chosen size and its crossings-out are separate. Both are saved and undone, and Start over clears both.
@@ -43,6 +45,13 @@ The ox gives hints, each with its reason. There are fourteen set ponds, a pond o
   - A frog with just one size not crossed out has that size. A tap doesn't change it, and clearing it brings back all its sizes.
   - Hints, totals and the verdict count a chosen size as the frog's only one. The ox's "Clear it" drops the choice, and the crossings-out too if the right size is among them.
   - In older saved work, a frog with one size has it chosen, with nothing crossed out. One with several has the rest crossed out.
+- "Cross out overlaps" works with either tool, and only when it's pressed. On frogs that have no size, it crosses out the sizes that would overlap a frog that has one, and no others. Touching isn't overlapping.
+  - It goes by the player's marks, right or wrong, and uses no totals or sightings. If all the marks were right, they still are.
+  - A frog that it leaves with one size has that size, and the same press goes on from there.
+  - If wrong marks make all of a frog's open sizes overlap, it keeps the smallest, since a frog always keeps one. The overlap then shows in red.
+  - Frogs that had a size, the arrows and the line-up don't change, and the selected frog stays selected.
+  - These are ordinary crossings-out, and one Undo takes back the whole press. A press that changes nothing adds no step to Undo.
+  - The ox says how many he crossed out, until the next move, hint, show or change of pond. Undo and Redo are moves. Like a hint, a press ends a show.
 - Whatever is marked, drawn or dragged, what the ox says in a hint is true, and following the hints wins.
 - A pond is recorded as solved only after a verdict of solved on that pond. The solved list that's already in the browser is taken on trust.
 - Start over doesn't ask first. Undo takes it back, until the page is reloaded or another pond is opened.
