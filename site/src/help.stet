@@ -20,7 +20,8 @@ pub view Help() {
       <ol>
         <li>
           <b>"Find every size. "</b>
-          "A dark belly shows a size that's given. A sign on the bank counts the cells of open water that are left in its row or column."
+          "A dark belly shows a size that's given. A sign on the bank counts the cells of open water that are left in its row or column. "
+          "“Cross out overlaps” crosses out the sizes that would overlap a frog that already has one. It goes by your marks, right or wrong."
         </li>
         <li>
           <b>"Work out who went first. "</b>

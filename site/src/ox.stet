@@ -1,4 +1,5 @@
 // The ox, who watches from the bank and comments.
+import ./crossing
 import ./game
 import ./hinting
 import ./remarks { Remark }
@@ -8,6 +9,7 @@ live remark = choose_remark()
 
 fn choose_remark() -> Remark {
   if hinting.hint is some(hint) { return Remark { words: hinting.wording(hint) } }
+  if crossing.count is some(count) { return remarks.on_crossing_out(count) }
   if show.is_playing {
     return Remark { words: "Deep breaths, everyone. One at a time…" }
   }

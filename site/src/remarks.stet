@@ -35,6 +35,11 @@ pub fn on_losing(sheet: Worksheet, verdict: Verdict) -> Remark? {
   }
 }
 
+pub fn on_crossing_out(count: Int) -> Remark {
+  if count == 0 { return Remark { words: "There's nothing to cross out." } }
+  Remark { words: "I crossed out {count.with_noun("size", "sizes")}." }
+}
+
 // The most pressing thing about the work so far. It goes by what's drawn, and not by the solution.
 pub fn on_work(sheet: Worksheet) -> Remark? {
   on_circles(sheet) else on_overlaps(sheet) else on_totals(sheet) else on_finishing(sheet)

@@ -1,8 +1,8 @@
 .toolbar { display: flex; align-items: center }
-.segmented { margin-right: auto }
+.segmented, .overlaps { margin-right: auto }
 p { display: flex; align-items: center; height: var(--tool-height); margin: 0; color: var(--muted-foreground) }
 
-@media (max-width: 24rem) {
+@media (max-width: 26rem) {
   .toolbar { flex-wrap: wrap }
   .segmented :global(svg) { display: none }
 }

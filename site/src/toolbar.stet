@@ -25,7 +25,6 @@ pub view Toolbar() {
     <IconButton does={:redo} label="Redo" disabled={not game.can_redo}>
       <Icon name={icons.redo_2}/>
     </IconButton>
-    <IconButton does={:start_over} label="Start over"><Icon name={icons.eraser}/></IconButton>
   </div>
   match (hand.tool, hand.selected) {
     (:sizes, _) => <SizePicker/>
@@ -34,6 +33,12 @@ pub view Toolbar() {
     </p>
     (:arrows, some(frog)) => <p>"Now tap a frog that puffed after {name_of(frog)}."</p>
   }
+  <div class="toolbar">
+    <button class="overlaps" on.click={commands.perform(:cross_out_overlaps)}>
+      <Icon name={icons.copy_x}/>"Cross out overlaps"
+    </button>
+    <IconButton does={:start_over} label="Start over"><Icon name={icons.eraser}/></IconButton>
+  </div>
 }
 
 view IconButton(does: Action, label: Str, children: view(), ...button) {
