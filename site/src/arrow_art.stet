@@ -1,45 +1,45 @@
 // The arrows that are drawn over the pond.
-import ./arrow_route { Disc, degrees_toward, route_for }
+import ./arrow_route { Disc, Perch, degrees_toward, route_for }
 import ./game { Standing }
 import ./hand
-import ./layout { Point, center_of }
+import ./layout { Point }
 
-pub view Arrows(labels: [Disc]) {
-  seats = game.puzzle.pond.seats
+pub view Arrows(perches: [Perch]) {
+  labels = perches.flat_map(perch => perch.labels)
 
   <g class="arrows" aria-hidden="true">
     for arrow in game.sheet.arrows_and_sightings() key (arrow.from, arrow.to) {
       <ArrowArt
-        from={center_of(seats[arrow.from])}
-        to={center_of(seats[arrow.to])}
+        from={perches[arrow.from]}
+        to={perches[arrow.to].center}
         standing={game.standing_of(arrow)}
         labels={labels}
         is_sighting={game.sheet.sightings().has(arrow)}
       />
     }
     if hand.selected is some(frog) and hand.arrow_tip is some(tip) {
-      <ArrowArt from={center_of(seats[frog])} to={tip} standing={:ignored} labels={[]}/>
+      <ArrowArt from={perches[frog]} to={tip} standing={:ignored} labels={[]}/>
     }
   </g>
 }
 
 // It's drawn along the x axis and then turned. A sighting's eye is turned back, so that it's level.
 view ArrowArt(
-  from: Point,
+  from: Perch,
   to: Point,
   standing: Standing,
   labels: [Disc],
   is_sighting: Bool = false,
 ) {
   route = route_for(from, to, labels, is_sighting)
-  heading = degrees_toward(from, to)
+  heading = degrees_toward(from.center, to)
   shaft = "M{pair(route.tail)}Q{pair(route.control)} {pair(route.behind_tip(6.0))}"
 
   <g
     class="arrow"
     class.sighting={is_sighting}
     data-standing={standing.name}
-    transform={placed(from, heading)}
+    transform={placed(from.center, heading)}
   >
     <path class="casing" d={shaft}/>
     <path
@@ -48,8 +48,8 @@ view ArrowArt(
       transform={placed(route.tip, degrees_toward(route.control, route.tip))}
     />
     <path class="shaft" d={shaft}/>
-    if is_sighting {
-      <g class="eye" transform={placed(route.point_at(route.eye_at), -heading)}>
+    if route.eye is some(eye) {
+      <g class="eye" transform={placed(eye, -heading)}>
         <path d="M-11 0Q0 -13 11 0Q0 13 -11 0Z"/>
         <circle r="3.6"/>
       </g>

@@ -9,10 +9,15 @@ const clearance = 16.0
 // About how far a head or an eye reaches from its middle.
 const mark_radius = 8.0
 
+const head_length = 13.0
+
 pub data Disc { center: Point, radius: F64 }
 
-// Roughly what's covered by a frog's size, its letter, and each of the sizes that float above it.
-pub fn label_discs(seat: Cell, size: Int, sizes_left: Int) -> List<Disc> {
+// A frog's center, and roughly what's covered by its size, its letter, and each of the sizes that
+// float above it.
+pub data Perch { center: Point, labels: List<Disc> }
+
+pub fn perch_at(seat: Cell, size: Int, sizes_left: Int) -> Perch {
   Point { x, y } = center_of(seat)
   belly = Disc { center: Point { x, y: y + 8.7 * F64(size) }, radius: 6.8 * F64(size) }
   letter = if size > 1 { Point { x, y } } else { Point { x: x + 16.0, y: y + 15.0 } }
@@ -21,29 +26,30 @@ pub fn label_discs(seat: Cell, size: Int, sizes_left: Int) -> List<Disc> {
     radius: 7.5,
   })
 
-  [belly, Disc { center: letter, radius: 9.0 }] + floating
+  Perch { center: Point { x, y }, labels: [belly, Disc { center: letter, radius: 9.0 }] + floating }
 }
 
 // A curve, in a frame whose x axis runs from the first frog to the second.
-pub data Route { tail: Point, control: Point, tip: Point, eye_at: F64 = 0.5 }
+pub data Route { tail: Point, control: Point, tip: Point, eye: Point? = none }
 
 // The straightest and longest route that's clear, or the plain one if none is.
-pub fn route_for(from: Point, to: Point, labels: [Disc], has_eye: Bool) -> Route {
-  length = distance(from, to)
-  discs = labels.map(disc => Disc { ..disc, center: in_frame(disc.center, from, to) })
+pub fn route_for(from: Perch, to: Point, labels: [Disc], has_eye: Bool) -> Route {
+  length = distance(from.center, to)
+  (discs, own) = (in_frame(labels, from.center, to), in_frame(from.labels, from.center, to))
   for swerve in [0.0, 10.0, 20.0, 30.0, 40.0] {
     var reach = length - clearance
     while reach >= clearance + 24.0 {
       route = curve(reach, swerve)
       reach -= 4.0
       if is_covered(route.behind_tip(mark_radius), discs) { continue }
-      if not has_eye { return route }
-      eye_at = route.place_for_eye(discs) else continue
-      return Route { ..route, eye_at }
+      if not has_eye { return route.starting_beyond(own) }
+      eye = route.place_for_eye(discs) else continue
+      return Route { ..route, eye }.starting_beyond(own)
     }
   }
 
-  curve(max(length - clearance, clearance + 1.0), 0.0)
+  plain = curve(max(length - clearance, clearance + 1.0), 0.0)
+  Route { ..plain, eye: if has_eye { plain.point_at(0.5) } else { none } }
 }
 
 // It bows to its left, so that two arrows between the same frogs don't hide each other.
@@ -58,14 +64,32 @@ fn curve(reach: F64, swerve: F64) -> Route {
   }
 }
 
-fn Route.place_for_eye(self, discs: [Disc]) -> F64? {
-  [0.5, 0.4, 0.6, 0.3, 0.7, 0.2, 0.8].first_where(share => {
-    not is_covered(@point_at(share), discs) and distance(@point_at(share), @tip) >= 22.0
-  })
+fn Route.place_for_eye(self, discs: [Disc]) -> Point? {
+  [0.5, 0.4, 0.6, 0.3, 0.7, 0.2, 0.8]
+    .map(share => @point_at(share))
+    .first_where(eye => { not is_covered(eye, discs) and distance(eye, @tip) >= 22.0 })
+}
+
+// Leaves off the part that runs under these labels, and any speck that would show before them. The
+// head and the eye stay where they are.
+fn Route.starting_beyond(self, labels: [Disc]) -> Route {
+  first_mark = @eye else @behind_tip(head_length)
+  start = @shares().last_where(share => {
+    point = @point_at(share)
+    point.x < first_mark.x and labels.any(disc => distance(point, disc.center) < disc.radius)
+  }) else return self
+
+  Route { ..self, tail: @point_at(start), control: between(@control, @tip, start) }
+}
+
+// Shares of the way along, which are a few units apart.
+fn Route.shares(self) -> List<F64> {
+  steps = (distance(@tail, @tip) / 3.0).ceil().to_int() else panic("the route has no length")
+  List.filled_by(steps + 1, step => F64(step) / F64(steps))
 }
 
 // The point that's this share of the way along.
-pub fn Route.point_at(self, share: F64) -> Point {
+fn Route.point_at(self, share: F64) -> Point {
   between(between(@tail, @control, share), between(@control, @tip, share), share)
 }
 
@@ -81,9 +105,12 @@ fn is_covered(mark: Point, discs: [Disc]) -> Bool {
   discs.any(disc => distance(mark, disc.center) < disc.radius + mark_radius)
 }
 
-fn in_frame(point: Point, from: Point, to: Point) -> Point {
-  turn = (degrees_toward(from, point) - degrees_toward(from, to)).to_radians()
-  Point { x: distance(from, point) * turn.cos(), y: distance(from, point) * turn.sin() }
+fn in_frame(discs: [Disc], from: Point, to: Point) -> List<Disc> {
+  discs.map(disc => {
+    turn = (degrees_toward(from, disc.center) - degrees_toward(from, to)).to_radians()
+    away = distance(from, disc.center)
+    Disc { ..disc, center: Point { x: away * turn.cos(), y: away * turn.sin() } }
+  })
 }
 
 fn between(a: Point, b: Point, share: F64) -> Point {

@@ -1,6 +1,6 @@
 // The drawing of the pond.
 import ./arrow_art { Arrows }
-import ./arrow_route { label_discs }
+import ./arrow_route { perch_at }
 import ./cast { initial_of, name_of }
 import ./frog_art { BellyText, FrogArt }
 import ./game
@@ -16,8 +16,7 @@ pub view Board() {
   pond = game.puzzle.pond
   width = drawing_width(pond.side)
   sizes: List<FrogSize> = show.drawn_sizes.map(size => size else 1)
-  labels =
-    pond.frogs().flat_map(frog => label_discs(pond.seats[frog], sizes[frog], sizes_left(frog).size))
+  perches = pond.frogs().map(frog => perch_at(pond.seats[frog], sizes[frog], sizes_left(frog).size))
 
   <svg
     id="pond"
@@ -39,7 +38,7 @@ pub view Board() {
     <Rocks pond={pond}/>
     for frog, size in show.drawn_sizes key frog { <Frog frog={frog} size={size}/> }
     <Outlines sizes={sizes}/>
-    <Arrows labels={labels}/>
+    <Arrows perches={perches}/>
     for frog, size in show.drawn_sizes key frog { <Label frog={frog} size={size}/> }
   </svg>
 }

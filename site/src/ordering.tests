@@ -1,5 +1,5 @@
 import test_tabs { css, open_tab }
-import ./playing { bellies, draw_arrow, frog, line_up, point_at_cell }
+import ./playing { bellies, draw_arrow, frog, line_up, point_at_cell, set_size }
 
 with test_tabs
 
@@ -90,4 +90,18 @@ test "the arrow from Hal to Eli in pond 12 stops short of the E" {
   (letter, head) =
     (tab.bounding_box(css("#frog-4-label .tag text")), tab.bounding_box(css(".head")))
   expect head.x >= letter.x + letter.width
+}
+
+test "the arrow from Ada to Bo in pond 4 starts below her 5, even while it's dragged" {
+  tab = open_tab("/?pond=4")
+  set_size(tab, "Ada", 5)
+  tab.click("Arrows")
+  point_at_cell(tab, 3, 5)
+  tab.pointer_down()
+  point_at_cell(tab, 6, 4)
+  if each(false, true) { tab.pointer_up() }
+
+  // The 5 covers the fourth of the nine rows.
+  water = tab.bounding_box(css(".water"))
+  expect tab.bounding_box(css(".arrow .casing")).y > water.y + 4.0 * water.height / 9.0
 }
