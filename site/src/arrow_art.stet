@@ -1,45 +1,39 @@
 // The arrows that are drawn over the pond.
-import ./arrow_route { Disc, Perch, degrees_toward, route_for }
+import ./arrow_route { Perch, Route, degrees_toward, route_for }
+import ./arrow_spacing { routes_for }
 import ./game { Standing }
 import ./hand
 import ./layout { Point }
 
 pub view Arrows(perches: [Perch]) {
-  labels = perches.flat_map(perch => perch.labels)
+  live routes = routes_for(perches, game.sheet.arrows, game.sheet.sightings())
 
   <g class="arrows" aria-hidden="true">
-    for arrow in game.sheet.arrows_and_sightings() key (arrow.from, arrow.to) {
+    for at, arrow in game.sheet.arrows_and_sightings() key (arrow.from, arrow.to) {
       <ArrowArt
-        from={perches[arrow.from]}
+        from={perches[arrow.from].center}
         to={perches[arrow.to].center}
+        route={@routes[at]}
         standing={game.standing_of(arrow)}
-        labels={labels}
-        is_sighting={game.sheet.sightings().has(arrow)}
       />
     }
     if hand.selected is some(frog) and hand.arrow_tip is some(tip) {
-      <ArrowArt from={perches[frog]} to={tip} standing={:ignored} labels={[]}/>
+      route = route_for(perches[frog], tip, [], false)
+      <ArrowArt from={perches[frog].center} to={tip} route={route} standing={:ignored}/>
     }
   </g>
 }
 
 // It's drawn along the x axis and then turned. A sighting's eye is turned back, so that it's level.
-view ArrowArt(
-  from: Perch,
-  to: Point,
-  standing: Standing,
-  labels: [Disc],
-  is_sighting: Bool = false,
-) {
-  route = route_for(from, to, labels, is_sighting)
-  heading = degrees_toward(from.center, to)
+view ArrowArt(from: Point, to: Point, route: Route, standing: Standing) {
+  heading = degrees_toward(from, to)
   shaft = "M{pair(route.tail)}Q{pair(route.control)} {pair(route.behind_tip(6.0))}"
 
   <g
     class="arrow"
-    class.sighting={is_sighting}
+    class.sighting={route.eye is not none}
     data-standing={standing.name}
-    transform={placed(from.center, heading)}
+    transform={placed(from, heading)}
   >
     <path class="casing" d={shaft}/>
     <path

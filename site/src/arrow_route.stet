@@ -10,6 +10,10 @@ const clearance = 16.0
 const mark_radius = 8.0
 
 const head_length = 13.0
+const shaft_radius = 3.0
+
+// How much further an arrow may bend than it usually does.
+const swerves: List<F64> = [0.0, 10.0, 20.0, 30.0, 40.0]
 
 pub data Disc { center: Point, radius: F64 }
 
@@ -29,39 +33,87 @@ pub fn perch_at(seat: Cell, size: Int, sizes_left: Int) -> Perch {
   Perch { center: Point { x, y }, labels: [belly, Disc { center: letter, radius: 9.0 }] + floating }
 }
 
+// The side that an arrow bows to. Two arrows between the same frogs don't hide each other, so long
+// as each bows to its own left, or each to its own right.
+pub table Bow | sign: F64 {
+  left        | -1.0
+  right       | 1.0
+}
+
 // A curve, in a frame whose x axis runs from the first frog to the second.
-pub data Route { tail: Point, control: Point, tip: Point, eye: Point? = none }
+pub data Route { tail: Point, control: Point, tip: Point, bow: Bow, eye: Point? = none }
 
 // The straightest and longest route that's clear, or the plain one if none is.
-pub fn route_for(from: Perch, to: Point, labels: [Disc], has_eye: Bool) -> Route {
-  length = distance(from.center, to)
-  (discs, own) = (in_frame(labels, from.center, to), in_frame(from.labels, from.center, to))
-  for swerve in [0.0, 10.0, 20.0, 30.0, 40.0] {
-    var reach = length - clearance
-    while reach >= clearance + 24.0 {
-      route = curve(reach, swerve)
-      reach -= 4.0
-      if is_covered(route.behind_tip(mark_radius), discs) { continue }
-      if not has_eye { return route.starting_beyond(own) }
-      eye = route.place_for_eye(discs) else continue
-      return Route { ..route, eye }.starting_beyond(own)
-    }
+pub fn route_for(from: Perch, to: Point, labels: [Disc], has_eye: Bool, bow: Bow = :left) -> Route {
+  for swerve in swerves {
+    if longest_route(from, to, labels, has_eye, bow, swerve) is some(route) { return route }
   }
 
-  plain = curve(max(length - clearance, clearance + 1.0), 0.0)
+  plain = curve(max(distance(from.center, to) - clearance, clearance + 1.0), bow, 0.0)
   Route { ..plain, eye: if has_eye { plain.point_at(0.5) } else { none } }
 }
 
-// It bows to its left, so that two arrows between the same frogs don't hide each other.
-fn curve(reach: F64, swerve: F64) -> Route {
+// The other routes that a sighting could take, with the straightest first.
+pub fn detours_for(from: Perch, to: Point, labels: [Disc]) -> List<Route> {
+  swerves.flat_map(
+    swerve => Bow.all.filter_map(bow => longest_route(from, to, labels, true, bow, swerve))
+  )
+}
+
+fn longest_route(
+  from: Perch,
+  to: Point,
+  labels: [Disc],
+  has_eye: Bool,
+  bow: Bow,
+  swerve: F64,
+) -> Route? {
+  (discs, own) = (in_frame(labels, from.center, to), in_frame(from.labels, from.center, to))
+  var reach = distance(from.center, to) - clearance
+  while reach >= clearance + 24.0 {
+    route = curve(reach, bow, swerve)
+    reach -= 4.0
+    if is_covered(route.behind_tip(mark_radius), discs) { continue }
+    if not has_eye { return route.starting_beyond(own) }
+    eye = route.place_for_eye(discs) else continue
+    return Route { ..route, eye }.starting_beyond(own)
+  }
+
+  none
+}
+
+fn curve(reach: F64, bow: Bow, swerve: F64) -> Route {
   Route {
-    tail: Point { x: clearance, y: -4.0 },
+    tail: Point { x: clearance, y: bow.sign * 4.0 },
     control: Point {
       x: (clearance + reach) / 2.0,
-      y: -4.0 - (reach - clearance) / 6.0 - 2.0 * swerve,
+      y: bow.sign * (4.0 + (reach - clearance) / 6.0 + 2.0 * swerve),
     },
-    tip: Point { x: reach, y: -4.0 - 0.6 * swerve },
+    tip: Point { x: reach, y: bow.sign * (4.0 + 0.6 * swerve) },
+    bow,
   }
+}
+
+// What an arrow covers, in the frame of the drawing.
+pub data Footprint { head: Disc, rest: List<Disc> }
+
+pub fn Route.footprint(self, from: Point, to: Point) -> Footprint {
+  head = disc_in_drawing(@behind_tip(mark_radius), mark_radius, from, to)
+  var rest = @shares().map(share => disc_in_drawing(@point_at(share), shaft_radius, from, to))
+  if @eye is some(eye) { rest.push(disc_in_drawing(eye, mark_radius, from, to)) }
+  Footprint { head, rest }
+}
+
+// The least room between either arrow's head and any part of the other.
+pub fn Footprint.gap_to(self, other: Footprint) -> F64 {
+  var gap = @head.gap_to(other.head)
+  for disc in other.rest { gap = min(gap, @head.gap_to(disc)) }
+  for disc in @rest { gap = min(gap, other.head.gap_to(disc)) }
+  gap
+}
+
+fn Disc.gap_to(self, other: Disc) -> F64 {
+  distance(@center, other.center) - @radius - other.radius
 }
 
 fn Route.place_for_eye(self, discs: [Disc]) -> Point? {
@@ -111,6 +163,13 @@ fn in_frame(discs: [Disc], from: Point, to: Point) -> List<Disc> {
     away = distance(from, disc.center)
     Disc { ..disc, center: Point { x: away * turn.cos(), y: away * turn.sin() } }
   })
+}
+
+fn disc_in_drawing(point: Point, radius: F64, from: Point, to: Point) -> Disc {
+  turn = degrees_toward(from, to).to_radians()
+  x = from.x + point.x * turn.cos() - point.y * turn.sin()
+  y = from.y + point.x * turn.sin() + point.y * turn.cos()
+  Disc { center: Point { x, y }, radius }
 }
 
 fn between(a: Point, b: Point, share: F64) -> Point {

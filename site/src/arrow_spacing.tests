@@ -1,0 +1,108 @@
+import random
+import ./arrow_route { perch_at }
+import ./rules/level { Level, Seed }
+import ./rules/puzzle { Puzzle }
+import ./rules/samples { arrow }
+
+// Each frog is waiting, or has some of its sizes floating above it, or has a size, right or wrong.
+fn any_perches(puzzle: Puzzle, seed: Int) -> List<Perch> {
+  var rng = random.new(seed), perches = List<Perch>()
+  for frog, seat in puzzle.pond.seats {
+    reach = puzzle.pond.room(frog) / 2
+    perches.push(match rng.below(3) {
+      0 => perch_at(seat, 1, 0)
+      1 => perch_at(seat, 1, reach)
+      else => perch_at(seat, 1 + 2 * rng.below(reach + 1), 0)
+    })
+  }
+
+  perches
+}
+
+fn apart(a: Point, b: Point) -> F64 { (a.x - b.x).hypot(a.y - b.y) }
+
+// The point that's so far ahead of `from` on the way to `to`, and so far to the side.
+fn offset(from: Point, to: Point, ahead: F64, aside: F64) -> Point {
+  (cos, sin) = ((to.x - from.x) / apart(from, to), (to.y - from.y) / apart(from, to))
+  Point { x: from.x + ahead * cos - aside * sin, y: from.y + ahead * sin + aside * cos }
+}
+
+// Points of an arrow as arrow_art.stet draws it, worked out without its footprint.
+data Drawn { head: List<Point>, shaft: List<Point> }
+
+fn drawn(perches: [Perch], which: Arrow, route: Route) -> Drawn {
+  (from, to) = (perches[which.from].center, perches[which.to].center)
+  Route { tail, control, tip, .. } = route
+  head = [(0.0, 0.0), (6.5, 3.5), (6.5, -3.5), (13.0, 7.0), (13.0, -7.0), (10.0, 0.0)].map(
+    ((back, aside)) => offset(tip, control, back, aside)
+  )
+  shaft = List.filled_by(101, step => {
+    (gone, left) = (F64(step) / 100.0, 1.0 - F64(step) / 100.0)
+    Point {
+      x: left * left * tail.x + 2.0 * left * gone * control.x + gone * gone * tip.x,
+      y: left * left * tail.y + 2.0 * left * gone * control.y + gone * gone * tip.y,
+    }
+  })
+
+  Drawn {
+    head: head.map(point => offset(from, to, point.x, point.y)),
+    shaft: shaft.map(point => offset(from, to, point.x, point.y)),
+  }
+}
+
+// A shaft reaches 3 from its line, and a head's edge 0.7.
+fn are_heads_clear(perches: [Perch], arrows: [Arrow], routes: [Route]) -> Bool {
+  all = List.filled_by(arrows.size, at => drawn(perches, arrows[at], routes[at]))
+  all.all(one => all.all(other => {
+    one == other
+      or one.head.all(corner => (other.head + other.shaft).all(point => apart(corner, point) > 3.7))
+  }))
+}
+
+test "the sightings stay apart in pond 14 and watched 99999, however the frogs are marked" {
+  set_time_limit(120s)
+  puzzle = each(Level.lesson(14), Level.wild(:watched, 99999)).puzzle()
+  sightings = puzzle.clues.sightings
+  for seed in 0..300 {
+    perches = any_perches(puzzle, seed)
+    expect are_heads_clear(perches, sightings, routes_for(perches, [], sightings))
+  }
+}
+
+test "they do in other watched ponds, where no label covers a head or an eye" (
+  pond: Seed,
+  seed: u32,
+) {
+  set_time_limit(120s)
+  puzzle = Level.wild(:watched, pond).puzzle()
+  (perches, sightings) = (any_perches(puzzle, seed), puzzle.clues.sightings)
+  routes = routes_for(perches, [], sightings)
+  expect are_heads_clear(perches, sightings, routes)
+  for at, seen in sightings {
+    (from, to) = (perches[seen.from].center, perches[seen.to].center)
+    eye = routes[at].eye else panic("the sighting has no eye")
+    for mark in [routes[at].behind_tip(8.0), eye].map(point => offset(from, to, point.x, point.y)) {
+      expect perches
+        .flat_map(perch => perch.labels)
+        .all(disc => apart(mark, disc.center) > disc.radius + 7.0)
+    }
+  }
+}
+
+test "an arrow that's drawn against a sighting isn't hidden by it, and doesn't move it" {
+  puzzle = Level.lesson(14).puzzle()
+  (perches, sightings) =
+    (puzzle.pond.seats.map(seat => perch_at(seat, 1, 0)), puzzle.clues.sightings)
+  at = each(0, 1)
+  against = arrow(sightings[at].to, sightings[at].from)
+  routes = routes_for(perches, [against], sightings)
+  expect routes[1..] == routes_for(perches, [], sightings)
+  expect are_heads_clear(perches, [against, sightings[at]], [routes[0], routes[1 + at]])
+}
+
+test "sightings that have room keep their usual routes" {
+  perches = Level.lesson(14).puzzle().pond.seats.map(seat => perch_at(seat, 1, 0))
+  (labels, sightings) = (perches.flat_map(perch => perch.labels), [arrow(1, 2), arrow(2, 0)])
+  expect routes_for(perches, [], sightings)
+    == sightings.map(seen => route_for(perches[seen.from], perches[seen.to].center, labels, true))
+}
