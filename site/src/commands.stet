@@ -8,7 +8,16 @@ import ./rules/square { FrogSize }
 import ./rules/worksheet { Worksheet }
 import ./show
 
-pub type Action = size(FrogSize) | clear_size | use(Tool) | cross_out_overlaps | hint | undo | redo | start_over | cancel
+pub type Action =
+  | size(FrogSize)
+  | clear_size
+  | use(Tool)
+  | cross_out_overlaps
+  | hint
+  | undo
+  | redo
+  | start_over
+  | cancel
 
 const typed_sizes: List<FrogSize> = [1, 3, 5, 7, 9]
 
