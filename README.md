@@ -35,7 +35,7 @@ The ox gives hints, each with its reason. There are fourteen set ponds, a pond o
   - A hint names each sighting that its reason depends on. The ox never offers to erase one, or to draw an arrow that contradicts them.
 - No arrow hides a frog's size or letter, which are drawn over it. It stops short or bends, so that they don't hide its head or its eye.
   - An arrow that would run under its own frog's size or letter starts beyond it, so that no speck of its tail is left on the other side.
-  - A sighting bends, to either side, to keep each sighting's head clear of the others. The player's arrows never move a sighting.
+  - A sighting bends, to either side, so that no sighting's head lies on another. The player's arrows never move a sighting, and may still cross one or each other.
 - On a phone that's held sideways, the whole pond fits on the screen, and stays there while the panel scrolls beside it.
 - A given size never changes, and a frog always keeps at least one of its own choices.
 - A frog's chosen size and its crossings-out are separate. Both are saved and undone, and Start over clears both.
@@ -83,6 +83,7 @@ The claims are in site/src/rules, which has no vars or views, apart from one in 
 - **One solution** (puzzle.stet). For every puzzle that can be built, set or wild, some order that obeys the sightings produces sizes that meet the givens and totals, and no such order produces other sizes that do. Without any one sighting, one does. Each pond is put through deduction and a search as it's loaded, and the proof is that this check lets no other kind through.
 - **Totals** (water.stet). The open water in a line is the number of its cells that have no rock and no frog.
 - **Marks** (worksheet.stet). On every pond, whatever is done or was saved, a given size stays as it is, and each frog keeps at least one size, and only sizes that it has room for. A chosen size is never crossed out, and counts as the frog's only one. Choosing, crossing out, tapping and clearing each do what the rules above say, and change no other frog. If a frog has at least two sizes open, trying one of them and clearing it changes no crossings-out.
+- **Crossing out overlaps** (overlaps.stet). A press changes only frogs that had no size, and only by crossing out sizes that would overlap a frog that has one when it's over. It leaves no such size on a frog that still has no size, and never takes a frog's smallest. Right marks stay right, and no sizes that fit in the pond together are ruled out. The count is the number of sizes that went. That the ox says this count, that one Undo takes back the press, and that nothing else sets it off are only tested.
 - **Saved work** (worksheet.stet, progress.stet) comes back with the same choices, crossings-out, arrows and line-up. A save replaces a pond's work exactly when that's still the work that the caller says was shown. Passing the right work, the trip through JSON, and what older work means are only tested.
 - **The verdict** (verdict.stet). It's "solved" exactly when every frog is marked with its right size alone, and the line-up produces those sizes. A frog is blamed only if it's the first to go wrong, and the totals only if one is missed. A sighting is blamed only if neither can be, and it's the first listed one that the line-up goes against.
 - **Solved ponds** (progress.stet, level.stet). A pond becomes solved exactly when the worksheet that's handed in is for that very pond and is judged solved. Saving work solves nothing and touches no other pond's work, a win changes no work and no other tick, and no two ponds have one id. The compiler checks that nothing writes to storage but saving work, recording a win and the sound switch, and that nothing calls `Progress()` for an empty record but the storage's default (app.stet). That the first two go by these rules, and don't replace the whole record in some other way, is only tested. A list of solved ponds that's already in the browser is taken on trust.
@@ -107,11 +108,12 @@ Each of these panics if it fails. The tests below are the only evidence that non
   - The gate surveys 20,000 addresses, including the ponds of the day from 2025 to 2032. A change that altered only a few ponds could get past it, so run slow/every_wild_pond.sh after any change in site/src/rules. All 400,000 passed on 2027-01-09.
   - The survey runs as native code, and the gate holds just five addresses to the same ponds in JavaScript. One-off runs under `stet test --js` on 2027-01-09 matched the fingerprints of all 300,000 gentle, tricky and fiendish ponds, before sightings were added, and of 5,000 watched ones.
 - That the set ponds pass the check, and that hints lead from a random muddle to a win on them.
+- That a sighting always finds a clear way round the others. If it didn't, it would take the roomiest. A one-off run on 2027-01-09 found no head touching another sighting in 6,000 watched ponds, each marked in five ways.
 - That frogs are numbered in name order, so that sightings are listed by name.
 - That a damaged entry in what's saved costs nothing else.
-- All of the page: what it draws and says, taps and drags, the keys, undo, saving, several tabs, the address, which pond is today's, handing in the worksheet when a show ends, arrows keeping clear of labels, the fit on a phone, and the room around the header.
+- All of the page: what it draws and says, taps and drags, the keys, undo, saving, several tabs, the address, which pond is today's, handing in the worksheet when a show ends, arrows keeping clear of labels, sightings keeping clear of each other, the fit on a phone, and the room around the header.
 
-Puffing is also compared with a slow model that paints cells, and eight watched ponds with a search of every order. How quickly a pond opens was only measured by hand: in JavaScript, a watched pond takes 43 ms to make on average and a fiendish one 60 ms, though about one watched pond in a hundred takes twice as long as a fiendish one. The croaks are run by a test, but nobody has listened to them. Colors, including the keyboard's focus ring, are only checked by eye.
+Puffing and crossing out overlaps are also compared with slow models that paint cells, and eight watched ponds with a search of every order. How quickly a pond opens was only measured by hand: in JavaScript, a watched pond takes 43 ms to make on average and a fiendish one 60 ms, though about one watched pond in a hundred takes twice as long as a fiendish one. The croaks are run by a test, but nobody has listened to them. Colors, including the keyboard's focus ring, are only checked by eye.
 
 ## Stet's parts
 

@@ -155,7 +155,7 @@ pub fn Worksheet.choose_next(edit self, frog: Size) {
   Marks { open, chosen } = @marks[frog]
   if open.size == 1 { return }
   prove open[0] != open[1] and @choices(frog).has(open[0]) and @choices(frog).has(open[1])
-  prove @choices(frog).size > 1
+  prove @choices(frog).size > 1  // Only a frog with sizes to choose between may have one chosen.
   @marks[frog].chosen = if chosen is some(size) {
     open.first_where(other => other > size)
   } else {
