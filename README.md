@@ -76,22 +76,24 @@ The ox gives hints, each with its reason. There are fourteen set ponds, a pond o
 
 ## What's proved
 
-The claims are in site/src/rules, which has no vars or views, apart from one in cast.stet and two in app.stet. They cover calls that return, so none says that the code can't panic or that a search ends. They take a few short definitions as given, such as which cells make up a row or a column, and those are only tested.
+The proofs are about the rules, and not the page. That a tap or a button uses the right rule, and that the drawing and the ox's words match its answer, are only tested. So are a few short definitions, such as which cells make up a row. No proof says that a search ends, or that the code can't panic.
 
-- **Ponds** (pond.stet, cast.stet). Every frog and rock is inside the banks on a cell of its own, and there's a name for every frog.
+The files named here are in site/src/rules, apart from cast.stet and app.stet, which are in site/src.
+
+- **Ponds** (pond.stet, cast.stet). Every frog and rock is inside the banks on a cell of its own, and every frog has a name.
 - **Puffing** (puffing.stet). In any order, no frog ends up overlapping a bank, a rock or another frog. Each would overlap something if it grew once more, and what stopped it was already there in its turn.
-- **One solution** (puzzle.stet). For every puzzle that can be built, set or wild, some order that obeys the sightings produces sizes that meet the givens and totals, and no such order produces other sizes that do. Without any one sighting, one does. Each pond is put through deduction and a search as it's loaded, and the proof is that this check lets no other kind through.
-- **Totals** (water.stet). The open water in a line is the number of its cells that have no rock and no frog.
-- **Marks** (worksheet.stet). On every pond, whatever is done or was saved, a given size stays as it is, and each frog keeps at least one size, and only sizes that it has room for. A chosen size is never crossed out, and counts as the frog's only one. Choosing, crossing out, tapping and clearing each do what the rules above say, and change no other frog. If a frog has at least two sizes open, trying one of them and clearing it changes no crossings-out.
-- **Crossing out overlaps** (overlaps.stet). A press changes only frogs that had no size, and only by crossing out sizes that would overlap a frog that has one when it's over. It leaves no such size on a frog that still has no size, and never takes a frog's smallest. Right marks stay right, and no sizes that fit in the pond together are ruled out. The count is the number of sizes that went. That the ox says this count, that one Undo takes back the press, and that nothing else sets it off are only tested.
-- **Saved work** (worksheet.stet, progress.stet) comes back with the same choices, crossings-out, arrows and line-up. A save replaces a pond's work exactly when that's still the work that the caller says was shown. Passing the right work, the trip through JSON, and what older work means are only tested.
-- **The verdict** (verdict.stet). It's "solved" exactly when every frog is marked with its right size alone, and the line-up produces those sizes. A frog is blamed only if it's the first to go wrong, and the totals only if one is missed. A sighting is blamed only if neither can be, and it's the first listed one that the line-up goes against.
-- **Solved ponds** (progress.stet, level.stet). A pond becomes solved exactly when the worksheet that's handed in is for that very pond and is judged solved. Saving work solves nothing and touches no other pond's work, a win changes no work and no other tick, and no two ponds have one id. The compiler checks that nothing writes to storage but saving work, recording a win and the sound switch, and that nothing calls `Progress()` for an empty record but the storage's default (app.stet). That the first two go by these rules, and don't replace the whole record in some other way, is only tested. A list of solved ponds that's already in the browser is taken on trust.
-- **Circles** (arrows.stet, worksheet.stet). The player's arrow is flagged exactly when it's in a circle of any length, which may run through sightings. A sighting is never flagged.
-- **The line-up** (arrows.stet, worksheet.stet). A fresh one obeys every sighting. Once an arrow is drawn, or a flagged one is erased, it obeys every sighting and every arrow that isn't flagged. Neither move changes the sightings, and none of the player's arrows is ever a sighting. A line-up that already obeys them all is left alone, and a frog is overtaken only while it waits for one that has an arrow or a sighting to it.
-- **Deduction** (deduction.stet) never rules out a size of a solution that the player's marks still allow.
-- **Hints** (hints.stet, reasons.stet). Every hint is true, and so is its reason, given the sizes that the player has left. None crosses out a right size, or says that the sizes or the line-up are right when they aren't. "Clear it" keeps a frog's crossings-out unless the right size is among them. The sightings that a reason names are the pond's own, and are enough for it. No hint erases a sighting, or draws an arrow that contradicts them. That it names no spare sighting, and putting a hint into words, are only tested.
-- **Wild ponds** (wild.stet, watched.stet) have the width, frogs and totals of their difficulty's row in that file. No more than a third of the sizes are given, and every frog has room to be 3 to 9 wide. A watched pond has at most 2 givens and 2 to 4 sightings, and biggest first doesn't produce its sizes. No other kind has sightings. The room, the older kinds' givens, the number of sightings and the rule about biggest first hold because the generator checks each draft, and throws away those that fail.
+- **One solution** (puzzle.stet). Every pond that opens, set or wild, has exactly one solution. Without any one of its sightings, it would have another. Each pond is checked for this as it's loaded, and the proof is that no bad pond passes the check.
+- **Totals** (water.stet). The open water in a row or column is the number of its cells that have no rock and no frog.
+- **Marks** (worksheet.stet). Whatever is done or was saved, a given size stays as it is. Each frog keeps at least one size, and only sizes that it has room for. A chosen size is never crossed out, and counts as the frog's only one. Choosing, crossing out, tapping and clearing each do what the rules above say, and change no other frog. If a frog has at least two sizes left, trying one and clearing it changes no crossings-out.
+- **Crossing out overlaps** (overlaps.stet). A press changes only frogs that had no size. Each size that it crosses out would overlap a frog that has a size, perhaps from that same press. It leaves no such size on a frog that still has no size, and never takes the smallest that a frog has left. Right marks stay right, and it counts correctly how many sizes went. That one Undo takes back a press, and that nothing else sets one off, are only tested.
+- **Saved work** (worksheet.stet, progress.stet) comes back with the same choices, crossings-out, arrows and line-up. A move is saved exactly when the pond's saved work is still what the tab says it was showing. That the tab says so truly, writing work as text and reading it back, and what older work means are only tested.
+- **The verdict** (verdict.stet). It's "solved" exactly when every frog has its right size, and the line-up produces those sizes. A frog is blamed only if it's the first to go wrong. The totals are blamed only if no frog goes wrong and one of them is missed. A sighting is blamed only if nothing else can be, and it's the first listed one that the line-up goes against.
+- **Solved ponds** (progress.stet, level.stet, app.stet). Handing in an answer ticks a pond exactly when the answer is for that very pond and is judged solved. A win changes no work and no other tick. Saving work changes no tick and no other pond's work, and no two ponds share an address. Nothing writes to storage but saving work, recording a win and the sound switch. That the page's saves and wins go by these rules is only tested, and ticks that are already in the browser are taken on trust.
+- **Circles** (arrows.stet, worksheet.stet). A player's arrow is flagged exactly when it's in a circle, which may be of any length and may run through sightings. A sighting is never flagged.
+- **The line-up** (arrows.stet, worksheet.stet). A fresh one obeys every sighting. Once an arrow is drawn, or a flagged one is erased, it obeys every sighting and every arrow that isn't flagged. If it already obeys every arrow and sighting, it's left alone. Otherwise a frog is overtaken only while it waits for one that has an arrow or a sighting to it. Drawing and erasing never change the sightings, and none of the player's arrows is ever a sighting.
+- **Deduction** (deduction.stet). While the player's marks are right, it never rules out a right size.
+- **Hints** (hints.stet, reasons.stet). Every hint is true, and so is its reason, given the sizes that the player has left. None offers to cross out a right size, to erase a sighting, or to draw an arrow that contradicts the sightings. None says that the sizes or the line-up are right when they aren't. The sightings that a reason names are the pond's own, and are enough for it. "Clear it" keeps a frog's crossings-out unless the right size is among them. That the other hints' buttons do what they offer, that a reason names no spare sighting, and that following the hints wins are only tested.
+- **Wild ponds** (wild.stet, watched.stet) have the width, and the number of frogs and totals, that wild.stet sets for their difficulty. Every frog would be 3 to 9 wide if it went first, and no more than a third of the sizes are given. A watched pond has at most 2 given sizes and 2 to 4 sightings, and lining up biggest first doesn't win it. No other kind has sightings. Most of these limits hold because the generator checks each draft, and throws away those that fail. The number of rocks, and the fewest given sizes, are only tested.
 
 ## What's checked as it runs
 
