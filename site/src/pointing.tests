@@ -1,0 +1,113 @@
+// Every arrow and sighting ends at the frog that it goes to, as read back from the drawing.
+import test_tabs { BrowserTab, css, open_tab, wait }
+import ./layout { Point }
+import ./playing { draw_arrow, frog, set_size }
+
+with test_tabs
+
+// A box with level sides, by its middle and half of its width and height.
+pub data Patch { middle: Point, half_width: F64, half_height: F64 }
+
+fn Patch.distance_to(self, point: Point) -> F64 {
+  across = max((point.x - @middle.x).abs() - @half_width, 0.0)
+  across.hypot(max((point.y - @middle.y).abs() - @half_height, 0.0))
+}
+
+// The tip is within half a cell of the frog's square or of the sizes that float above it. It heads
+// for the frog's center, give or take 30 degrees, and would run into the square if it went on.
+pub fn ends_at(tip: Point, degrees: F64, square: Patch, floating: Patch?) -> Bool {
+  (cos, sin) = (degrees.to_radians().cos(), degrees.to_radians().sin())
+  (right, down) = (square.middle.x - tip.x, square.middle.y - tip.y)
+  ahead = right * cos + down * sin
+  [square, floating else square].any(patch => patch.distance_to(tip) <= 20.0)
+    and ahead >= right.hypot(down) * F64(30).to_radians().cos()
+    and square.distance_to(Point { x: tip.x + ahead * cos, y: tip.y + ahead * sin }) == 0.0
+}
+
+// The numbers in an attribute, such as "translate(260 300) rotate(-90)".
+fn numbers(tab: BrowserTab, selector: Str, name: Str) -> List<F64> {
+  text = tab.attribute(css(selector), name) else panic("{selector} has no {name}")
+  text.replace("(", " ").replace(")", " ").words().list().filter_map(word => word.to_float())
+}
+
+// Where a part of an arrow, such as its ".head", is in the drawing, and how far it's turned.
+fn placing(tab: BrowserTab, at: Int, piece: Str) -> (Point, F64) {
+  arrow = ".arrow:nth-child({at + 1})"
+  [x, y, turn] = numbers(tab, arrow, "transform") else panic("the arrow isn't placed")
+  [ahead, aside, twist] = numbers(tab, "{arrow} {piece}", "transform") else panic("nor its part")
+  (cos, sin) = (turn.to_radians().cos(), turn.to_radians().sin())
+  (Point { x: x + ahead * cos - aside * sin, y: y + ahead * sin + aside * cos }, turn + twist)
+}
+
+fn patches_of(tab: BrowserTab, name: Str) -> (Patch, Patch?) {
+  selector = ".frog[aria-label^='{name},']"
+  [x, y] = numbers(tab, selector, "transform") else panic("the frog isn't placed")
+  half = numbers(tab, "{selector} .body", "width")[0] / 2.0
+  square = Patch { middle: Point { x, y }, half_width: half, half_height: half }
+  if tab.count(css("{selector} .float")) == 0 { return (square, none) }
+  half_width = numbers(tab, "{selector} .float", "width")[0] / 2.0
+  (square, Patch { middle: Point { x, y: y - 25.5 }, half_width, half_height: 7.5 })
+}
+
+// The arrows and sightings that are listed, but whose tips aren't at the frog that the list names.
+fn astray(tab: BrowserTab) -> List<Text> {
+  listed = tab.texts(css(".arrow-list li")) + tab.texts(css(".sighting-list li"))
+  expect listed.size == tab.count(css(".arrow")) > 0
+  var found = List<Text>()
+  for at, words in listed {
+    (tip, degrees) = placing(tab, at, ".head")
+    (square, floating) = patches_of(tab, words.cut_last(' ').1 else panic("it names no frog"))
+    if not ends_at(tip, degrees, square, floating) { found.push(words) }
+  }
+
+  found
+}
+
+// Whether the middle of a head or an eye is under a frog's size, its letter or its floating sizes.
+fn is_a_mark_hidden(tab: BrowserTab) -> Bool {
+  labels = tab.bounding_boxes(css(".label .size, .tag, .options"))
+  tab.bounding_boxes(css(".arrow .head, .arrow .eye")).any(mark => {
+    (x, y) = (mark.x + mark.width / 2.0, mark.y + mark.height / 2.0)
+    labels.any(box => box.x < x < box.x + box.width and box.y < y < box.y + box.height)
+  })
+}
+
+fn cross_out_3(tab: BrowserTab, name: Str) {
+  tab.click(frog(name))
+  tab.click("Cross out 3")
+}
+
+test "in watched 7750, Bo before Gus gets past Dot's labels to Gus" {
+  tab = open_tab("/?pond=watched-7750")
+  set_size(tab, "Dot", 5)
+  cross_out_3(tab, "Gus")
+  wait(1s)
+  expect tab.is_visible("Seen: Bo before Gus") and astray(tab) == []
+  expect not is_a_mark_hidden(tab)
+}
+
+test "in pond 8, an arrow from Ada gets past Fay's labels to Ivy" {
+  tab = open_tab("/?pond=8")
+  draw_arrow(tab, "Ada", "Ivy")
+  tab.press("s")
+  set_size(tab, "Fay", 5)
+  cross_out_3(tab, "Ivy")
+  wait(1s)
+  expect astray(tab) == []
+  expect not is_a_mark_hidden(tab)
+}
+
+test "every arrow and sighting ends at its own frog after each hint" {
+  set_time_limit(120s)
+  (seed, sighting) = each((660, "Dot before Ivy"), (421, "Cy before Gus"), (6295, "Ada before Gus"))
+  tab = open_tab("/?pond=watched-{seed}")
+  expect tab.is_visible("Seen: {sighting}")
+  loop {
+    expect astray(tab) == []
+    tab.press_in("Hint", "enter")
+    if tab.count(css(".speech button")) == 0 { break }
+    tab.press_in(css(".speech button"), "enter")
+  }
+
+  expect tab.is_enabled("Let them puff!")
+}
