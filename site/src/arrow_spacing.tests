@@ -1,22 +1,34 @@
 import random
 import ./arrow_route { perch_at }
+import ./pointing { Patch, ends_at }
 import ./rules/level { Level, Seed }
 import ./rules/puzzle { Puzzle }
 import ./rules/samples { arrow }
 
+// The size at which a frog is drawn, and how many sizes float above it.
+data Look { size: Int = 1, floating: Int = 0 }
+
 // Each frog is waiting, or has some of its sizes floating above it, or has a size, right or wrong.
-fn any_perches(puzzle: Puzzle, seed: Int) -> List<Perch> {
-  var rng = random.new(seed), perches = List<Perch>()
-  for frog, seat in puzzle.pond.seats {
+fn any_looks(puzzle: Puzzle, seed: Int) -> List<Look> {
+  var rng = random.new(seed), looks = List<Look>()
+  for frog in puzzle.pond.frogs() {
     reach = puzzle.pond.room(frog) / 2
-    perches.push(match rng.below(3) {
-      0 => perch_at(seat, 1, 0)
-      1 => perch_at(seat, 1, reach)
-      else => perch_at(seat, 1 + 2 * rng.below(reach + 1), 0)
+    looks.push(match rng.below(3) {
+      0 => Look {}
+      1 => Look { floating: reach }
+      else => Look { size: 1 + 2 * rng.below(reach + 1) }
     })
   }
 
-  perches
+  looks
+}
+
+fn any_perches(puzzle: Puzzle, seed: Int) -> List<Perch> {
+  looks = any_looks(puzzle, seed)
+  List.filled_by(
+    looks.size,
+    frog => perch_at(puzzle.pond.seats[frog], looks[frog].size, looks[frog].floating),
+  )
 }
 
 fn apart(a: Point, b: Point) -> F64 { (a.x - b.x).hypot(a.y - b.y) }
@@ -105,4 +117,37 @@ test "sightings that have room keep their usual routes" {
   (labels, sightings) = (perches.flat_map(perch => perch.labels), [arrow(1, 2), arrow(2, 0)])
   expect routes_for(perches, [], sightings)
     == sightings.map(seen => route_for(perches[seen.from], perches[seen.to].center, labels, true))
+}
+
+fn every_arrow(puzzle: Puzzle) -> List<Arrow> {
+  frogs = puzzle.pond.frogs()
+  frogs.flat_map(from => frogs.filter(to => to != from).map(to => arrow(from, to)))
+}
+
+test "whatever is marked, every sighting and every arrow that can be drawn ends at its own frog" (
+  level: Level,
+  seed: u32,
+) {
+  set_time_limit(120s)
+  puzzle = level.puzzle()
+  (arrows, sightings) = (every_arrow(puzzle), puzzle.clues.sightings)
+  (looks, perches) = (any_looks(puzzle, seed), any_perches(puzzle, seed))
+  routes = routes_for(perches, arrows, sightings)
+  for at, which in arrows + sightings {
+    (from, to, look) = (perches[which.from].center, perches[which.to].center, looks[which.to])
+    tip = offset(from, to, routes[at].tip.x, routes[at].tip.y)
+    behind = offset(from, to, routes[at].control.x, routes[at].control.y)
+
+    // These are the body and the pill that board.stet draws.
+    half = F64(20 * look.size) - 1.5
+    square = Patch { middle: to, half_width: half, half_height: half }
+    pill = Patch {
+      middle: Point { ..to, y: to.y - 25.5 },
+      half_width: F64(5 * look.floating + 4),
+      half_height: 7.5,
+    }
+
+    degrees = (tip.y - behind.y).atan2(tip.x - behind.x).to_degrees()
+    expect ends_at(tip, degrees, square, if look.floating > 0 { pill } else { none })
+  }
 }
