@@ -33,9 +33,11 @@ The ox gives hints, each with its reason. There are fourteen set ponds, a pond o
   - Drawing an arrow that's already a sighting adds no arrow, but the line-up follows. A hint may offer that, to put a line-up right.
   - A circle may run through sightings, but only the player's own arrows in it turn red. Whenever the line-up follows the arrows, it obeys every sighting and every arrow that isn't red.
   - A hint names each sighting that its reason depends on. The ox never offers to erase one, or to draw an arrow that contradicts them.
-- No arrow hides a frog's size or letter, which are drawn over it. It stops short or bends, so that they don't hide its head or its eye.
+- Whatever is marked, every arrow and sighting ends at the frog that it goes to. Its tip points toward that frog, and lies on it, or within half a cell of its square or of the sizes that float above it.
+- No arrow hides a frog's size or letter, which are drawn over it. It stops short or bends, to either side, so that they don't hide its head or its eye. Nor does it go under one in its last cell, where it would seem to end.
   - An arrow that would run under its own frog's size or letter starts beyond it, so that no speck of its tail is left on the other side.
   - A sighting bends, to either side, so that no sighting's head lies on another. The player's arrows never move a sighting, and may still cross one or each other.
+  - Reaching the right frog comes first. Where no way there is clear, a label may hide a head or an eye, and a sighting's head may lie on another sighting.
 - On a phone that's held sideways, the whole pond fits on the screen, and stays there while the panel scrolls beside it.
 - A given size never changes, and a frog always keeps at least one of its own choices.
 - A frog's chosen size and its crossings-out are separate. Both are saved and undone, and Start over clears both.

@@ -18,7 +18,7 @@ pub view Arrows(perches: [Perch]) {
       />
     }
     if hand.selected is some(frog) and hand.arrow_tip is some(tip) {
-      route = route_for(perches[frog], tip, [], false)
+      route = route_for(perches[frog], Perch { center: tip }, [], false)
       <ArrowArt from={perches[frog].center} to={tip} route={route} standing={:ignored}/>
     }
   </g>
@@ -39,7 +39,7 @@ view ArrowArt(from: Point, to: Point, route: Route, standing: Standing) {
     <path
       class="head"
       d="M0 0L-13 -7L-10 0L-13 7Z"
-      transform={placed(route.tip, degrees_toward(route.control, route.tip))}
+      transform={placed(route.tip, degrees_toward(route.control, route.tip).round())}
     />
     <path class="shaft" d={shaft}/>
     if route.eye is some(eye) {
@@ -53,6 +53,7 @@ view ArrowArt(from: Point, to: Point, route: Route, standing: Standing) {
 
 fn pair(point: Point) -> Text { "{point.x.to_fixed(0)} {point.y.to_fixed(0)}" }
 
+// Half a degree would move the tip of a long arrow by a sixth of a cell.
 fn placed(point: Point, degrees: F64) -> Text {
-  "translate({pair(point)}) rotate({degrees.to_fixed(0)})"
+  "translate({pair(point)}) rotate({(degrees * 100.0).round() / 100.0})"
 }

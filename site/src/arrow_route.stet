@@ -1,25 +1,39 @@
-// The way that an arrow goes. The frogs' labels are drawn over it, so it keeps its head, and a
-// sighting's eye, out from under them.
-import ./layout { Point, center_of }
+// The way that an arrow goes. It ends at its own frog, pointing at it. The frogs' labels are drawn
+// over it, so it keeps its head, and a sighting's eye, out from under them.
+import ./layout { Point, cell_width, center_of }
 import ./rules/square { Cell }
 
 // How far an arrow stops short of the center of a frog, if nothing is in the way.
 const clearance = 16.0
 
+// How far a tip may be from its frog. It's half a cell, less the margin around a frog's body and
+// what's lost in rounding.
+const widest_miss = 17.0
+
 // About how far a head or an eye reaches from its middle.
 const mark_radius = 8.0
 
 const head_length = 13.0
+const neck_length = 40.0
 const shaft_radius = 3.0
 
-// How much further an arrow may bend than it usually does.
-const swerves: List<F64> = [0.0, 10.0, 20.0, 30.0, 40.0]
+// How many degrees an arrow may go round its frog, to come in from another side.
+const swerves: List<F64> = [0.0, 10.0, 20.0, 30.0, 45.0, 60.0, 75.0]
+
+// The furthest from its tip that a swerving arrow's control point may be, so that a long one
+// doesn't swing out of the pond.
+const longest_turn = 140.0
 
 pub data Disc { center: Point, radius: F64 }
 
-// A frog's center, and roughly what's covered by its size, its letter, and each of the sizes that
-// float above it.
-pub data Perch { center: Point, labels: List<Disc> }
+// A frog's square, and roughly what's covered by the sizes that float above it. Its labels are
+// those, its size and its letter.
+pub data Perch {
+  center: Point,
+  half_width: F64 = 0.0,
+  floating: List<Disc> = [],
+  labels: List<Disc> = [],
+}
 
 pub fn perch_at(seat: Cell, size: Int, sizes_left: Int) -> Perch {
   Point { x, y } = center_of(seat)
@@ -30,7 +44,15 @@ pub fn perch_at(seat: Cell, size: Int, sizes_left: Int) -> Perch {
     radius: 7.5,
   })
 
-  Perch { center: Point { x, y }, labels: [belly, Disc { center: letter, radius: 9.0 }] + floating }
+  labels = [belly, Disc { center: letter, radius: 9.0 }] + floating
+  Perch { center: Point { x, y }, half_width: F64(size * cell_width / 2), floating, labels }
+}
+
+fn Perch.is_reached_by(self, tip: Point) -> Bool {
+  across = max((tip.x - @center.x).abs() - @half_width, 0.0)
+  down = max((tip.y - @center.y).abs() - @half_width, 0.0)
+  across.hypot(down) <= widest_miss
+    or @floating.any(disc => distance(tip, disc.center) - disc.radius <= widest_miss)
 }
 
 // The side that an arrow bows to. Two arrows between the same frogs don't hide each other, so long
@@ -43,37 +65,64 @@ pub table Bow | sign: F64 {
 // A curve, in a frame whose x axis runs from the first frog to the second.
 pub data Route { tail: Point, control: Point, tip: Point, bow: Bow, eye: Point? = none }
 
-// The straightest and longest route that's clear, or the plain one if none is.
-pub fn route_for(from: Perch, to: Point, labels: [Disc], has_eye: Bool, bow: Bow = :left) -> Route {
-  for swerve in swerves {
-    if longest_route(from, to, labels, has_eye, bow, swerve) is some(route) { return route }
+// The straightest and longest route that's clear, on the `wanted` side if there's one there. If
+// none is clear, it's the plain one, which reaches the frog whatever covers it.
+pub fn route_for(
+  from: Perch,
+  to: Perch,
+  labels: [Disc],
+  has_eye: Bool,
+  wanted: Bow? = none,
+) -> Route {
+  for bows in [Bow.all.filter(bow => bow == wanted), Bow.all.filter(bow => bow != wanted)] {
+    for swerve in swerves {
+      for bow in bows {
+        if longest_route(from, to, labels, has_eye, bow, swerve) is some(route) { return route }
+      }
+    }
   }
 
-  plain = curve(max(distance(from.center, to) - clearance, clearance + 1.0), bow, 0.0)
+  plain =
+    curve(max(distance(from.center, to.center) - clearance, clearance + 1.0), wanted else :left)
   Route { ..plain, eye: if has_eye { plain.point_at(0.5) } else { none } }
 }
 
-// The other routes that a sighting could take, with the straightest first.
-pub fn detours_for(from: Perch, to: Point, labels: [Disc]) -> List<Route> {
-  swerves.flat_map(
-    swerve => Bow.all.filter_map(bow => longest_route(from, to, labels, true, bow, swerve))
-  )
+// The other routes that a sighting could take, with the straightest first. Those that stop a head's
+// length short leave room on a crowded frog.
+pub fn detours_for(from: Perch, to: Perch, labels: [Disc]) -> List<Route> {
+  var detours = List<Route>()
+  for swerve in swerves {
+    for short_by in [0.0, head_length] {
+      detours += Bow.all.filter_map(
+        bow => longest_route(from, to, labels, true, bow, swerve, short_by: short_by)
+      )
+    }
+  }
+
+  detours
 }
 
+// It backs away from the frog until it's clear, and gives up once it no longer reaches the frog.
 fn longest_route(
   from: Perch,
-  to: Point,
+  to: Perch,
   labels: [Disc],
   has_eye: Bool,
   bow: Bow,
   swerve: F64,
+  short_by: F64 = 0.0,
 ) -> Route? {
-  (discs, own) = (in_frame(labels, from.center, to), in_frame(from.labels, from.center, to))
-  var reach = distance(from.center, to) - clearance
+  (start, end) = (from.center, to.center)
+  (discs, own) = (in_frame(labels, start, end), in_frame(from.labels, start, end))
+  others = discs.filter(disc => not own.has(disc))
+  length = distance(start, end)
+  var reach = length - clearance - short_by
   while reach >= clearance + 24.0 {
-    route = curve(reach, bow, swerve)
+    route = curve(reach, bow).swung_round(Point { x: length, y: 0.0 }, swerve)
     reach -= 4.0
+    if not to.is_reached_by(in_drawing(route.tip, start, end)) { break }
     if is_covered(route.behind_tip(mark_radius), discs) { continue }
+    if route.is_cut_short_by(others) { continue }
     if not has_eye { return route.starting_beyond(own) }
     eye = route.place_for_eye(discs) else continue
     return Route { ..route, eye }.starting_beyond(own)
@@ -82,16 +131,24 @@ fn longest_route(
   none
 }
 
-fn curve(reach: F64, bow: Bow, swerve: F64) -> Route {
+fn curve(reach: F64, bow: Bow) -> Route {
   Route {
     tail: Point { x: clearance, y: bow.sign * 4.0 },
     control: Point {
       x: (clearance + reach) / 2.0,
-      y: bow.sign * (4.0 + (reach - clearance) / 6.0 + 2.0 * swerve),
+      y: bow.sign * (4.0 + (reach - clearance) / 6.0),
     },
-    tip: Point { x: reach, y: bow.sign * (4.0 + 0.6 * swerve) },
+    tip: Point { x: reach, y: bow.sign * 4.0 },
     bow,
   }
+}
+
+// The head goes round the frog's center, so it points at the frog just as it did.
+fn Route.swung_round(self, center: Point, swerve: F64) -> Route {
+  if swerve == 0.0 { return self }
+  control = @behind_tip(min(distance(@tip, @control), longest_turn))
+  degrees = -@bow.sign * swerve
+  Route { ..self, control: turned(control, center, degrees), tip: turned(@tip, center, degrees) }
 }
 
 // What an arrow covers, in the frame of the drawing.
@@ -114,6 +171,13 @@ pub fn Footprint.gap_to(self, other: Footprint) -> F64 {
 
 fn Disc.gap_to(self, other: Disc) -> F64 {
   distance(@center, other.center) - @radius - other.radius
+}
+
+// A shaft that went under a label just before its head would seem to end there.
+fn Route.is_cut_short_by(self, labels: [Disc]) -> Bool {
+  neck =
+    @shares().map(share => @point_at(share)).filter(point => distance(point, @tip) < neck_length)
+  labels.any(disc => neck.any(point => distance(point, disc.center) < disc.radius))
 }
 
 fn Route.place_for_eye(self, discs: [Disc]) -> Point? {
@@ -166,10 +230,17 @@ fn in_frame(discs: [Disc], from: Point, to: Point) -> List<Disc> {
 }
 
 fn disc_in_drawing(point: Point, radius: F64, from: Point, to: Point) -> Disc {
-  turn = degrees_toward(from, to).to_radians()
-  x = from.x + point.x * turn.cos() - point.y * turn.sin()
-  y = from.y + point.x * turn.sin() + point.y * turn.cos()
-  Disc { center: Point { x, y }, radius }
+  Disc { center: in_drawing(point, from, to), radius }
+}
+
+fn in_drawing(point: Point, from: Point, to: Point) -> Point {
+  turned(Point { x: from.x + point.x, y: from.y + point.y }, from, degrees_toward(from, to))
+}
+
+fn turned(point: Point, center: Point, degrees: F64) -> Point {
+  (cos, sin) = (degrees.to_radians().cos(), degrees.to_radians().sin())
+  (x, y) = (point.x - center.x, point.y - center.y)
+  Point { x: center.x + x * cos - y * sin, y: center.y + x * sin + y * cos }
 }
 
 fn between(a: Point, b: Point, share: F64) -> Point {

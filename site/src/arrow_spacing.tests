@@ -1,5 +1,6 @@
 import random
 import ./arrow_route { perch_at }
+import ./layout { Point }
 import ./pointing { Patch, ends_at }
 import ./rules/level { Level, Seed }
 import ./rules/puzzle { Puzzle }
@@ -81,6 +82,16 @@ test "the sightings stay apart in pond 14 and watched 99999, however the frogs a
   }
 }
 
+test "they do in watched 16916 and 18986, where heads crowd round a frog that's waiting" {
+  set_time_limit(120s)
+  puzzle = Level.wild(:watched, each(16916, 18986)).puzzle()
+  sightings = puzzle.clues.sightings
+  for seed in 0..40 {
+    perches = any_perches(puzzle, seed)
+    expect are_heads_clear(perches, sightings, routes_for(perches, [], sightings))
+  }
+}
+
 test "they do in other watched ponds, where no label covers a head or an eye" (
   pond: Seed,
   seed: u32,
@@ -116,7 +127,7 @@ test "sightings that have room keep their usual routes" {
   perches = Level.lesson(14).puzzle().pond.seats.map(seat => perch_at(seat, 1, 0))
   (labels, sightings) = (perches.flat_map(perch => perch.labels), [arrow(1, 2), arrow(2, 0)])
   expect routes_for(perches, [], sightings)
-    == sightings.map(seen => route_for(perches[seen.from], perches[seen.to].center, labels, true))
+    == sightings.map(seen => route_for(perches[seen.from], perches[seen.to], labels, true))
 }
 
 fn every_arrow(puzzle: Puzzle) -> List<Arrow> {
@@ -149,5 +160,16 @@ test "whatever is marked, every sighting and every arrow that can be drawn ends 
 
     degrees = (tip.y - behind.y).atan2(tip.x - behind.x).to_degrees()
     expect ends_at(tip, degrees, square, if look.floating > 0 { pill } else { none })
+  }
+}
+
+test "two arrows between the same frogs bow apart, even if the first had to change sides" {
+  puzzle = Level.lesson(12).puzzle()
+  (arrows, perches) = (every_arrow(puzzle), any_perches(puzzle, each(0..3)))
+  routes = routes_for(perches, arrows, [])
+  expect routes.any(route => route.bow == :right)
+  for at, which in arrows {
+    opposite = arrows.find(arrow(which.to, which.from)) else panic("it isn't drawn")
+    expect routes[at].bow == routes[opposite].bow
   }
 }
