@@ -1,6 +1,7 @@
 // A pinch zooms the page, and never changes the player's work.
-import test_tabs { BrowserTab, css, open_blank_tab }
-import ./playing { bellies }
+import test_tabs { BrowserTab, css, open_blank_tab, wait }
+import ./layout { Point }
+import ./playing { bellies, frog, line_up }
 
 with test_tabs
 
@@ -61,4 +62,59 @@ test "a second finger drops a drag, and one finger alone still makes it" {
   tab.finger_up()
   expect bellies(tab) == "? ? ? ? 1 3 ? ? ? ? 3 ? ?" and tab.is_enabled("Undo")
   expect tab.bounding_box(css(".page")).y == 0.0
+}
+
+// One of each kind of place where a finger can land.
+type Spot = frog | water | margin | button | tile | handle
+
+// In pixels from the corner of the document. The two fingers get different places of a kind.
+fn place_of(tab: BrowserTab, spot: Spot, is_first: Bool) -> Point {
+  (target, across) = match spot {
+    :frog => (frog(if is_first { "Fay" } else { "Gus" }), 0.5)
+    :water => (css(".water"), if is_first { 0.3 } else { 0.7 })
+    :margin => (css(".page"), if is_first { -0.05 } else { 1.05 })
+    :button => (Text(if is_first { "Cross out overlaps" } else { "Start over" }), 0.5)
+    :tile => (css(".turn b", text: if is_first { "Bo" } else { "Hal" }), 0.5)
+    :handle => (Text(if is_first { "Move Bo" } else { "Move Hal" }), 0.5)
+  }
+
+  (box, whole) = (tab.bounding_box(target), tab.bounding_box(css("html")))
+  Point { x: box.x + across * box.width - whole.x, y: box.y + box.height / 2.0 - whole.y }
+}
+
+fn all_work(tab: BrowserTab) -> List<Text> {
+  [bellies(tab), line_up(tab)] + tab.texts(css(".options, .arrow-list li"))
+}
+
+test "wherever two fingers land, and whatever the first has begun, they zoom and change no work" {
+  set_time_limit(120s)
+  (tab, first) = (on_a_phone("o"), each(Spot.all))
+  tab.resize(800, 1300)
+  (work, width) = (all_work(tab), tab.bounding_box(css("#pond")).width)
+  for second in Spot.all {
+    // The first finger rests long enough to lift a tile, and then drags whatever it has.
+    for (key, dragged) in [("s", 0.0), ("s", 70.0), ("a", 0.0), ("a", 140.0)] {
+      tab.press(key)
+      (start, other) = (place_of(tab, first, true), place_of(tab, second, false))
+      one = Point { ..start, x: start.x + dragged }
+      tab.finger_down(css("html"), start.x, start.y)
+      if dragged > 0.0 {
+        wait(1s)
+        tab.finger_move(css("html"), one.x, one.y)
+      }
+
+      tab.finger_down(css("html"), other.x, other.y, finger: 2)
+      apart = (other.x - one.x).hypot(other.y - one.y)
+      (right, down) = (70.0 * (other.x - one.x) / apart, 70.0 * (other.y - one.y) / apart)
+      tab.finger_move(css("html"), one.x - right, one.y - down)
+      tab.finger_move(css("html"), other.x + right, other.y + down, finger: 2)
+      has_zoomed = tab.bounding_box(css("#pond")).width > width
+      lift_both(tab)
+      expect (second, key, dragged, has_zoomed, all_work(tab)) == (second, key, dragged, true, work)
+    }
+  }
+
+  // The only step to undo is the one that crossed out overlaps at the start.
+  tab.press("ctrl+z")
+  expect is_untouched(tab)
 }
