@@ -58,6 +58,8 @@ The ox gives hints, each with its reason. There are fourteen set ponds, a pond o
 - A pond is recorded as solved only after a verdict of solved on that pond. The solved list that's already in the browser is taken on trust.
 - Start over doesn't ask first. Undo takes it back, until the page is reloaded or another pond is opened.
 - A press is a tap until it has moved half a cell, wherever on a frog it lands.
+- A swipe with one finger that starts on a frog is a drag, and doesn't scroll.
+- A pinch zooms wherever the fingers land, and never changes any work. A second finger drops any drag that's under way, on the pond or in the line-up.
 - A tab never erases work that it hasn't shown. If it missed another tab's save on the same pond, its next move is dropped, and it shows the newest work instead. Undo and Redo work while the pond is as this tab left it.
 - Nothing that's saved, won or damaged on one pond costs another pond's work or tick. Only what can't be read is left out: one pond's work, or one entry in the solved list. Saved text that isn't JSON at all starts afresh.
 - The bare address opens the pond that was played last, and turns into that pond's own address.

@@ -65,6 +65,7 @@ main {
   height: 1.1rem;
   min-height: 0;
   padding: 0;
+  touch-action: pinch-zoom;
   background: linear-gradient(var(--input) 0 0) center / 1.1rem 3px no-repeat;
 }
 

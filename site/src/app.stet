@@ -7,6 +7,7 @@ import ./game
 import ./header { Header }
 import ./line_up { LineUp }
 import ./ox { Ox }
+import ./pinch
 import ./puff_button { PuffButton }
 import ./rules/progress { Progress }
 import ./sound
@@ -21,7 +22,7 @@ claim never uses Progress.new except [game.store]
 const config = site.Config { base: "./" }
 
 view Page() {
-  <div class="page" on.keydown={commands.hear_key(event)}>
+  <div class="page" on.mount={pinch.leave_to_the_browser()} on.keydown={commands.hear_key(event)}>
     <Header/>
     <main>
       <div id="pond-frame">

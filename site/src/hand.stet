@@ -25,7 +25,7 @@ live drag = dragging.drag<Size>(
   on.lift: lift(value),
   on.follow: follow(),
   on.drop: drop(),
-  on.cancel: @last_grip = none,
+  on.cancel: if @grip?.pulled_to is not none { @last_grip = none },
 )
 
 pub live selected = @grip?.frog

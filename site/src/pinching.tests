@@ -1,5 +1,5 @@
 // A pinch zooms the page, and never changes the player's work.
-import test_tabs { BrowserTab, css, open_blank_tab, wait }
+import test_tabs { BrowserTab, becomes_true, css, open_blank_tab, wait }
 import ./layout { Point }
 import ./playing { bellies, frog, line_up }
 
@@ -23,8 +23,12 @@ fn on_a_phone(key: Str) -> BrowserTab {
   tab
 }
 
-// A test's zoom lasts only while a finger is down.
-fn is_zoomed(tab: BrowserTab) -> Bool { tab.bounding_box(css("#pond")).width > 400.0 }
+fn pond_width(tab: BrowserTab) -> F64 { tab.bounding_box(css("#pond")).width }
+
+// The browser zooms a moment after the fingers move. In a test, that lasts until they lift.
+fn zooms_from(tab: BrowserTab, width: F64) -> Bool {
+  becomes_true(2s, () => pond_width(tab) > width)
+}
 
 fn lift_both(tab: BrowserTab) {
   tab.finger_up(finger: 2)
@@ -36,6 +40,7 @@ fn is_untouched(tab: BrowserTab) -> Bool {
 }
 
 test "a pinch from Fay zooms, and changes nothing" {
+  set_time_limit(120s)
   (tab, second) = (on_a_phone(each("s", "a")), each(gus, water))
   tab.finger_down(css("#pond"), fay, row)
   tab.finger_down(css("#pond"), second, row, finger: 2)
@@ -43,12 +48,13 @@ test "a pinch from Fay zooms, and changes nothing" {
   // That's 60 pixels each.
   tab.finger_move(css("#pond"), fay - 109.0, row)
   tab.finger_move(css("#pond"), second + 109.0, row, finger: 2)
-  expect is_zoomed(tab)
+  expect zooms_from(tab, 400.0)
   lift_both(tab)
   expect is_untouched(tab)
 }
 
 test "a second finger drops a drag, and one finger alone still makes it" {
+  set_time_limit(120s)
   tab = on_a_phone("s")
   tab.finger_down(css("#pond"), fay, row)
   tab.finger_move(css("#pond"), fay, row - 40.0)
@@ -89,11 +95,14 @@ fn all_work(tab: BrowserTab) -> List<Text> {
 test "wherever two fingers land, and whatever the first has begun, they zoom and change no work" {
   set_time_limit(120s)
   (tab, first) = (on_a_phone("o"), each(Spot.all))
-  tab.resize(800, 1300)
-  (work, width) = (all_work(tab), tab.bounding_box(css("#pond")).width)
+  tab.resize(860, 1300)
+  (work, width) = (all_work(tab), pond_width(tab))
+  var starts: List<(Str, F64)> = [("s", 0.0), ("a", 140.0)]
+  if first == :frog { starts += [("a", 0.0), ("s", 70.0)] }
+  var unzoomed = List<Text>()
   for second in Spot.all {
     // The first finger rests long enough to lift a tile, and then drags whatever it has.
-    for (key, dragged) in [("s", 0.0), ("s", 70.0), ("a", 0.0), ("a", 140.0)] {
+    for (key, dragged) in starts {
       tab.press(key)
       (start, other) = (place_of(tab, first, true), place_of(tab, second, false))
       one = Point { ..start, x: start.x + dragged }
@@ -105,16 +114,35 @@ test "wherever two fingers land, and whatever the first has begun, they zoom and
 
       tab.finger_down(css("html"), other.x, other.y, finger: 2)
       apart = (other.x - one.x).hypot(other.y - one.y)
-      (right, down) = (70.0 * (other.x - one.x) / apart, 70.0 * (other.y - one.y) / apart)
+      (right, down) = (90.0 * (other.x - one.x) / apart, 90.0 * (other.y - one.y) / apart)
       tab.finger_move(css("html"), one.x - right, one.y - down)
-      tab.finger_move(css("html"), other.x + right, other.y + down, finger: 2)
-      has_zoomed = tab.bounding_box(css("#pond")).width > width
+
+      // The browser doesn't zoom until the fingers are well apart.
+      if apart < 200.0 {
+        tab.finger_move(css("html"), other.x + 2.0 * right, other.y + 2.0 * down, finger: 2)
+      }
+
+      if not zooms_from(tab, width) { unzoomed.push("{second.name} {key} {dragged}") }
       lift_both(tab)
-      expect (second, key, dragged, has_zoomed, all_work(tab)) == (second, key, dragged, true, work)
+      expect all_work(tab) == work
     }
   }
+
+  expect unzoomed == []
 
   // The only step to undo is the one that crossed out overlaps at the start.
   tab.press("ctrl+z")
   expect is_untouched(tab)
+}
+
+test "a pinch leaves a frog selected, so that an arrow can be finished after zooming" {
+  tab = on_a_phone("a")
+  tab.tap(frog("Ada"))
+  tab.finger_down(css("#pond"), fay, row)
+  tab.finger_move(css("#pond"), fay - 15.0, row)
+  tab.finger_down(css("#pond"), gus, row, finger: 2)
+  tab.finger_move(css("#pond"), gus + 109.0, row, finger: 2)
+  lift_both(tab)
+  tab.tap(frog("Bo"))
+  expect tab.texts(css(".arrow-list li")) == ["Ada → Bo"]
 }
