@@ -58,6 +58,7 @@ The ox gives hints, each with its reason. There are fourteen set ponds, a pond o
 - A pond is recorded as solved only after a verdict of solved on that pond. The solved list that's already in the browser is taken on trust.
 - Start over doesn't ask first. Undo takes it back, until the page is reloaded or another pond is opened.
 - A press is a tap until it has moved half a cell, wherever on a frog it lands.
+- Dragging a frog, an arrow or the line-up works whatever text is selected.
 - A swipe with one finger that starts on a frog is a drag, and doesn't scroll.
 - A pinch zooms wherever the fingers land, and never changes any work. A second finger drops any drag that's under way, on the pond or in the line-up.
 - A tab never erases work that it hasn't shown. If it missed another tab's save on the same pond, its next move is dropped, and it shows the newest work instead. Undo and Redo work while the pond is as this tab left it.

@@ -24,6 +24,8 @@ pub view Board() {
     viewBox="0 0 {width} {width}"
     role="group"
     on.touchmove={if hand.is_pressing() { event.prevent_default() }}
+    // Otherwise the browser would drag any selected text that spans the pond.
+    on.dragstart={event.prevent_default()}
     aria-label="The pond, {pond.side} cells each way"
   >
     <Scenery pond={pond}/>
