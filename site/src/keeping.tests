@@ -1,18 +1,10 @@
 // Nothing that's saved, won or damaged on one pond costs another pond's work or tick.
 import test_tabs { BrowserTab, css, open_blank_tab, open_tab, wait }
 import ./playing {
-  bellies, draw_arrow, frog, let_them_puff, line_up, saved, set_size, size_first_pond,
+  bellies, draw_arrow, frog, let_them_puff, line_up, saved, set_size, size_first_pond, ticked,
 }
 
 with test_tabs
-
-fn ticked(tab: BrowserTab) -> List<Text> {
-  tab.press_in("Ponds", "enter")
-  titles = tab.texts(css(".lesson[aria-label$=', solved']"))
-  expect tab.count(css(".tick")) == titles.size
-  tab.press_in("Close", "enter")
-  titles
-}
 
 fn open_with(text: Str, address: Str) -> BrowserTab {
   tab = open_blank_tab()

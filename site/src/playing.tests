@@ -36,6 +36,15 @@ pub fn remark(tab: BrowserTab) -> Text { tab.texts(css("#remark")).join("") }
 
 pub fn saved(tab: BrowserTab) -> Text { tab.stored(:local, "frogs") else panic("nothing is saved") }
 
+// The titles of the set ponds that have a tick.
+pub fn ticked(tab: BrowserTab) -> List<Text> {
+  tab.press_in("Ponds", "enter")
+  titles = tab.texts(css(".lesson[aria-label$=', solved']"))
+  expect tab.count(css(".tick")) == titles.size
+  tab.press_in("Close", "enter")
+  titles
+}
+
 pub fn size_first_pond(tab: BrowserTab) {
   set_size(tab, "Ada", 3)
   set_size(tab, "Cy", 5)
