@@ -1,6 +1,6 @@
 // Two windows that save at the same moment, each before it has heard of the other's save.
-import test_tabs { BrowserTab, open_tab, wait }
-import ./playing { bellies, follow_hints, frog, ticked }
+import test_tabs { BrowserTab, open_blank_tab, open_tab, wait }
+import ./playing { bellies, follow_hints, frog, line_up, ticked }
 
 with test_tabs
 
@@ -50,5 +50,46 @@ test "a win or a move in pond 1 is kept along with a move in pond 2, whichever l
       expect ticked(tab).join("") == if is_win { "1. First Puff" } else { "" }
       tab.reload()
     }
+  }
+}
+
+type Save = move | undo | start_over | win
+
+fn make(tab: BrowserTab, save: Save) {
+  match save {
+    :move => choose(tab, "Ada", 1)
+    :undo => tab.press_in("Undo", "enter")
+    :start_over => tab.press_in("Start over", "enter")
+    :win => win(tab)
+  }
+}
+
+fn work_in(tab: BrowserTab) -> Text { "{bellies(tab)}, {line_up(tab)}" }
+
+test "whatever two windows save on their own ponds, each keeps it, and a third pond is untouched" {
+  set_time_limit(120s)
+  tabs = [open_blank_tab(browser: "one"), open_blank_tab(browser: "two")]
+  older = `{"work":{"1":SOME,"2":SOME,"4":SOME},"solved":["2"]}`
+  land([("frogs", older.replace("SOME", `{"options":[[5],[5]],"arrows":[],"order":[]}`))], tabs)
+  (ponds, titles) = ([1, 4], ["1. First Puff", "4. After You"])
+  for at, tab in tabs {
+    tab.visit("/?pond={ponds[at]}")
+    land(writes_of(tab, () => _ = follow_hints(tab)), tabs)
+  }
+
+  saves = [each(Save.all), each(Save.all)]
+  var writes = List<(Text, Text?)>(), ticks: List<Text> = ["2. The Squeeze"]
+  for at, tab in tabs {
+    writes += writes_of(tab, () => make(tab, saves[at]))
+    if saves[at] == :win { ticks.push(titles[at]) }
+  }
+
+  shown = tabs.map(work_in)
+  land(writes, tabs)
+  for at, tab in tabs {
+    tab.reload()
+    expect work_in(tab) == shown[at] and ticked(tab) == ticks.sorted()
+    tab.visit("/?pond=2")
+    expect bellies(tab) == "1 5 ? ? ?"
   }
 }
