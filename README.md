@@ -55,14 +55,18 @@ The ox gives hints, each with its reason. There are fourteen set ponds, a pond o
   - These are ordinary crossings-out, and one Undo takes back the whole press. A press that changes nothing adds no step to Undo.
   - The ox says how many he crossed out, until the next move, hint, show or change of pond. Undo and Redo are moves. Like a hint, a press ends a show.
 - Whatever is marked, drawn or dragged, what the ox says in a hint is true, and following the hints wins.
-- A pond is recorded as solved only after a verdict of solved on that pond. The solved list that's already in the browser is taken on trust.
+- A pond is recorded as solved only after a verdict of solved on that pond. Ticks that are already in the browser are taken on trust.
 - Start over doesn't ask first. Undo takes it back, until the page is reloaded or another pond is opened.
 - A press is a tap until it has moved half a cell, wherever on a frog it lands.
 - Dragging a frog, an arrow or the line-up works whatever text is selected.
 - A swipe with one finger that starts on a frog is a drag, and doesn't scroll.
 - A pinch zooms wherever the fingers land, and never changes any work. A second finger drops any drag that's under way, on the pond or in the line-up.
 - A tab never erases work that it hasn't shown. If it missed another tab's save on the same pond, its next move is dropped, and it shows the newest work instead. Undo and Redo work while the pond is as this tab left it.
-- Nothing that's saved, won or damaged on one pond costs another pond's work or tick. Only what can't be read is left out: one pond's work, or one entry in the solved list. Saved text that isn't JSON at all starts afresh.
+- Nothing that's saved, won or damaged on one pond costs another pond's work or tick, even from another window at the same moment. Each pond's work, and each tick, is saved under a key of its own.
+  - Of two moves on the same pond at the same instant, either may stand.
+  - Only what can't be read is left out: one pond's work, or one tick. Saved text that isn't JSON at all starts afresh.
+  - Older pages kept every pond in one text, which is still read and never changed. Its ticks all count, and its work on a pond counts until this page saves a move there. An older page that's still open doesn't see newer saves.
+  - If the browser refuses a save, the page says so and play goes on. The next move or win tries again, except on a pond that another tab has saved meanwhile.
 - The bare address opens the pond that was played last, and turns into that pond's own address.
 - An address that names no pond opens First Puff, and shows "That address names no pond." until the next move or change of pond. A move turns it into First Puff's own address. The bare address never shows that notice.
 - "Next pond" goes through the set ponds, and from the last to a watched pond. From a wild pond it goes to another of that kind.
@@ -83,7 +87,7 @@ The ox gives hints, each with its reason. There are fourteen set ponds, a pond o
 
 The proofs are about the rules, and not the page. That a tap or a button uses the right rule, and that the drawing and the ox's words match its answer, are only tested. So are a few short definitions, such as which cells make up a row. No proof says that a search ends, or that the code can't panic.
 
-The files named here are in site/src/rules, apart from cast.stet and app.stet, which are in site/src.
+The files named here are in site/src/rules, apart from cast.stet, saving.stet and app.stet, which are in site/src.
 
 - **Ponds** (pond.stet, cast.stet). Every frog and rock is inside the banks on a cell of its own, and every frog has a name.
 - **Puffing** (puffing.stet). In any order, no frog ends up overlapping a bank, a rock or another frog. Each would overlap something if it grew once more, and what stopped it was already there in its turn.
@@ -91,7 +95,8 @@ The files named here are in site/src/rules, apart from cast.stet and app.stet, w
 - **Totals** (water.stet). The open water in a row or column is the number of its cells that have no rock and no frog.
 - **Marks** (worksheet.stet). Whatever is done or was saved, a given size stays as it is. Each frog keeps at least one size, and only sizes that it has room for. A chosen size is never crossed out, and counts as the frog's only one. Choosing, crossing out, tapping and clearing each do what the rules above say, and change no other frog. If a frog has at least two sizes left, trying one and clearing it changes no crossings-out.
 - **Crossing out overlaps** (overlaps.stet). A press changes only frogs that had no size. Each size that it crosses out would overlap a frog that has a size, perhaps from that same press. It leaves no such size on a frog that still has no size, and never takes the smallest that a frog has left. Right marks stay right, and it counts correctly how many sizes went. That one Undo takes back a press, and that nothing else sets one off, are only tested.
-- **Saved work** (worksheet.stet, progress.stet) comes back with the same choices, crossings-out, arrows and line-up. A move is saved exactly when the pond's saved work is still what the tab says it was showing. That the tab says so truly, writing work as text and reading it back, and what older work means are only tested.
+- **Saved work** (worksheet.stet, progress.stet) comes back with the same choices, crossings-out, arrows and line-up, after being written as text and read again. A move is accepted for saving exactly when the pond's saved work is still what the tab says it was showing. That the tab says so truly, that the text reaches the browser, and what older work means are only tested.
+- **Several windows** (progress.stet, saving.stet). No two ponds share a key in storage. A move adds only its own pond's work and the last pond played to what's waiting to be written, and a win only its own tick. Nothing else is written for them. Whatever another window writes under one pond's keys, every other pond keeps its work and tick. That the tab reads storage just before and after it writes, and so stops waiting to write what it has saved, is only tested.
 - **The verdict** (verdict.stet). It's "solved" exactly when every frog has its right size, and the line-up produces those sizes. A frog is blamed only if it's the first to go wrong. The totals are blamed only if no frog goes wrong and one of them is missed. A sighting is blamed only if nothing else can be, and it's the first listed one that the line-up goes against.
 - **Solved ponds** (progress.stet, level.stet, app.stet). Handing in an answer ticks a pond exactly when the answer is for that very pond and is judged solved. A win changes no work and no other tick. Saving work changes no tick and no other pond's work, and no two ponds share an address. Nothing writes to storage but saving work, recording a win and the sound switch. That the page's saves and wins go by these rules is only tested, and ticks that are already in the browser are taken on trust.
 - **Circles** (arrows.stet, worksheet.stet). A player's arrow is flagged exactly when it's in a circle, which may be of any length and may run through sightings. A sighting is never flagged.
@@ -124,7 +129,8 @@ Puffing and crossing out overlaps are also compared with slow models that paint 
 
 ## Stet's parts
 
-It uses the look, icons, dialog, tooltips, shortcuts, extra/undo, and extra/sortable for the line-up and for drags on the pond. Two that might have fitted were left:
+It uses the look, icons, dialog, tooltips, shortcuts, extra/undo, and extra/sortable for the line-up and for drags on the pond. Three that might have fitted were left:
 
 - widgets/toasts, since a warning about a circle has to stay until it's mended. The ox says it instead. Nor has it a call to take a toast down, as the notice about an address needs, so that's the look's alert.
-- extra/zoomable, since a drag and a double tap already size the frogs, and the largest pond fits a phone.
+- extra/zoomable, since a drag and a double tap already size the frogs, and the browser's own pinch zooms the page.
+- storage.records, since it loads after the page opens, and lets the later of two saves win. A move has to be checked against the newest work at once, so saving.stet uses `Storage`, and draws its own warning.

@@ -43,6 +43,8 @@ main {
 #pond-frame { position: relative }
 #pond-frame .alert { position: absolute; inset: 0.5rem 0 auto; width: fit-content; margin: 0 auto; pointer-events: none }
 
+#unsaved { position: fixed; inset: auto 0.5rem 1rem; z-index: 1; display: flex; align-items: center; gap: 0.75rem; width: fit-content; margin: 0 auto }
+
 .panel { display: flex; flex-direction: column; gap: 0.75rem }
 
 .tray {

@@ -10,14 +10,16 @@ import ./ox { Ox }
 import ./pinch
 import ./puff_button { PuffButton }
 import ./rules/progress { Progress }
+import ./saving { UnsavedWarning }
 import ./sound
 import ./toolbar { Toolbar }
 
-// Only these three write to storage. What they write is left to the page's tests.
+// Only a move, a win and the sound switch write to storage, and the first two go through `write`.
 claim never uses Storage.set except [game.save, game.record_if_solved, sound.toggle]
+claim never uses Storage.set except [saving.write, sound.toggle]
 
-// No move or win starts from an empty record, which would erase the other ponds.
-claim never uses Progress.new except [game.store]
+// No move or win starts from an empty record, which would hide what other tabs have saved.
+claim never uses Progress.new except [saving.load]
 
 const config = site.Config { base: "./" }
 
@@ -39,6 +41,7 @@ view Page() {
         <PuffButton/>
       </div>
     </main>
+    <UnsavedWarning/>
     <tooltips.Tooltips/>
   </div>
 }

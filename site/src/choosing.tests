@@ -1,6 +1,7 @@
 import test_tabs { BrowserTab, css, open_blank_tab, open_tab, role, wait }
 import ./playing {
-  bellies, draw_arrow, follow_hints, frog, let_them_puff, remark, saved, set_size, size_first_pond,
+  bellies, draw_arrow, follow_hints, frog, let_them_puff, remark, set_size, size_first_pond,
+  solved_ids,
 }
 
 with test_tabs
@@ -87,9 +88,9 @@ test "a wild pond is recorded as solved when its show ends, and no other pond is
   for (name, size) in [("Bo", 3), ("Cy", 5), ("Dot", 1), ("Eli", 1)] { set_size(tab, name, size) }
   tab.click("Let them puff!")
   wait(3s)
-  expect saved(tab).contains(`"solved":[]`)
+  expect solved_ids(tab) == []
   wait(5s)
-  expect saved(tab).contains(`"solved":["gentle-0"]`)
+  expect solved_ids(tab) == ["gentle-0"]
 }
 
 test "the page opens at the pond that was played last" {

@@ -1,18 +1,15 @@
 // The pond that's open, and the player's work on it, which is saved at every change.
 import router
-import storage
 import extra/undo
 import ./rules/arrows { Arrow }
 import ./rules/lessons { lessons }
 import ./rules/level { Level, LoadedLevel, seed_count }
-import ./rules/progress { Progress }
 import ./rules/wild { Difficulty }
 import ./rules/worksheet { SavedWork, Worksheet }
-
-live store = storage.slot("frogs", Progress(), from_text: Progress.from_text)
+import ./saving
 
 pub live level: Level =
-  Level.from_id(router.query("pond") else @store.value.last_played) else :lesson(1)
+  Level.from_id(router.query("pond") else saving.kept.last_played()) else :lesson(1)
 
 // A bare address means whichever pond was played last, so it can't be shared or come back to.
 task put_the_pond_in_the_address {
@@ -25,7 +22,7 @@ pub live is_address_wrong = router.query("pond") is some(id) and Level.from_id(i
 
 live loaded = LoadedLevel(@level)
 pub live puzzle = @loaded.puzzle
-live work: SavedWork? = @store.value.work_on(@level)
+live work: SavedWork? = saving.kept.work_on(@level)
 
 pub live sheet = if @work is some(work) {
   Worksheet.restore(@puzzle, work)
@@ -79,18 +76,18 @@ task forget_history_in_a_new_pond {
 
 fn save(latest: SavedWork) {
   (playing, shown) = (copy @level, copy @work)
-  @store.change(progress => progress.save_work(playing, shown, latest))
+  saving.change(progress => progress.save_work(playing, shown, latest))
   @last_saved = latest
 
   // After a move, this is the pond that's being played, whichever one was meant.
   if @is_address_wrong { router.replace("?pond={@level.id()}") }
 }
 
-pub fn is_solved(which: Level) -> Bool { @store.value.is_solved(which) }
+pub fn is_solved(which: Level) -> Bool { saving.kept.is_solved(which) }
 
 pub fn record_if_solved() {
   (playing, answer) = (copy @loaded, copy @sheet)
-  @store.change(progress => progress.record_if_solved(playing, answer))
+  saving.change(progress => progress.record_if_solved(playing, answer))
 }
 
 pub fn open(chosen: Level) { router.push("?pond={chosen.id()}") }

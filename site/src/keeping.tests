@@ -1,7 +1,8 @@
 // Nothing that's saved, won or damaged on one pond costs another pond's work or tick.
-import test_tabs { BrowserTab, css, open_blank_tab, open_tab, wait }
+import test_tabs { BrowserTab, css, open_blank_tab, open_tab, role, wait }
 import ./playing {
-  bellies, draw_arrow, frog, let_them_puff, line_up, saved, set_size, size_first_pond, ticked,
+  all_stored, bellies, draw_arrow, frog, let_them_puff, line_up, set_size, size_first_pond,
+  solved_ids, ticked,
 }
 
 with test_tabs
@@ -82,11 +83,73 @@ test "each way of saving keeps other ponds' progress, even if this tab hasn't he
     for key in ["enter", size] { tab.press_in(frog(name), key) }
   }
 
-  work = `"work":{"tricky-5":{"options":[[3]],"marks":[{"open":[1,3],"chosen":3}],"arrows":[],"order":[]},`
-  tick = `"solved":["tricky-5"`
-  newer = saved(tab).replace(`"work":{`, work).replace(`"solved":[`, tick)
-  tab.store(:local, "frogs", newer, is_heard: false)
+  work = `{"options":[[3]],"marks":[{"open":[1,3],"chosen":3}],"arrows":[],"order":[]}`
+  tab.store(:local, "frogs/work/tricky-5", work, is_heard: false)
+  tab.store(:local, "frogs/solved/tricky-5", "true", is_heard: false)
+  before = all_stored(tab)
   tab.press_in(each("Size 3", "Undo", "Start over", "Let them puff!"), "enter")
   wait(8s)
-  expect saved(tab) != newer and saved(tab).contains(work) and saved(tab).contains(tick)
+  expect all_stored(tab) != before and tab.stored(:local, "frogs/work/tricky-5") == work
+  expect solved_ids(tab).has("tricky-5")
+}
+
+test "what an older page saved still opens, and gives way to newer moves a pond at a time" {
+  older = `{"work":{"1":{"options":[[3],[3],[5],[3]],"marks":[{"open":[1,3,5],"chosen":3},{"open":[3]},{"open":[1,3,5],"chosen":5},{"open":[3]}],"arrows":[{"from":1,"to":0}],"order":[1,0,2,3]},"2":{"options":[[1],[5]],"marks":[{"open":[1]},{"open":[1,3,5],"chosen":5}],"arrows":[],"order":[0,1,2,3,4]}},"solved":["1"],"last_played":"2"}`
+  tab = open_with(older, "/")
+  expect tab.address() == "/?pond=2" and bellies(tab) == "1 5 ? ? ?"
+  tab.press_in("Start over", "enter")
+  tab.reload()
+  expect bellies(tab) == "1 ? ? ? ?" and ticked(tab) == ["1. First Puff"]
+  tab.visit("/?pond=1")
+  expect bellies(tab) == "3 3 5 3" and tab.is_visible("Next pond")
+  tab.press_in("Start over", "enter")
+  tab.visit("/")
+  expect tab.address() == "/?pond=1" and ticked(tab) == ["1. First Puff"]
+}
+
+test "damage under one key costs only what that key held" {
+  set_time_limit(120s)
+  tab = open_blank_tab()
+  for pond in [1, 4] {
+    tab.store(:local, "frogs/work/{pond}", `{"options":[[5]],"arrows":[],"order":[]}`)
+    tab.store(:local, "frogs/solved/{pond}", "true")
+  }
+
+  key = each("frogs", "frogs/last-played", "frogs/work/1", "frogs/solved/1")
+  tab.store(:local, key, each("ribbit", `{"options":[[5]]`, "[".repeat(200)))
+  tab.visit("/")
+  expect tab.address() == "/?pond=1"
+  expect bellies(tab) == if key == "frogs/work/1" { "? 3 ? 3" } else { "5 3 ? 3" }
+  expect ticked(tab).has("1. First Puff") == (key != "frogs/solved/1")
+  for press in ["enter", "3"] { tab.press_in(frog("Ada"), press) }
+  tab.reload()
+  expect bellies(tab) == "3 3 ? 3"
+  tab.visit("/?pond=4")
+  expect bellies(tab) == "5 ? 3" and ticked(tab).has("4. After You")
+}
+
+test "work that can't be saved is warned of, and is tried again unless another tab's is newer" {
+  warning = "Your changes couldn't be saved on this device."
+  tab = open_tab("/?pond=1")
+  tab.set_storage_full(true)
+  for key in ["enter", "3"] { tab.press_in(frog("Ada"), key) }
+  expect tab.has_text(css("body"), warning)
+  tab.press_in("Dismiss", "enter")
+  expect not tab.has_text(css("body"), warning)
+  tab.press_in("Ponds", "enter")
+  tab.press_in(role(:button, "2. The Squeeze"), "enter")
+  for key in ["enter", "3"] { tab.press_in(frog("Bo"), key) }
+  expect tab.has_text(css("body"), warning)
+
+  tab.set_storage_full(false)
+  is_overtaken = each(false, true)
+  if is_overtaken {
+    newer = `{"options":[[5]],"arrows":[],"order":[]}`
+    tab.store(:local, "frogs/work/1", newer, is_heard: each(false, true))
+  }
+
+  tab.press("5")
+  expect not tab.has_text(css("body"), warning)
+  tab.visit("/?pond=1")
+  expect bellies(tab) == if is_overtaken { "5 3 ? 3" } else { "3 3 ? 3" }
 }

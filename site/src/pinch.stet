@@ -22,5 +22,7 @@ fn hear_press(event: browser.PointerEvent) {
 action cancel(finger: Int) {
   overlap if running
 
-  _ = await document.dispatch_event(browser.PointerEvent("pointercancel", pointer_id: finger, bubbles: true))
+  _ = await document.dispatch_event(
+    browser.PointerEvent("pointercancel", pointer_id: finger, bubbles: true)
+  )
 }

@@ -34,7 +34,13 @@ pub fn line_up(tab: BrowserTab) -> Text { tab.texts(css(".turn b")).join(" ") }
 
 pub fn remark(tab: BrowserTab) -> Text { tab.texts(css("#remark")).join("") }
 
-pub fn saved(tab: BrowserTab) -> Text { tab.stored(:local, "frogs") else panic("nothing is saved") }
+pub fn all_stored(tab: BrowserTab) -> Map<Text, Text> {
+  Map.of(tab.stored_keys(:local), key => (key, tab.stored(:local, key) else panic("it has gone")))
+}
+
+pub fn solved_ids(tab: BrowserTab) -> List<Text> {
+  tab.stored_keys(:local).filter_map(key => key.strip_prefix("frogs/solved/").map(id => Text(id)))
+}
 
 // The titles of the set ponds that have a tick.
 pub fn ticked(tab: BrowserTab) -> List<Text> {

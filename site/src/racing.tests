@@ -1,12 +1,8 @@
 // Two windows that save at the same moment, each before it has heard of the other's save.
 import test_tabs { BrowserTab, open_blank_tab, open_tab, wait }
-import ./playing { bellies, follow_hints, frog, line_up, ticked }
+import ./playing { all_stored, bellies, follow_hints, frog, line_up, ticked }
 
 with test_tabs
-
-fn all_stored(tab: BrowserTab) -> Map<Text, Text> {
-  Map.of(tab.stored_keys(:local), key => (key, tab.stored(:local, key) else panic("it has gone")))
-}
 
 // What a window wrote while it took these steps.
 fn writes_of(tab: BrowserTab, steps: fn()) -> List<(Text, Text?)> {

@@ -64,8 +64,8 @@ test "a tab that slept through another's save shows that work, and doesn't erase
   tab = open_tab("/?pond=1")
   type_size(tab, "Ada", 1)
   tab.hide()
-  cy_sized = `{"work":{"1":{"options":[[1],[3],[5],[3]],"arrows":[],"order":[0,1,2,3]}}}`
-  tab.store(:local, "frogs", cy_sized, is_heard: false)
+  cy_sized = `{"options":[[1],[3],[5],[3]],"arrows":[],"order":[0,1,2,3]}`
+  tab.store(:local, "frogs/work/1", cy_sized, is_heard: false)
   tab.show()
   tab.press(each("3", "ctrl+z"))
   expect bellies(tab) == "1 3 5 3" and tab.is_disabled("Undo") and tab.is_disabled("Redo")

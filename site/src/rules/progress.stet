@@ -1,59 +1,94 @@
 // What the browser keeps: the work on each pond, and which ponds have been solved.
-import json { Json }
+//
+// A browser has no lock on its storage, so of two windows that write one key at the same moment,
+// one loses. Each pond's work, and each tick, therefore has a key of its own.
+import json
 import ./level { Level, LoadedLevel }
+import ./older_progress { OlderProgress }
 import ./verdict { judge }
 import ./worksheet { SavedWork, Worksheet }
 
-// Levels are saved by their ids. Only this file can write the fields, so its claims cover every way
-// for a pond to become solved.
+pub const key_prefix = "frogs/"
+const last_played_key = "frogs/last-played"
+const tick = "true"
+
+fn work_key(level: Level) -> Text { "frogs/work/{level.id()}" }
+
+fn tick_key(level: Level) -> Text { "frogs/solved/{level.id()}" }
+
+pub proof fn no_key_is_shared(a: Level, b: Level) {
+  claim (work_key(a) == work_key(b)) == (a == b) and (tick_key(a) == tick_key(b)) == (a == b)
+  claim work_key(a) != tick_key(b)
+    and work_key(a) != last_played_key
+    and tick_key(a) != last_played_key
+}
+
+// Only this file can write the fields, so its claims cover every way for a pond to become solved.
 pub type Progress {
-  work: Map<Text, SavedWork> = Map(),
-  solved: List<Text> = [],
-  pub readonly last_played: Text = "",
+  older: OlderProgress,
+  // The text under each key, when this tab last looked.
+  stored: Map<Text, Text>,
+  // What this tab has changed since. Nothing else is ever written.
+  pub readonly unsaved: Map<Text, Text> = Map(),
 }
 
-pub Progress is Json { is_saved = true }
+pub fn Progress.new(take older: OlderProgress, take stored: Map<Text, Text>) -> Progress {
+  claim result.unsaved.is_empty()
+  claim if older == OlderProgress {} and stored.is_empty() {
+    every level: Level {
+      not result.is_solved(level) and result.work_on(level) is none
+    }
+  }
 
-pub fn Progress.new() -> Progress {
+  Progress { older, stored }
+}
+
+fn Progress.text_at(self, key: Str) -> Text? {
+  if @unsaved.has(key) { @unsaved.get(key) } else { @stored.get(key) }
+}
+
+pub fn Progress.is_solved(self, level: Level) -> Bool {
+  @text_at(tick_key(level)) == tick or @older.solved.has(level.id())
+}
+
+pub fn Progress.work_on(self, level: Level) -> SavedWork? {
+  text = @text_at(work_key(level)) else return @older.work.get(level.id())
+  json.try_decode<SavedWork>(text)
+}
+
+pub fn Progress.last_played(self) -> Text { @text_at(last_played_key) else @older.last_played }
+
+// Takes in what the browser holds now. A change that couldn't be saved is kept for another try,
+// unless another tab has written that key since.
+pub fn Progress.catch_up(edit self, take older: OlderProgress, take stored: Map<Text, Text>) {
+  // Whatever other windows have written under other keys, a pond keeps its work and its tick.
   claim every level: Level {
-    not result.is_solved(level) and result.work_on(level) is none
+    if older == old @older and stored.get(work_key(level)) == (old @stored).get(work_key(level)) {
+      @work_on(level) == (old self).work_on(level)
+    }
   }
 
-  Progress {}
-}
-
-pub fn Progress.from_text(text: Str) -> Progress? {
-  json.try_decode<Progress>(text) else salvage(text)
-}
-
-// Leaves out only what can't be read, such as one pond's work or one entry in the solved list.
-// Returns none unless the text is a JSON object.
-fn salvage(text: Str) -> Progress? {
-  // Otherwise a repeated name or deep nesting in one entry would fail the whole text.
-  options = json.Options { allow_duplicates: true, keep_deeper_raw: true }
-  saved = json.parse_with(text, options) catch _ { return none }
-  if saved.root().as_object() is none { return none }
-
-  var progress = Progress { last_played: saved.at("last_played").as_text() else "" }
-  for entry in saved.at("work").as_object() else json.no_members {
-    work = entry.value.decode<SavedWork>() catch _ { continue }
-    progress.work[entry.name] = work
+  claim every level: Level {
+    if older == old @older and stored.get(tick_key(level)) == (old @stored).get(tick_key(level)) {
+      @is_solved(level) == (old self).is_solved(level)
+    }
   }
 
-  for entry in saved.at("solved").as_list() else json.no_items {
-    if entry.as_text() is some(id) { progress.solved.push(id) }
+  // Nothing is written twice, or over a save that this tab hasn't shown.
+  claim every key, text in @unsaved {
+    (old @unsaved).get(key) == text
+      and (old @stored).get(key) == stored.get(key)
+      and stored.get(key) != text
   }
 
-  progress
+  before = replace(edit @stored, copy stored)
+  @unsaved.retain((key, text) => stored.get(key) == before.get(key) and stored.get(key) != text)
+  @older = older
 }
-
-pub fn Progress.is_solved(self, level: Level) -> Bool { @solved.has(level.id()) }
-
-pub fn Progress.work_on(self, level: Level) -> SavedWork? { @work.get(level.id()) }
 
 // `shown` is the work that the player was looking at, which another tab may have changed since.
 pub fn Progress.save_work(edit self, level: Level, shown: SavedWork?, latest: SavedWork) {
-  claim @solved == old @solved
+  claim every other: Level { @is_solved(other) == (old self).is_solved(other) }
   claim if (old self).work_on(level) == shown { @work_on(level) == latest }
 
   // No work is ever lost but what the player was looking at.
@@ -62,8 +97,13 @@ pub fn Progress.save_work(edit self, level: Level, shown: SavedWork?, latest: Sa
       or (other == level and (old self).work_on(other) == shown)
   }
 
-  if @work_on(level) == shown { @work[level.id()] = latest }
-  @last_played = level.id()
+  // That holds for saves that this tab hasn't heard of too, since it doesn't write their keys.
+  claim every key, text in @unsaved {
+    (old @unsaved).get(key) == text or key == work_key(level) or key == last_played_key
+  }
+
+  if @work_on(level) == shown { @unsaved[work_key(level)] = json.encode(latest) }
+  @unsaved[last_played_key] = level.id()
 }
 
 pub fn Progress.record_if_solved(edit self, loaded: LoadedLevel, sheet: Worksheet) {
@@ -74,8 +114,12 @@ pub fn Progress.record_if_solved(edit self, loaded: LoadedLevel, sheet: Workshee
         or (level == loaded.level and sheet.puzzle == level.puzzle() and judge(sheet) == :solved))
   }
 
-  claim identical(self, Progress { ..old self, solved: @solved })
+  claim every level: Level { @work_on(level) == (old self).work_on(level) }
+  claim @last_played() == (old self).last_played()
+  claim every key, text in @unsaved {
+    (old @unsaved).get(key) == text or key == tick_key(loaded.level)
+  }
 
   is_won = sheet.puzzle == loaded.puzzle and judge(sheet) == :solved
-  if is_won and not @is_solved(loaded.level) { @solved.push(loaded.level.id()) }
+  if is_won and not @is_solved(loaded.level) { @unsaved[tick_key(loaded.level)] = tick }
 }

@@ -281,7 +281,7 @@ pub fn Worksheet.line_up(edit self, frogs: [Size]) {
 }
 
 // What the browser keeps of a worksheet. Older work has `options` and no `marks`. Both are written,
-// since a tab that's still running an older page needs the options.
+// since the options are required.
 pub data SavedWork {
   options: List<List<Int>>,
   marks: List<SavedMarks> = [],
@@ -292,7 +292,7 @@ pub data SavedWork {
 // A frog that's saved with no open sizes has nothing crossed out.
 pub data SavedMarks { open: List<Int>, chosen: Int? = none }
 
-pub SavedWork is Json
+pub SavedWork is Json { is_saved = true }
 
 pub fn Worksheet.saved(self) -> SavedWork {
   SavedWork {
