@@ -1,5 +1,5 @@
-import test_tabs { BrowserTab, css, open_blank_tab, open_tab }
-import ./playing { bellies, frog, let_them_puff, size_first_pond }
+import test_tabs { BrowserTab, css, open_blank_tab, open_tab, role }
+import ./playing { bellies, frog, let_them_puff, set_size, size_first_pond }
 
 with test_tabs
 
@@ -84,4 +84,22 @@ test "on a phone that's held sideways, the verdict comes into view beside the po
   size_first_pond(tab)
   let_them_puff(tab)
   expect tab.bounding_box(css(".speech")).y >= 0.0 and is_pond_on_screen(tab, 667, 320)
+}
+
+test "Start over says so on every screen, covers no other control, and can be undone" {
+  set_time_limit(120s)
+  (width, height) = each((1280, 800), (390, 844), (844, 390), (320, 568))
+  tab = open_blank_tab()
+  if width < 1280 { tab.add_touch_screen() }
+  tab.resize(width, height)
+  tab.visit("/?pond=12")
+  set_size(tab, "Ada", 7)
+  expect tab.texts(role(:button, "Start over")) == ["Start over"]
+  box = tab.bounding_box("Start over")
+  expect tab.bounding_boxes(css("button, .frog")).count(other => other.overlaps(box)) == 1
+  expect not tab.overflows_horizontally(css("html, .tray, .toolbar button"))
+  tab.click("Start over")
+  expect bellies(tab).starts_with("? ")
+  tab.click("Undo")
+  expect bellies(tab).starts_with("7 ")
 }
