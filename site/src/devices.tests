@@ -103,3 +103,23 @@ test "Start over says so on every screen, covers no other control, and can be un
   tab.click("Undo")
   expect bellies(tab).starts_with("7 ")
 }
+
+test "no button that shows no words clears a frog that isn't selected" {
+  set_time_limit(120s)
+  tab = open_tab("/?pond=1")
+  tab.resize(each(320, 1280), 800)
+  for (name, size) in [("Ada", "3"), ("Cy", "5")] {
+    for key in ["enter", size] { tab.press_in(frog(name), key) }
+  }
+
+  // The screen lists each control as "[Name]" or "[Name, state]".
+  names = tab.screen().split('[').list()[1..].map(rest => Text(rest.cut(']').0.cut(',').0))
+  wordless = names.filter(name => tab.texts(role(:button, name)) == [""] and tab.is_enabled(name))
+  expect wordless.has("Undo")
+  for name in wordless {
+    tab.press_in(name, "enter")
+    tab.press("escape")
+    expect "{name}: {bellies(tab)}".starts_with("{name}: 3 ")
+    for key in ["escape", "enter", "5"] { tab.press_in(frog("Cy"), key) }
+  }
+}
