@@ -56,7 +56,7 @@ The ox gives hints, each with its reason. There are fourteen set ponds, a pond o
   - The ox says how many he crossed out, until the next move, hint, show or change of pond. Undo and Redo are moves. Like a hint, a press ends a show.
 - Whatever is marked, drawn or dragged, what the ox says in a hint is true, and following the hints wins.
 - A pond is recorded as solved only after a verdict of solved on that pond. Ticks that are already in the browser are taken on trust.
-- Start over doesn't ask first. Undo takes it back, until the page is reloaded or another pond is opened.
+- Start over shows those words on every screen, and doesn't ask first. Undo takes it back, until the page is reloaded or another pond is opened.
 - A press is a tap until it has moved half a cell, wherever on a frog it lands.
 - Dragging a frog, an arrow or the line-up works whatever text is selected.
 - A swipe with one finger that starts on a frog is a drag, and doesn't scroll.

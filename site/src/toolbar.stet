@@ -37,7 +37,9 @@ pub view Toolbar() {
     <button class="overlaps" on.click={commands.perform(:cross_out_overlaps)}>
       <Icon name={icons.copy_x}/>"Cross out overlaps"
     </button>
-    <IconButton does={:start_over} label="Start over"><Icon name={icons.eraser}/></IconButton>
+    <button class="ghost" on.click={commands.perform(:start_over)}>
+      <Icon name={icons.eraser}/>"Start over"
+    </button>
   </div>
 }
 
