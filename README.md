@@ -120,12 +120,14 @@ Each of these panics if it fails. The tests below are the only evidence that non
   - The gate surveys 20,000 addresses, including the ponds of the day from 2025 to 2032. A change that altered only a few ponds could get past it, so run slow/every_wild_pond.sh after any change in site/src/rules. All 400,000 passed on 2027-01-09.
   - The survey runs as native code, and the gate holds just five addresses to the same ponds in JavaScript. One-off runs under `stet test --js` on 2027-01-09 matched the fingerprints of all 300,000 gentle, tricky and fiendish ponds, before sightings were added, and of 5,000 watched ones.
 - That the set ponds pass the check, and that hints lead from a random muddle to a win on them.
-- That a sighting always finds a clear way round the others. If it didn't, it would take the roomiest. A one-off run on 2027-01-09 found no head touching another sighting in 6,000 watched ponds, each marked in five ways.
+- That every arrow and sighting ends at its own frog, in random ponds with random marks.
+- That there's always a clear way there. If there weren't, an arrow would take the plain route, and a sighting the roomiest. A one-off run on 2027-01-09 found no hidden head or eye, and no head touching another sighting, in any watched pond: after each hint that crosses out a size, and marked at random in ten ways. Nor was a head hidden on any arrow that could be drawn in the set ponds and 2,500 wild ones.
+- That saves from two windows at once are both kept. The tests hand each window the other's writes afterward, and two real windows were raced once, by a script.
 - That frogs are numbered in name order, so that sightings are listed by name.
 - That a damaged entry in what's saved costs nothing else.
-- All of the page: what it draws and says, taps and drags, the keys, undo, saving, several tabs, the address, which pond is today's, handing in the worksheet when a show ends, arrows keeping clear of labels, sightings keeping clear of each other, the fit on a phone, and the room around the header.
+- All of the page: what it draws and says, taps, drags and pinches, dragging while text is selected, the keys, undo, saving, several tabs, the address, which pond is today's, handing in the worksheet when a show ends, arrows keeping clear of labels, sightings keeping clear of each other, the fit on a phone, and the room around the header.
 
-Puffing and crossing out overlaps are also compared with slow models that paint cells, and eight watched ponds with a search of every order. How quickly a pond opens was only measured by hand: in JavaScript, a watched pond takes 43 ms to make on average and a fiendish one 60 ms, though about one watched pond in a hundred takes twice as long as a fiendish one. The croaks are run by a test, but nobody has listened to them. Colors, including the keyboard's focus ring, are only checked by eye.
+Puffing and crossing out overlaps are also compared with slow models that paint cells, and eight watched ponds with a search of every order. How quickly a pond opens was only measured by hand: in JavaScript, a watched pond takes 43 ms to make on average and a fiendish one 60 ms, though about one watched pond in a hundred takes twice as long as a fiendish one. The croaks are run by a test, but nobody has listened to them. Touches are emulated, and no real phone was tried. Colors, including the keyboard's focus ring, are only checked by eye.
 
 ## Stet's parts
 
