@@ -99,33 +99,34 @@ test "wherever two fingers land, and whatever the first has begun, they zoom and
   (work, width) = (all_work(tab), pond_width(tab))
   var starts: List<(Str, F64)> = [("s", 0.0), ("a", 140.0)]
   if first == :frog { starts += [("a", 0.0), ("s", 70.0)] }
-  var unzoomed = List<Text>()
+  (key, dragged) = each(starts)
+  tab.press(key)
+
+  var unzoomed = List<Spot>()
   for second in Spot.all {
+    (start, other) = (place_of(tab, first, true), place_of(tab, second, false))
+    one = Point { ..start, x: start.x + dragged }
+    tab.finger_down(css("html"), start.x, start.y)
+
     // The first finger rests long enough to lift a tile, and then drags whatever it has.
-    for (key, dragged) in starts {
-      tab.press(key)
-      (start, other) = (place_of(tab, first, true), place_of(tab, second, false))
-      one = Point { ..start, x: start.x + dragged }
-      tab.finger_down(css("html"), start.x, start.y)
-      if dragged > 0.0 {
-        wait(1s)
-        tab.finger_move(css("html"), one.x, one.y)
-      }
-
-      tab.finger_down(css("html"), other.x, other.y, finger: 2)
-      apart = (other.x - one.x).hypot(other.y - one.y)
-      (right, down) = (90.0 * (other.x - one.x) / apart, 90.0 * (other.y - one.y) / apart)
-      tab.finger_move(css("html"), one.x - right, one.y - down)
-
-      // The browser doesn't zoom until the fingers are well apart.
-      if apart < 200.0 {
-        tab.finger_move(css("html"), other.x + 2.0 * right, other.y + 2.0 * down, finger: 2)
-      }
-
-      if not zooms_from(tab, width) { unzoomed.push("{second.name} {key} {dragged}") }
-      lift_both(tab)
-      expect all_work(tab) == work
+    if dragged > 0.0 {
+      wait(1s)
+      tab.finger_move(css("html"), one.x, one.y)
     }
+
+    tab.finger_down(css("html"), other.x, other.y, finger: 2)
+    apart = (other.x - one.x).hypot(other.y - one.y)
+    (right, down) = (90.0 * (other.x - one.x) / apart, 90.0 * (other.y - one.y) / apart)
+    tab.finger_move(css("html"), one.x - right, one.y - down)
+
+    // The browser doesn't zoom until the fingers are well apart.
+    if apart < 200.0 {
+      tab.finger_move(css("html"), other.x + 2.0 * right, other.y + 2.0 * down, finger: 2)
+    }
+
+    if not zooms_from(tab, width) { unzoomed.push(second) }
+    lift_both(tab)
+    expect all_work(tab) == work
   }
 
   expect unzoomed == []
