@@ -1,6 +1,6 @@
 // The browser has to give each address the same pond as survey/, which runs natively.
 import test_tabs { BrowserTab, css, open_tab }
-import ./playing { bellies, follow_hints, let_them_puff, remark }
+import ./playing { bellies, follow_hints, let_them_puff, listed_sightings, remark }
 
 with test_tabs
 
@@ -54,7 +54,7 @@ test "the first and last watched ponds are the same after a reload, and hints wi
     expect tab.name_of(css("#pond")) == "The pond, 13 cells each way"
     expect seats(tab) == frogs and bellies(tab) == "? ? ? ? ? ? ? ? ?"
     expect tab.texts(css(".total text")).join(" ") == totals
-    expect tab.texts(css(".sighting-list li")).join(", ") == seen
+    expect listed_sightings(tab).join(", ") == seen
     tab.reload()
   }
 

@@ -1,5 +1,7 @@
 import test_tabs { css, open_tab }
-import ./playing { bellies, draw_arrow, let_them_puff, remark, set_size, size_first_pond }
+import ./playing {
+  bellies, draw_arrow, let_them_puff, listed_arrows, remark, set_size, size_first_pond,
+}
 
 with test_tabs
 
@@ -53,5 +55,5 @@ test "hints help with the order, and never draw a circle" {
   expect remark(tab)
     == "The sizes are right. Ada needs stopping, and Bo could do it by going earlier."
   tab.click("Draw the arrow")
-  expect tab.texts(css(".arrow-list li")) == ["Bo → Ada"]
+  expect listed_arrows(tab) == ["Bo → Ada"]
 }

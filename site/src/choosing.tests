@@ -1,7 +1,7 @@
 import test_tabs { BrowserTab, css, open_blank_tab, open_tab, role, wait }
 import ./playing {
-  bellies, draw_arrow, follow_hints, frog, let_them_puff, remark, set_size, size_first_pond,
-  solved_ids,
+  bellies, draw_arrow, follow_hints, let_them_puff, remark, set_size, size_first_pond, solved_ids,
+  type_size,
 }
 
 with test_tabs
@@ -156,9 +156,7 @@ test "however a pond was reached, its address gives the same one to a friend and
         tab.press_in("Gentle: 6 frogs", "enter")
       }
       :follow_link => tab.visit("/?from=mail&pond=4")
-      :other_tab_plays => for key in ["escape", "enter", "{1 + 2 * turn}"] {
-        other.press_in(frog("Ada"), key)
-      }
+      :other_tab_plays => type_size(other, "Ada", 1 + 2 * turn)
     }
 
     shown = title(tab)

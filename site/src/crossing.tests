@@ -2,8 +2,8 @@
 import test_tabs { BrowserTab, css, open_blank_tab, open_tab, role, wait }
 import ./cast { name_of }
 import ./playing {
-  bellies, draw_arrow, follow_hints, frog, let_them_puff, line_up, remark, set_size,
-  size_first_pond,
+  bellies, crossed_out, draw_arrow, floating_sizes, follow_hints, frog, let_them_puff, line_up,
+  listed_arrows, listed_sightings, remark, set_size, size_first_pond,
 }
 
 with test_tabs
@@ -11,14 +11,14 @@ with test_tabs
 const button = "Cross out overlaps"
 const nothing = "There's nothing to cross out."
 
-// What's struck out in each frog's size picker, as in "Cy 3 5, Dot 3".
-fn struck(tab: BrowserTab) -> Text {
+// Every frog's crossings-out, as in "Cy 3 5, Dot 3".
+fn all_crossed_out(tab: BrowserTab) -> Text {
   var found = List<Text>()
   tab.press_in(frog("Ada"), "s")
   for name in List.filled_by(tab.count(css(".frog")), at => name_of(at)) {
     tab.press_in(frog(name), "enter")
-    sizes = tab.texts(css(".crossed .choose"))
-    if not sizes.is_empty() { found.push("{name} {sizes.join(" ")}") }
+    sizes = crossed_out(tab)
+    if not sizes.is_empty() { found.push("{name} {sizes}") }
   }
 
   tab.press("escape")
@@ -28,11 +28,11 @@ fn struck(tab: BrowserTab) -> Text {
 test "a press crosses out what overlaps and not what touches, and a second adds no step to Undo" {
   tab = open_tab("/?pond=1")
   tab.click(button)
-  expect struck(tab) == "Ada 5" and remark(tab) == "I crossed out 1 size."
+  expect all_crossed_out(tab) == "Ada 5" and remark(tab) == "I crossed out 1 size."
   tab.click(button)
   expect remark(tab) == nothing
   tab.click("Undo")
-  expect struck(tab) == "" and tab.is_disabled("Undo")
+  expect all_crossed_out(tab) == "" and tab.is_disabled("Undo")
 }
 
 test "the key O crosses out several sizes in one step, which is undone, redone and saved" {
@@ -42,14 +42,14 @@ test "the key O crosses out several sizes in one step, which is undone, redone a
   set_size(tab, "Ada", 7)
   tab.press("o")
   expect tab.attribute(frog("Ada"), "aria-pressed") == "true"
-  expect struck(tab) == six and remark(tab) == "I crossed out 6 sizes."
+  expect all_crossed_out(tab) == six and remark(tab) == "I crossed out 6 sizes."
   expect bellies(tab) == "7 ? 1 1 1 ? ? ? ? ? 3 ? ?"
   tab.click("Undo")
-  expect struck(tab) == "" and bellies(tab) == "7 ? ? ? 1 ? ? ? ? ? 3 ? ?"
+  expect all_crossed_out(tab) == "" and bellies(tab) == "7 ? ? ? 1 ? ? ? ? ? 3 ? ?"
   tab.click("Redo")
-  expect struck(tab) == six
+  expect all_crossed_out(tab) == six
   tab.reload()
-  expect struck(tab) == six
+  expect all_crossed_out(tab) == six
 }
 
 test "a press goes on from a frog that it leaves with one size" {
@@ -57,7 +57,7 @@ test "a press goes on from a frog that it leaves with one size" {
   tab.click(frog("Ada"))
   tab.click("Cross out 1")
   tab.click(button)
-  expect struck(tab) == "Ada 1 5, Bo 5" and bellies(tab) == "3 ? 3 1 ? ?"
+  expect all_crossed_out(tab) == "Ada 1 5, Bo 5" and bellies(tab) == "3 ? 3 1 ? ?"
   expect remark(tab) == "I crossed out 2 sizes."
 }
 
@@ -66,10 +66,10 @@ test "what a wrong size crossed out stays when it's cleared, and the hints still
   tab = open_tab("/?pond=14")
   set_size(tab, "Eli", 5)
   tab.click(button)
-  expect struck(tab) == "Fay 3 5"
+  expect all_crossed_out(tab) == "Fay 3 5"
   tab.press_in(frog("Eli"), "enter")
   tab.press("backspace")
-  expect struck(tab) == "Fay 3 5" and bellies(tab) == "? ? ? 1 ? 1"
+  expect all_crossed_out(tab) == "Fay 3 5" and bellies(tab) == "? ? ? 1 ? 1"
   _ = follow_hints(tab)
   let_them_puff(tab)
   expect remark(tab).starts_with("Solved!")
@@ -84,23 +84,23 @@ test "a press works with the Arrows tool, and leaves the arrows and the line-up"
   expect line_up(tab) == "Cy Ada Dot Bo"
   tab.click(button)
   expect tab.attribute(role(:button, "Arrows"), "aria-pressed") == "true"
-  expect struck(tab) == "Bo 5" and line_up(tab) == "Cy Ada Dot Bo"
-  expect tab.texts(css(".arrow-list li")) == ["Cy → Ada"] and tab.count(css(".arrow")) == 2
-  expect tab.texts(css(".sighting-list li")) == ["Seen: Dot before Bo"]
+  expect all_crossed_out(tab) == "Bo 5" and line_up(tab) == "Cy Ada Dot Bo"
+  expect listed_arrows(tab) == ["Cy → Ada"] and tab.count(css(".arrow")) == 2
+  expect listed_sightings(tab) == ["Seen: Dot before Bo"]
 }
 
 test "nothing is crossed out without a press, and what's brought back stays until the next" {
   tab = open_tab("/?pond=2")
   set_size(tab, "Bo", 5)
-  expect struck(tab) == ""
+  expect all_crossed_out(tab) == ""
   tab.click(button)
-  expect struck(tab) == "Cy 3, Dot 5"
+  expect all_crossed_out(tab) == "Cy 3, Dot 5"
   tab.click(frog("Dot"))
   tab.click("Bring back 5")
   set_size(tab, "Eli", 1)
-  expect struck(tab) == "Cy 3"
+  expect all_crossed_out(tab) == "Cy 3"
   tab.click(button)
-  expect struck(tab) == "Cy 3, Dot 5"
+  expect all_crossed_out(tab) == "Cy 3, Dot 5"
 }
 
 test "a frog whose sizes all overlap keeps its smallest, and the overlap is shown" {
@@ -109,7 +109,7 @@ test "a frog whose sizes all overlap keeps its smallest, and the overlap is show
   tab.click(frog("Fay"))
   tab.click("Cross out 1")
   tab.click(button)
-  expect struck(tab) == "Fay 1 5" and remark(tab) == "I crossed out 1 size."
+  expect all_crossed_out(tab) == "Fay 1 5" and remark(tab) == "I crossed out 1 size."
   expect bellies(tab) == "? ? ? 1 5 3" and tab.count(css(".overlap")) == 1
 }
 
@@ -143,7 +143,7 @@ test "the ox's count goes at the next move, hint or pond, and doesn't come back"
     }
   }
 
-  expect remark(tab) == advice and struck(tab) == "Ada 5"
+  expect remark(tab) == advice and all_crossed_out(tab) == "Ada 5"
 }
 
 test "a press that finds nothing replaces a hint or a verdict, and hides no later verdict" {
@@ -176,9 +176,9 @@ test "a press that's dropped for another tab's work isn't reported" {
   cy_sized = `{"work":{"1":{"options":[[1,3,5],[3],[5],[3]],"arrows":[],"order":[0,1,2,3]}}}`
   tab.store(:local, "frogs", cy_sized, is_heard: false)
   tab.click(button)
-  expect bellies(tab) == "? 3 5 3" and struck(tab) == "" and remark(tab) == advice
+  expect bellies(tab) == "? 3 5 3" and all_crossed_out(tab) == "" and remark(tab) == advice
   tab.click(button)
-  expect struck(tab) == "Ada 5" and remark(tab) == "I crossed out 1 size."
+  expect all_crossed_out(tab) == "Ada 5" and remark(tab) == "I crossed out 1 size."
 }
 
 test "the help lists the button and its key" {
@@ -201,7 +201,7 @@ test "the button fits a phone either way up, and covers no other control" {
   expect box.x + box.width <= F64(width) and box.y + box.height <= F64(height)
   expect tab.bounding_boxes(css("button, .frog")).count(other => other.overlaps(box)) == 1
   tab.tap(button)
-  expect remark(tab) == "I crossed out 1 size." and tab.texts(css(".options")) == ["1·3"]
+  expect remark(tab) == "I crossed out 1 size." and floating_sizes(tab) == ["1·3"]
   expect not tab.overflows_horizontally(css("html, .tray"))
 }
 

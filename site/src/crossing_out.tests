@@ -1,22 +1,15 @@
 // A frog's chosen size and its crossings-out are separate.
 import random
 import test_tabs { BrowserTab, css, open_blank_tab, open_tab }
-import ./playing { bellies, frog, label_texts, point_at_cell, remark }
+import ./playing {
+  bellies, cross_out, crossed_out, floating_sizes, frog, label_texts, point_at_cell, remark,
+}
 
 with test_tabs
 
-// These three are about the selected frog.
+// The selected frog's.
 fn belly(tab: BrowserTab) -> Text {
   label_texts(tab, ".frog[aria-pressed=true]", ".size").join("")
-}
-
-fn struck(tab: BrowserTab) -> Text { tab.texts(css(".crossed .choose")).join(" ") }
-
-// What floats above the frogs that show a ?.
-fn sizes_left(tab: BrowserTab) -> List<Text> { tab.texts(css(".options")) }
-
-fn cross_out(tab: BrowserTab, sizes: [Int]) {
-  for size in sizes { tab.click("Cross out {size}") }
 }
 
 test "taps go round the sizes that aren't crossed out" {
@@ -25,7 +18,7 @@ test "taps go round the sizes that aren't crossed out" {
   cross_out(tab, [1, 5])
   for expected in ["3", "7", "?", "3"] {
     tab.click(frog("Gus"))
-    expect belly(tab) == expected and struck(tab) == "1 5"
+    expect belly(tab) == expected and crossed_out(tab) == "1 5"
   }
 }
 
@@ -36,13 +29,13 @@ test "a choice and the crossings-out are both saved, and both undone" {
   tab.click("Size 7")
   tab.reload()
   tab.click(frog("Gus"))
-  expect belly(tab) == "7" and struck(tab) == "1 5" and tab.is_disabled("Cross out 7")
+  expect belly(tab) == "7" and crossed_out(tab) == "1 5" and tab.is_disabled("Cross out 7")
   tab.press("backspace")
-  expect belly(tab) == "?" and sizes_left(tab) == ["3·7"]
+  expect belly(tab) == "?" and floating_sizes(tab) == ["3·7"]
   tab.press("5")
-  expect belly(tab) == "5" and struck(tab) == "1"
+  expect belly(tab) == "5" and crossed_out(tab) == "1"
   tab.click("Undo")
-  expect belly(tab) == "?" and sizes_left(tab) == ["3·7"]
+  expect belly(tab) == "?" and floating_sizes(tab) == ["3·7"]
 }
 
 test "a frog with one size left keeps it at a tap, and gets them all back when it's cleared" {
@@ -51,9 +44,9 @@ test "a frog with one size left keeps it at a tap, and gets them all back when i
   cross_out(tab, [1, 3])
   expect belly(tab) == "5"
   tab.click(frog("Cy"))
-  expect belly(tab) == "5" and struck(tab) == "1 3"
+  expect belly(tab) == "5" and crossed_out(tab) == "1 3"
   tab.press("backspace")
-  expect belly(tab) == "?" and struck(tab) == ""
+  expect belly(tab) == "?" and crossed_out(tab) == ""
 }
 
 test "a drag brings back the size that it ends on, and none that it passes" {
@@ -64,12 +57,12 @@ test "a drag brings back the size that it ends on, and none that it passes" {
   tab.pointer_down()
   for column in [5, 6] { point_at_cell(tab, 7, column) }
   tab.pointer_up()
-  expect belly(tab) == "5" and struck(tab) == "3"
+  expect belly(tab) == "5" and crossed_out(tab) == "3"
 }
 
 test "the ox clears the crossings-out only if the right size is among them" {
   tab = open_tab("/?pond=1")
-  for (crossed, still_struck) in [(1, "1"), (5, "")] {
+  for (crossed, still_crossed) in [(1, "1"), (5, "")] {
     tab.click(frog("Cy"))
     cross_out(tab, [crossed])
     tab.click("Size 3")
@@ -77,7 +70,7 @@ test "the ox clears the crossings-out only if the right size is among them" {
     expect remark(tab) == "I'd look again at Cy. You've ruled out the right size."
     tab.click("Clear it")
     tab.click(frog("Cy"))
-    expect belly(tab) == "?" and struck(tab) == still_struck
+    expect belly(tab) == "?" and crossed_out(tab) == still_crossed
     tab.click("Start over")
     tab.press("escape")
   }
@@ -88,10 +81,10 @@ test "in older work, one size is a choice, and several have the rest crossed out
   older = `{"work":{"1":{"options":[[1,5],[3],[5],[3]],"arrows":[],"order":[0,1,2,3]}},"solved":[],"last_played":"1"}`
   tab.store(:local, "frogs", older)
   tab.visit("/")
-  expect bellies(tab) == "? 3 5 3" and sizes_left(tab) == ["1·5"]
+  expect bellies(tab) == "? 3 5 3" and floating_sizes(tab) == ["1·5"]
   for expected in ["5", "?"] {
     tab.click(frog("Cy"))
-    expect belly(tab) == expected and struck(tab) == ""
+    expect belly(tab) == expected and crossed_out(tab) == ""
   }
 }
 
@@ -139,7 +132,7 @@ fn make(tab: BrowserTab, move: Move) {
 }
 
 fn expect_shown(tab: BrowserTab, notes: Notes) {
-  expect struck(tab) == notes.crossed.map(size => "{size}").join(" ")
+  expect crossed_out(tab) == notes.crossed.map(size => "{size}").join(" ")
   expect belly(tab) == (notes.width().map(size => "{size}") else "?")
 }
 

@@ -1,5 +1,5 @@
 import test_tabs { BrowserTab, css, open_blank_tab, open_tab, role }
-import ./playing { bellies, frog, let_them_puff, set_size, size_first_pond }
+import ./playing { bellies, frog, let_them_puff, set_size, size_first_pond, type_size }
 
 with test_tabs
 
@@ -108,9 +108,7 @@ test "no button that shows no words clears a frog that isn't selected" {
   set_time_limit(120s)
   tab = open_tab("/?pond=1")
   tab.resize(each(320, 1280), 800)
-  for (name, size) in [("Ada", "3"), ("Cy", "5")] {
-    for key in ["enter", size] { tab.press_in(frog(name), key) }
-  }
+  for (name, size) in [("Ada", 3), ("Cy", 5)] { type_size(tab, name, size) }
 
   // The screen lists each control as "[Name]" or "[Name, state]".
   names = tab.screen().split('[').list()[1..].map(rest => Text(rest.cut(']').0.cut(',').0))
@@ -120,6 +118,6 @@ test "no button that shows no words clears a frog that isn't selected" {
     tab.press_in(name, "enter")
     tab.press("escape")
     expect "{name}: {bellies(tab)}".starts_with("{name}: 3 ")
-    for key in ["escape", "enter", "5"] { tab.press_in(frog("Cy"), key) }
+    type_size(tab, "Cy", 5)
   }
 }

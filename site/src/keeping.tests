@@ -1,8 +1,8 @@
 // Nothing that's saved, won or damaged on one pond costs another pond's work or tick.
 import test_tabs { BrowserTab, css, open_blank_tab, open_tab, role, wait }
 import ./playing {
-  all_stored, bellies, draw_arrow, frog, let_them_puff, line_up, set_size, size_first_pond,
-  solved_ids, ticked,
+  all_stored, bellies, draw_arrow, let_them_puff, line_up, listed_arrows, set_size, size_first_pond,
+  solved_ids, ticked, type_size,
 }
 
 with test_tabs
@@ -43,7 +43,7 @@ test "whatever JSON stands in any one place, the other ponds keep their work and
   junk = each("null", "-7", "1e999", `"\ud800"`, `{"open":[],"open":[]}`, too_deep)
   text = layout.replace("WORK", work).replace("SOLVED", solved).replace("SOUND", sound)
   tab = open_with(text.replace("JUNK", junk), "/?pond=2")
-  for key in ["enter", "5"] { tab.press_in(frog("Bo"), key) }
+  type_size(tab, "Bo", 5)
   tab.reload()
   expect bellies(tab) == "1 5 ? ? ?"
   expect ticked(tab).join(", ")
@@ -71,7 +71,7 @@ test "winning a pond leaves all other work and ticks alone" {
   expect ticked(tab) == ["1. First Puff", "4. After You"]
   expect bellies(tab) == "5 1 3" and line_up(tab) == "Ada Bo Cy"
   tab.visit("/?pond=1")
-  expect bellies(tab) == "3 3 5 3" and tab.texts(css(".arrow-list li")) == ["Bo → Ada"]
+  expect bellies(tab) == "3 3 5 3" and listed_arrows(tab) == ["Bo → Ada"]
   tab.visit("/?pond=2")
   expect bellies(tab) == "1 5 ? ? ?"
 }
@@ -79,9 +79,7 @@ test "winning a pond leaves all other work and ticks alone" {
 test "each way of saving keeps other ponds' progress, even if this tab hasn't heard of it" {
   set_time_limit(120s)
   tab = open_tab("/?pond=4")
-  for (name, size) in [("Ada", "5"), ("Bo", "1")] {
-    for key in ["enter", size] { tab.press_in(frog(name), key) }
-  }
+  for (name, size) in [("Ada", 5), ("Bo", 1)] { type_size(tab, name, size) }
 
   work = `{"options":[[3]],"marks":[{"open":[1,3],"chosen":3}],"arrows":[],"order":[]}`
   tab.store(:local, "frogs/work/tricky-5", work, is_heard: false)
@@ -121,7 +119,7 @@ test "damage under one key costs only what that key held" {
   expect tab.address() == "/?pond=1"
   expect bellies(tab) == if key == "frogs/work/1" { "? 3 ? 3" } else { "5 3 ? 3" }
   expect ticked(tab).has("1. First Puff") == (key != "frogs/solved/1")
-  for press in ["enter", "3"] { tab.press_in(frog("Ada"), press) }
+  type_size(tab, "Ada", 3)
   tab.reload()
   expect bellies(tab) == "3 3 ? 3"
   tab.visit("/?pond=4")
@@ -132,13 +130,13 @@ test "work that can't be saved is warned of, and is tried again unless another t
   warning = "Your changes couldn't be saved on this device."
   tab = open_tab("/?pond=1")
   tab.set_storage_full(true)
-  for key in ["enter", "3"] { tab.press_in(frog("Ada"), key) }
+  type_size(tab, "Ada", 3)
   expect tab.has_text(css("body"), warning)
   tab.press_in("Dismiss", "enter")
   expect not tab.has_text(css("body"), warning)
   tab.press_in("Ponds", "enter")
   tab.press_in(role(:button, "2. The Squeeze"), "enter")
-  for key in ["enter", "3"] { tab.press_in(frog("Bo"), key) }
+  type_size(tab, "Bo", 3)
   expect tab.has_text(css("body"), warning)
 
   tab.set_storage_full(false)

@@ -1,6 +1,6 @@
 // Addresses that name no pond.
 import test_tabs { open_blank_tab, open_tab, role }
-import ./playing { frog, set_size }
+import ./playing { frog, set_size, type_size }
 
 with test_tabs
 
@@ -26,13 +26,13 @@ test "whatever is saved, the notice shows from a bad address to the next move or
   tab.store(:local, "frogs", won)
   tab.visit("/?pond=")
   var is_due = true
-  for size in ["1", "5"] {
+  for size in [1, 5] {
     step = each(Step.all)
     match step {
       :ask => tab.press_in("Hint", "enter")
       :select => for key in ["escape", "enter"] { tab.press_in(frog("Cy"), key) }
       :move => {
-        for key in ["escape", "enter", size] { tab.press_in(frog("Ada"), key) }
+        type_size(tab, "Ada", size)
         expect tab.is_focused(frog("Ada"))
       }
       :choose_first => {

@@ -1,5 +1,5 @@
 import test_tabs { css, open_tab }
-import ./playing { bellies, draw_arrow, frog, line_up, point_at_cell, set_size }
+import ./playing { bellies, draw_arrow, frog, line_up, listed_arrows, point_at_cell, set_size }
 
 with test_tabs
 
@@ -9,7 +9,7 @@ test "an arrow is drawn from the earlier frog, and the line-up follows it" {
   draw_arrow(tab, "Bo", "Ada")
   draw_arrow(tab, "Bo", "Ada")
   expect line_up(tab) == "Bo Ada Cy Dot" and tab.texts(css(".turn small")) == ["1", "2", "3", "4"]
-  expect tab.texts(css(".arrow-list li")) == ["Bo → Ada"]
+  expect listed_arrows(tab) == ["Bo → Ada"]
   expect tab.attribute(css(".arrow"), "transform") == "translate(260 140) rotate(180)"
   expect tab.attribute(css(".arrow .head"), "transform") == "translate(96 -4) rotate(18)"
 }
@@ -39,7 +39,7 @@ test "an arrow can be dragged to any part of a frog, but not to open water or to
     tab.pointer_up()
   }
 
-  expect tab.texts(css(".arrow-list li")) == ["Cy → Bo"] and tab.count(css(".arrow")) == 1
+  expect listed_arrows(tab) == ["Cy → Bo"] and tab.count(css(".arrow")) == 1
   expect bellies(tab) == "? 3 ? 3"
 }
 
@@ -50,7 +50,7 @@ test "an arrow that's half drawn is dropped by a second tap or a change of tool"
   expect tab.is_visible("Now tap a frog that puffed after Bo.")
   tab.click("Sizes")
   draw_arrow(tab, "Dot", "Cy")
-  expect tab.texts(css(".arrow-list li")) == ["Dot → Cy"]
+  expect listed_arrows(tab) == ["Dot → Cy"]
 }
 
 test "an unsteady tap on a puffed frog's side ends an arrow there" {
@@ -60,7 +60,7 @@ test "an unsteady tap on a puffed frog's side ends an arrow there" {
   tab.finger_down(css("#pond"), 300.0, 140.0)
   tab.finger_move(css("#pond"), 308.0, 140.0)
   tab.finger_up()
-  expect tab.texts(css(".arrow-list li")) == ["Ada → Bo"]
+  expect listed_arrows(tab) == ["Ada → Bo"]
 }
 
 test "the line-up can be dragged, even against an arrow" {

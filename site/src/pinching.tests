@@ -1,7 +1,7 @@
 // A pinch zooms the page, and never changes the player's work.
 import test_tabs { BrowserTab, becomes_true, css, open_blank_tab, wait }
 import ./layout { Point }
-import ./playing { bellies, frog, line_up }
+import ./playing { bellies, floating_sizes, frog, line_up, listed_arrows }
 
 with test_tabs
 
@@ -89,7 +89,7 @@ fn place_of(tab: BrowserTab, spot: Spot, is_first: Bool) -> Point {
 }
 
 fn all_work(tab: BrowserTab) -> List<Text> {
-  [bellies(tab), line_up(tab)] + tab.texts(css(".options, .arrow-list li"))
+  [bellies(tab), line_up(tab)] + floating_sizes(tab) + listed_arrows(tab)
 }
 
 test "wherever two fingers land, and whatever the first has begun, they zoom and change no work" {
@@ -145,5 +145,5 @@ test "a pinch leaves a frog selected, so that an arrow can be finished after zoo
   tab.finger_move(css("#pond"), gus + 109.0, row, finger: 2)
   lift_both(tab)
   tab.tap(frog("Bo"))
-  expect tab.texts(css(".arrow-list li")) == ["Ada → Bo"]
+  expect listed_arrows(tab) == ["Ada → Bo"]
 }

@@ -19,6 +19,22 @@ pub fn set_size(tab: BrowserTab, name: Str, size: Int) {
   tab.click("Size {size}")
 }
 
+// By the keyboard, which needs no Chromium. It works whichever frog was selected before.
+pub fn type_size(tab: BrowserTab, name: Str, size: Int) {
+  for key in ["escape", "enter", "{size}"] { tab.press_in(frog(name), key) }
+}
+
+// On the selected frog.
+pub fn cross_out(tab: BrowserTab, sizes: [Int]) {
+  for size in sizes { tab.click("Cross out {size}") }
+}
+
+// The selected frog's crossings-out, as in "3 5".
+pub fn crossed_out(tab: BrowserTab) -> Text { tab.texts(css(".crossed .choose")).join(" ") }
+
+// What floats above the frogs that show a ?, as in "1·5".
+pub fn floating_sizes(tab: BrowserTab) -> List<Text> { tab.texts(css(".options")) }
+
 // Rows and columns count from 1, as they do on the banks.
 pub fn point_at_cell(tab: BrowserTab, row: Int, column: Int) {
   tab.point_at(css("#pond"), F64(20 + 40 * column), F64(20 + 40 * row))
@@ -31,6 +47,12 @@ pub fn draw_arrow(tab: BrowserTab, from: Str, to: Str) {
 }
 
 pub fn line_up(tab: BrowserTab) -> Text { tab.texts(css(".turn b")).join(" ") }
+
+// The player's own arrows under the line-up, such as "Bo → Ada".
+pub fn listed_arrows(tab: BrowserTab) -> List<Text> { tab.texts(css(".arrow-list li")) }
+
+// Such as "Seen: Dot before Bo".
+pub fn listed_sightings(tab: BrowserTab) -> List<Text> { tab.texts(css(".sighting-list li")) }
 
 pub fn remark(tab: BrowserTab) -> Text { tab.texts(css("#remark")).join("") }
 
@@ -61,14 +83,21 @@ pub fn let_them_puff(tab: BrowserTab) {
   wait(8s)
 }
 
+// Asks for a hint, does what it offers, and returns what the ox said. It's none if he had no offer.
+pub fn take_hint(tab: BrowserTab) -> Text? {
+  tab.press_in("Hint", "enter")
+  if tab.count(css(".speech button")) == 0 { return none }
+  said = remark(tab)
+  tab.press_in(css(".speech button"), "enter")
+  said
+}
+
 // Takes every hint until the ox has no more to offer, and returns what he said.
 pub fn follow_hints(tab: BrowserTab) -> List<Text> {
   var said = List<Text>()
   for _ in 0..60 {
-    tab.press_in("Hint", "enter")
-    if tab.count(css(".speech button")) == 0 { return said }
-    said.push(remark(tab))
-    tab.press_in(css(".speech button"), "enter")
+    words = take_hint(tab) else return said
+    said.push(words)
   }
 
   panic("the hints go on and on")

@@ -1,7 +1,9 @@
 // Every arrow and sighting ends at the frog that it goes to, as read back from the drawing.
 import test_tabs { BrowserTab, css, open_tab, wait }
 import ./layout { Point }
-import ./playing { draw_arrow, frog, set_size }
+import ./playing {
+  cross_out, draw_arrow, frog, listed_arrows, listed_sightings, set_size, take_hint,
+}
 
 with test_tabs
 
@@ -51,7 +53,7 @@ fn patches_of(tab: BrowserTab, name: Str) -> (Patch, Patch?) {
 
 // The arrows and sightings that are listed, but whose tips aren't at the frog that the list names.
 fn astray(tab: BrowserTab) -> List<Text> {
-  listed = tab.texts(css(".arrow-list li")) + tab.texts(css(".sighting-list li"))
+  listed = listed_arrows(tab) + listed_sightings(tab)
   expect listed.size == tab.count(css(".arrow")) > 0
   var found = List<Text>()
   for at, words in listed {
@@ -72,15 +74,11 @@ fn is_a_mark_hidden(tab: BrowserTab) -> Bool {
   })
 }
 
-fn cross_out_3(tab: BrowserTab, name: Str) {
-  tab.click(frog(name))
-  tab.click("Cross out 3")
-}
-
 test "in watched 7750, Bo before Gus gets past Dot's labels to Gus" {
   tab = open_tab("/?pond=watched-7750")
   set_size(tab, "Dot", 5)
-  cross_out_3(tab, "Gus")
+  tab.click(frog("Gus"))
+  cross_out(tab, [3])
   wait(1s)
   expect tab.is_visible("Seen: Bo before Gus") and astray(tab) == []
   expect not is_a_mark_hidden(tab)
@@ -91,7 +89,8 @@ test "in pond 8, an arrow from Ada gets past Fay's labels to Ivy" {
   draw_arrow(tab, "Ada", "Ivy")
   tab.press("s")
   set_size(tab, "Fay", 5)
-  cross_out_3(tab, "Ivy")
+  tab.click(frog("Ivy"))
+  cross_out(tab, [3])
   wait(1s)
   expect astray(tab) == []
   expect not is_a_mark_hidden(tab)
@@ -104,9 +103,7 @@ test "every arrow and sighting ends at its own frog after each hint" {
   expect tab.is_visible("Seen: {sighting}")
   loop {
     expect astray(tab) == []
-    tab.press_in("Hint", "enter")
-    if tab.count(css(".speech button")) == 0 { break }
-    tab.press_in(css(".speech button"), "enter")
+    if take_hint(tab) is none { break }
   }
 
   expect tab.is_enabled("Let them puff!")

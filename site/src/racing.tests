@@ -1,6 +1,6 @@
 // Two windows that save at the same moment, each before it has heard of the other's save.
 import test_tabs { BrowserTab, open_blank_tab, open_tab, wait }
-import ./playing { all_stored, bellies, follow_hints, frog, line_up, ticked }
+import ./playing { all_stored, bellies, follow_hints, line_up, ticked, type_size }
 
 with test_tabs
 
@@ -21,10 +21,6 @@ fn land(writes: [(Text, Text?)], tabs: [BrowserTab]) {
   }
 }
 
-fn choose(tab: BrowserTab, name: Str, size: Int) {
-  for key in ["escape", "enter", "{size}"] { tab.press_in(frog(name), key) }
-}
-
 fn win(tab: BrowserTab) {
   _ = follow_hints(tab)
   tab.press_in("Let them puff!", "enter")
@@ -36,8 +32,8 @@ test "a win or a move in pond 1 is kept along with a move in pond 2, whichever l
   (one, two) = (open_tab("/?pond=1", browser: "one"), open_tab("/?pond=2", browser: "two"))
   is_win = each(true, false)
   if is_win { land(writes_of(one, () => _ = follow_hints(one)), [two]) }
-  first = writes_of(one, () => if is_win { win(one) } else { choose(one, "Ada", 3) })
-  second = writes_of(two, () => choose(two, "Bo", 5))
+  first = writes_of(one, () => if is_win { win(one) } else { type_size(one, "Ada", 3) })
+  second = writes_of(two, () => type_size(two, "Bo", 5))
   land(each(first + second, second + first), [one, two])
   for _ in 0..2 {
     expect bellies(one) == (if is_win { "3 3 5 3" } else { "3 3 ? 3" })
@@ -53,7 +49,7 @@ type Save = move | undo | start_over | win
 
 fn make(tab: BrowserTab, save: Save) {
   match save {
-    :move => choose(tab, "Ada", 1)
+    :move => type_size(tab, "Ada", 1)
     :undo => tab.press_in("Undo", "enter")
     :start_over => tab.press_in("Start over", "enter")
     :win => win(tab)

@@ -1,6 +1,6 @@
 // Dragging works whatever text is selected.
 import test_tabs { BrowserTab, css, open_tab }
-import ./playing { bellies, line_up, point_at_cell }
+import ./playing { bellies, line_up, listed_arrows, point_at_cell }
 
 with test_tabs
 
@@ -39,7 +39,7 @@ test "with text selected, a drag sizes Ada, and another draws an arrow from her 
   tab.press("a")
   select(tab, selection)
   drag_between(tab, (3, 3), (7, 4))
-  expect tab.texts(css(".arrow-list li")) == ["Ada → Cy"]
+  expect listed_arrows(tab) == ["Ada → Cy"]
 }
 
 // In short moves from a point of one element where there's no control, to the middle of another.
@@ -89,5 +89,5 @@ test "whatever part of the page is selected, every kind of drag does its job" {
   }
 
   expect bellies(tab) == "? 3 5 3" and line_up(tab) == "Bo Ada Dot Cy"
-  expect tab.texts(css(".arrow-list li")) == ["Bo → Ada"]
+  expect listed_arrows(tab) == ["Bo → Ada"]
 }

@@ -1,7 +1,10 @@
 // What the ox saw, in ponds 13 and 14.
 import json
 import test_tabs { BrowserTab, css, open_blank_tab, open_tab }
-import ./playing { draw_arrow, follow_hints, let_them_puff, line_up, remark, set_size }
+import ./playing {
+  draw_arrow, follow_hints, let_them_puff, line_up, listed_arrows, listed_sightings, remark,
+  set_size, ticked,
+}
 import ./rules/worksheet { SavedWork }
 
 with test_tabs
@@ -20,20 +23,11 @@ fn with_answer(pond: Int, sizes: [Int], frogs: Str) -> BrowserTab {
   tab
 }
 
-fn sightings(tab: BrowserTab) -> List<Text> { tab.texts(css(".sighting-list li")) }
-
-fn own_arrows(tab: BrowserTab) -> List<Text> { tab.texts(css(".arrow-list li")) }
-
 // The sightings that are dashed in the list. As many have to be dashed on the pond.
 fn dashed(tab: BrowserTab) -> List<Text> {
   listed = tab.texts(css(".sighting-list [data-standing=ignored]"))
   expect tab.count(css("#pond .sighting[data-standing=ignored]")) == listed.size
   listed
-}
-
-fn ticks(tab: BrowserTab) -> List<Text> {
-  tab.click("Ponds")
-  tab.texts(css(".lesson:has(.tick)"))
 }
 
 fn drag_ahead(tab: BrowserTab, name: Str, other: Str) {
@@ -43,7 +37,7 @@ fn drag_ahead(tab: BrowserTab, name: Str, other: Str) {
 test "Eyewitness opens with its sighting obeyed, and its win is kept" {
   set_time_limit(120s)
   tab = open_tab("/?pond=13")
-  expect tab.is_visible("13. Eyewitness") and sightings(tab) == ["Seen: Dot before Bo"]
+  expect tab.is_visible("13. Eyewitness") and listed_sightings(tab) == ["Seen: Dot before Bo"]
   expect line_up(tab) == "Ada Cy Dot Bo" and dashed(tab) == []
   expect tab.attribute(css(".sighting"), "transform") == "translate(260 300) rotate(-90)"
   for (name, size) in [("Ada", 1), ("Bo", 3), ("Cy", 3), ("Dot", 5)] { set_size(tab, name, size) }
@@ -52,7 +46,7 @@ test "Eyewitness opens with its sighting obeyed, and its win is kept" {
   expect tab.count(css(".arrow")) == 2 and tab.count(css(".arrow .eye")) == 1
   let_them_puff(tab)
   tab.reload()
-  expect sightings(tab) == ["Seen: Dot before Bo"] and ticks(tab) == ["13. Eyewitness"]
+  expect listed_sightings(tab) == ["Seen: Dot before Bo"] and ticked(tab) == ["13. Eyewitness"]
 }
 
 test "sizes that only an order against the sighting produces don't win" {
@@ -60,7 +54,7 @@ test "sizes that only an order against the sighting produces don't win" {
   let_them_puff(tab)
   expect remark(tab) == "That's not what I saw. Dot went before Bo."
   expect tab.count(css(".total.met")) == 1 and tab.count(css(".strayed")) == 0
-  expect dashed(tab) == ["Seen: Dot before Bo"] and ticks(tab) == []
+  expect dashed(tab) == ["Seen: Dot before Bo"] and ticked(tab) == []
 }
 
 test "a stray frog, and then a missed total, are reported before a sighting" {
@@ -84,7 +78,7 @@ test "any line-up that produces the solution wins, even against a sighting" {
   tab = with_answer(14, [3, 3, 3, 1, 1, 5], frogs)
   let_them_puff(tab)
   expect remark(tab).starts_with("Solved!") and dashed(tab).join("") == against
-  expect ticks(tab) == ["14. Hearsay"]
+  expect ticked(tab) == ["14. Hearsay"]
 }
 
 test "the ox names the first listed sighting that's disobeyed, and hints still lead to a win" {
@@ -98,7 +92,7 @@ test "the ox names the first listed sighting that's disobeyed, and hints still l
   expect remark(tab) == words and not tab.is_visible("Next pond")
   _ = follow_hints(tab)
   let_them_puff(tab)
-  expect ticks(tab) == ["14. Hearsay"]
+  expect ticked(tab) == ["14. Hearsay"]
 }
 
 test "an arrow that makes a circle with sightings is red alone, and Start over leaves them" {
@@ -111,7 +105,7 @@ test "an arrow that makes a circle with sightings is red alone, and Start over l
     == "Your arrows go round in a circle! Cy, Eli and Fay would wait for each other forever. Erase a red one."
   expect line_up(tab) == "Ada Bo Dot Fay Cy Eli"
   tab.click("Start over")
-  expect own_arrows(tab) == [] and sightings(tab) == both_sightings
+  expect listed_arrows(tab) == [] and listed_sightings(tab) == both_sightings
   expect tab.count(css(".arrow")) == 2
     and tab.count(css("[aria-label^=Erase], .sighting-list button")) == 0
 }
@@ -122,7 +116,7 @@ test "drawing a sighting puts the line-up right without adding an arrow, and can
   expect line_up(tab) == "Ada Cy Bo Dot" and dashed(tab) == ["Seen: Dot before Bo"]
   draw_arrow(tab, "Dot", "Bo")
   expect line_up(tab) == "Ada Cy Dot Bo" and dashed(tab) == []
-  expect own_arrows(tab) == [] and tab.count(css(".arrow")) == 1
+  expect listed_arrows(tab) == [] and tab.count(css(".arrow")) == 1
   tab.click("Undo")
   expect line_up(tab) == "Ada Cy Bo Dot" and dashed(tab) == ["Seen: Dot before Bo"]
 }
@@ -135,7 +129,7 @@ test "hints reason from a chain of sightings, and win from a clean sheet or a re
     "Fay can't be 1. Only Eli could stop Fay there, but I saw Fay before Cy and Cy before Eli."
   )
   let_them_puff(tab)
-  expect remark(tab).starts_with("Solved!") and sightings(tab) == both_sightings
+  expect remark(tab).starts_with("Solved!") and listed_sightings(tab) == both_sightings
 }
 
 test "the help explains sightings" {

@@ -1,5 +1,5 @@
 import test_tabs { css, open_tab }
-import ./playing { bellies, frog, point_at_cell, set_size }
+import ./playing { bellies, floating_sizes, frog, point_at_cell, set_size }
 
 with test_tabs
 
@@ -31,7 +31,7 @@ test "sizes can be crossed out until one is left, and choosing that one again cl
   tab.click(frog("Cy"))
   expect tab.texts(css(".choose")) == ["1", "3", "5"]
   tab.click("Cross out 3")
-  expect tab.texts(css(".options")) == ["1·5"]
+  expect floating_sizes(tab) == ["1·5"]
   tab.click("Cross out 1")
   expect bellies(tab) == "? 3 5 3" and tab.is_disabled("Cross out 5")
   tab.click("Size 5")

@@ -1,16 +1,12 @@
 // Several tabs that play at once, and share what's saved.
 import random
-import test_tabs { BrowserTab, open_tab }
-import ./playing { bellies, frog }
+import test_tabs { open_tab }
+import ./playing { bellies, type_size }
 
 with test_tabs
 
 // What a tab's Undo and Redo would bring back, and how it last left its pond.
 data Memory { undone_to: List<Text> = [], redone_to: List<Text> = [], left_as: Text = "" }
-
-fn type_size(tab: BrowserTab, name: Str, size: Int) {
-  for key in ["escape", "enter", "{size}"] { tab.press_in(frog(name), key) }
-}
 
 test "a tab can undo and redo its moves for as long as its pond is as it left it" {
   set_time_limit(120s)

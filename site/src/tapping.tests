@@ -1,7 +1,7 @@
 // Telling a tap from a drag, wherever on a frog the press lands.
 import random
 import test_tabs { BrowserTab, css, open_tab }
-import ./playing { bellies, frog, label_texts }
+import ./playing { bellies, frog, label_texts, listed_arrows, type_size }
 
 with test_tabs
 
@@ -12,7 +12,9 @@ const seat_y = 300
 // Leaves nothing selected.
 fn start_over_with_cy(tab: BrowserTab, size: Int) {
   tab.click("Start over")
-  for key in ["s", "enter", "{size}", "escape"] { tab.press_in(frog("Cy"), key) }
+  tab.press("s")
+  type_size(tab, "Cy", size)
+  tab.press("escape")
 }
 
 fn press_and_move(tab: BrowserTab, x: Int, y: Int, right: Int, down: Int) {
@@ -23,9 +25,7 @@ fn press_and_move(tab: BrowserTab, x: Int, y: Int, right: Int, down: Int) {
 }
 
 fn all_that_a_tap_affects(tab: BrowserTab) -> List<Text> {
-  [bellies(tab)]
-    + label_texts(tab, ".frog[aria-pressed=true]", ".tag")
-    + tab.texts(css(".arrow-list li"))
+  [bellies(tab)] + label_texts(tab, ".frog[aria-pressed=true]", ".tag") + listed_arrows(tab)
 }
 
 test "a tap that slips less than half a cell does what a steady one does" {
