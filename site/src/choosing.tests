@@ -1,8 +1,5 @@
 import test_tabs { BrowserTab, css, open_blank_tab, open_tab, role, wait }
-import ./playing {
-  bellies, draw_arrow, follow_hints, let_them_puff, remark, set_size, size_first_pond, solved_ids,
-  type_size,
-}
+import ./playing { bellies, draw_arrow, follow_hints, let_them_puff, remark, set_size, size_first_pond, solved_ids, type_size }
 
 with test_tabs
 

@@ -1,9 +1,9 @@
 // The "Cross out overlaps" button.
-import test_tabs { BrowserTab, css, open_blank_tab, open_tab, role, wait }
+import test_tabs { BrowserTab, css, open_tab, role, wait }
 import ./cast { name_of }
 import ./playing {
   bellies, crossed_out, draw_arrow, floating_sizes, follow_hints, frog, let_them_puff, line_up,
-  listed_arrows, listed_sightings, remark, set_size, size_first_pond,
+  listed_arrows, listed_sightings, open_touch_screen, remark, set_size, size_first_pond,
 }
 
 with test_tabs
@@ -173,8 +173,11 @@ test "a press that finds nothing leaves Redo alone" {
 test "a press that's dropped for another tab's work isn't reported" {
   tab = open_tab("/?pond=1")
   advice = remark(tab)
-  cy_sized = `{"work":{"1":{"options":[[1,3,5],[3],[5],[3]],"arrows":[],"order":[0,1,2,3]}}}`
-  tab.store(:local, "frogs", cy_sized, is_heard: false)
+
+  // The other tab is today's page, or an older one.
+  cy_sized = `{"options":[[1,3,5],[3],[5],[3]],"arrows":[],"order":[0,1,2,3]}`
+  (key, text) = each(("frogs/work/1", "WORK"), ("frogs", `{"work":{"1":WORK}}`))
+  tab.store(:local, key, text.replace("WORK", cy_sized), is_heard: false)
   tab.click(button)
   expect bellies(tab) == "? 3 5 3" and all_crossed_out(tab) == "" and remark(tab) == advice
   tab.click(button)
@@ -192,10 +195,7 @@ test "the help lists the button and its key" {
 test "the button fits a phone either way up, and covers no other control" {
   set_time_limit(120s)
   (width, height) = each((390, 844), (844, 390))
-  tab = open_blank_tab()
-  tab.add_touch_screen()
-  tab.resize(width, height)
-  tab.visit("/?pond=12")
+  tab = open_touch_screen("/?pond=12", width: width, height: height)
   tab.tap(frog("Gus"))
   box = tab.bounding_box(button)
   expect box.x + box.width <= F64(width) and box.y + box.height <= F64(height)
@@ -207,9 +207,7 @@ test "the button fits a phone either way up, and covers no other control" {
 
 test "the tools fit their tray on a touch screen of any width, where buttons are larger" {
   set_time_limit(120s)
-  tab = open_blank_tab()
-  tab.add_touch_screen()
-  tab.visit("/?pond=12")
+  tab = open_touch_screen("/?pond=12")
   for width in [320, 360, 390, 412, 417, 430, 1024] {
     tab.resize(width, 844)
     expect not tab.overflows_horizontally(css("html, .tray"))

@@ -1,8 +1,9 @@
 // A frog's chosen size and its crossings-out are separate.
 import random
-import test_tabs { BrowserTab, css, open_blank_tab, open_tab }
+import test_tabs { BrowserTab, css, open_tab }
 import ./playing {
-  bellies, cross_out, crossed_out, floating_sizes, frog, label_texts, point_at_cell, remark,
+  bellies, cross_out, crossed_out, floating_sizes, frog, label_texts, open_with, point_at_cell,
+  remark,
 }
 
 with test_tabs
@@ -77,10 +78,8 @@ test "the ox clears the crossings-out only if the right size is among them" {
 }
 
 test "in older work, one size is a choice, and several have the rest crossed out" {
-  tab = open_blank_tab()
   older = `{"work":{"1":{"options":[[1,5],[3],[5],[3]],"arrows":[],"order":[0,1,2,3]}},"solved":[],"last_played":"1"}`
-  tab.store(:local, "frogs", older)
-  tab.visit("/")
+  tab = open_with([("frogs", older)], "/")
   expect bellies(tab) == "? 3 5 3" and floating_sizes(tab) == ["1·5"]
   for expected in ["5", "?"] {
     tab.click(frog("Cy"))

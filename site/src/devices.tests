@@ -1,14 +1,13 @@
-import test_tabs { BrowserTab, css, open_blank_tab, open_tab, role }
-import ./playing { bellies, frog, let_them_puff, set_size, size_first_pond, type_size }
+import test_tabs { BrowserTab, css, open_tab, role }
+import ./playing {
+  bellies, frog, let_them_puff, open_touch_screen, open_with, set_size, size_first_pond, type_size,
+}
 
 with test_tabs
 
 test "the largest pond and the dialogs fit a phone" {
   set_time_limit(120s)
-  tab = open_blank_tab()
-  tab.add_touch_screen()
-  tab.resize(360, 740)
-  tab.visit("/?pond=12")
+  tab = open_touch_screen("/?pond=12", width: 360, height: 740)
   for target in [frog("Ada"), "Hint", "Cross it out"] {
     tab.click(target)
     expect not tab.overflows_horizontally(css("html, .tray"))
@@ -22,10 +21,8 @@ test "the largest pond and the dialogs fit a phone" {
 }
 
 test "saved text that's damaged, or that suits some other pond, is left out" {
-  tab = open_blank_tab()
   misfit = `{"work":{"1":{"options":[[9],[5]],"arrows":[{"from":0,"to":40}],"order":[1,0]}}}`
-  tab.store(:local, "frogs", each("ribbit", misfit))
-  tab.visit("/")
+  tab = open_with([("frogs", each("ribbit", misfit))], "/")
   expect bellies(tab) == "? 3 ? 3" and tab.count(css(".arrow")) == 0
 }
 
@@ -89,10 +86,8 @@ test "on a phone that's held sideways, the verdict comes into view beside the po
 test "Start over says so on every screen, covers no other control, and can be undone" {
   set_time_limit(120s)
   (width, height) = each((1280, 800), (390, 844), (844, 390), (320, 568))
-  tab = open_blank_tab()
-  if width < 1280 { tab.add_touch_screen() }
+  tab = if width < 1280 { open_touch_screen("/?pond=12") } else { open_tab("/?pond=12") }
   tab.resize(width, height)
-  tab.visit("/?pond=12")
   set_size(tab, "Ada", 7)
   expect tab.texts(role(:button, "Start over")) == ["Start over"]
   box = tab.bounding_box("Start over")

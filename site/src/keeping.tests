@@ -1,22 +1,15 @@
 // Nothing that's saved, won or damaged on one pond costs another pond's work or tick.
-import test_tabs { BrowserTab, css, open_blank_tab, open_tab, role, wait }
+import test_tabs { css, open_tab, role, wait }
 import ./playing {
-  all_stored, bellies, draw_arrow, let_them_puff, line_up, listed_arrows, set_size, size_first_pond,
-  solved_ids, ticked, type_size,
+  all_stored, bellies, draw_arrow, let_them_puff, line_up, listed_arrows, open_with, set_size,
+  size_first_pond, solved_ids, ticked, type_size,
 }
 
 with test_tabs
 
-fn open_with(text: Str, address: Str) -> BrowserTab {
-  tab = open_blank_tab()
-  tab.store(:local, "frogs", text)
-  tab.visit(address)
-  tab
-}
-
 test "a damaged pond and a damaged tick are left out, and the rest outlasts a save" {
   text = `{"work":{"1":{"options":[[3],[3],[5],[3]],"arrows":[],"order":[1,0,2,3]},"2":{"options":"x","arrows":[],"order":[0,1,2,3,4]}},"solved":["1",7],"last_played":"1"}`
-  tab = open_with(text, "/?pond=2")
+  tab = open_with([("frogs", text)], "/?pond=2")
   expect bellies(tab) == "1 ? ? ? ?"
   set_size(tab, "Bo", 5)
   tab.reload()
@@ -42,7 +35,7 @@ test "whatever JSON stands in any one place, the other ponds keep their work and
   too_deep = "[".repeat(200) + "]".repeat(200)
   junk = each("null", "-7", "1e999", `"\ud800"`, `{"open":[],"open":[]}`, too_deep)
   text = layout.replace("WORK", work).replace("SOLVED", solved).replace("SOUND", sound)
-  tab = open_with(text.replace("JUNK", junk), "/?pond=2")
+  tab = open_with([("frogs", text.replace("JUNK", junk))], "/?pond=2")
   type_size(tab, "Bo", 5)
   tab.reload()
   expect bellies(tab) == "1 5 ? ? ?"
@@ -93,7 +86,7 @@ test "each way of saving keeps other ponds' progress, even if this tab hasn't he
 
 test "what an older page saved still opens, and gives way to newer moves a pond at a time" {
   older = `{"work":{"1":{"options":[[3],[3],[5],[3]],"marks":[{"open":[1,3,5],"chosen":3},{"open":[3]},{"open":[1,3,5],"chosen":5},{"open":[3]}],"arrows":[{"from":1,"to":0}],"order":[1,0,2,3]},"2":{"options":[[1],[5]],"marks":[{"open":[1]},{"open":[1,3,5],"chosen":5}],"arrows":[],"order":[0,1,2,3,4]}},"solved":["1"],"last_played":"2"}`
-  tab = open_with(older, "/")
+  tab = open_with([("frogs", older)], "/")
   expect tab.address() == "/?pond=2" and bellies(tab) == "1 5 ? ? ?"
   tab.press_in("Start over", "enter")
   tab.reload()
@@ -107,15 +100,15 @@ test "what an older page saved still opens, and gives way to newer moves a pond 
 
 test "damage under one key costs only what that key held" {
   set_time_limit(120s)
-  tab = open_blank_tab()
+  var saved = List<(Text, Text)>()
   for pond in [1, 4] {
-    tab.store(:local, "frogs/work/{pond}", `{"options":[[5]],"arrows":[],"order":[]}`)
-    tab.store(:local, "frogs/solved/{pond}", "true")
+    saved.push(("frogs/work/{pond}", `{"options":[[5]],"arrows":[],"order":[]}`))
+    saved.push(("frogs/solved/{pond}", "true"))
   }
 
   key = each("frogs", "frogs/last-played", "frogs/work/1", "frogs/solved/1")
-  tab.store(:local, key, each("ribbit", `{"options":[[5]]`, "[".repeat(200)))
-  tab.visit("/")
+  saved.push((key, each("ribbit", `{"options":[[5]]`, "[".repeat(200))))
+  tab = open_with(saved, "/")
   expect tab.address() == "/?pond=1"
   expect bellies(tab) == if key == "frogs/work/1" { "? 3 ? 3" } else { "5 3 ? 3" }
   expect ticked(tab).has("1. First Puff") == (key != "frogs/solved/1")
@@ -150,4 +143,10 @@ test "work that can't be saved is warned of, and is tried again unless another t
   expect not tab.has_text(css("body"), warning)
   tab.visit("/?pond=1")
   expect bellies(tab) == if is_overtaken { "5 3 ? 3" } else { "3 3 ? 3" }
+}
+
+test "an older page's last pond may name no pond, and the bare address then opens First Puff" {
+  tab = open_with([("frogs", `{"solved":["1"],"last_played":"ribbit"}`)], "/")
+  expect tab.address() == "/?pond=1" and not tab.is_visible("That address names no pond.")
+  expect ticked(tab) == ["1. First Puff"]
 }

@@ -1,6 +1,6 @@
 // Addresses that name no pond.
-import test_tabs { open_blank_tab, open_tab, role }
-import ./playing { frog, set_size, type_size }
+import test_tabs { open_tab, role }
+import ./playing { frog, open_with, saved_answer, set_size, type_size }
 
 with test_tabs
 
@@ -21,10 +21,8 @@ type Step = ask | select | move | choose_first | come_back | mistype
 
 test "whatever is saved, the notice shows from a bad address to the next move or change of pond" {
   set_time_limit(120s)
-  tab = open_blank_tab()
-  won = `{"work":{"1":{"options":[[3],[3],[5],[3]],"arrows":[],"order":[1,0,2,3]}},"solved":["1"],"last_played":"ribbit"}`
-  tab.store(:local, "frogs", won)
-  tab.visit("/?pond=")
+  won = saved_answer(1, [3, 3, 5, 3], "Bo Ada Cy Dot")
+  tab = open_with([won, ("frogs/solved/1", "true"), ("frogs/last-played", "ribbit")], "/?pond=")
   var is_due = true
   for size in [1, 5] {
     step = each(Step.all)

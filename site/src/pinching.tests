@@ -1,7 +1,7 @@
 // A pinch zooms the page, and never changes the player's work.
-import test_tabs { BrowserTab, becomes_true, css, open_blank_tab, wait }
+import test_tabs { BrowserTab, becomes_true, css, wait }
 import ./layout { Point }
-import ./playing { bellies, floating_sizes, frog, line_up, listed_arrows }
+import ./playing { bellies, floating_sizes, frog, line_up, listed_arrows, open_touch_screen }
 
 with test_tabs
 
@@ -12,16 +12,6 @@ const gus = 500.0
 const water = 420.0
 
 const unsized = "? ? ? ? 1 ? ? ? ? ? 3 ? ?"
-
-// The key picks up a tool.
-fn on_a_phone(key: Str) -> BrowserTab {
-  tab = open_blank_tab()
-  tab.add_touch_screen()
-  tab.resize(390, 844)
-  tab.visit("/?pond=12")
-  tab.press(key)
-  tab
-}
 
 fn pond_width(tab: BrowserTab) -> F64 { tab.bounding_box(css("#pond")).width }
 
@@ -41,7 +31,8 @@ fn is_untouched(tab: BrowserTab) -> Bool {
 
 test "a pinch from Fay zooms, and changes nothing" {
   set_time_limit(120s)
-  (tab, second) = (on_a_phone(each("s", "a")), each(gus, water))
+  (tab, second) = (open_touch_screen("/?pond=12"), each(gus, water))
+  tab.press(each("s", "a"))
   tab.finger_down(css("#pond"), fay, row)
   tab.finger_down(css("#pond"), second, row, finger: 2)
 
@@ -55,7 +46,7 @@ test "a pinch from Fay zooms, and changes nothing" {
 
 test "a second finger drops a drag, and one finger alone still makes it" {
   set_time_limit(120s)
-  tab = on_a_phone("s")
+  tab = open_touch_screen("/?pond=12")
   tab.finger_down(css("#pond"), fay, row)
   tab.finger_move(css("#pond"), fay, row - 40.0)
   expect bellies(tab) == "? ? ? ? 1 3 ? ? ? ? 3 ? ?"
@@ -94,8 +85,8 @@ fn all_work(tab: BrowserTab) -> List<Text> {
 
 test "wherever two fingers land, and whatever the first has begun, they zoom and change no work" {
   set_time_limit(120s)
-  (tab, first) = (on_a_phone("o"), each(Spot.all))
-  tab.resize(860, 1300)
+  (tab, first) = (open_touch_screen("/?pond=12", width: 860, height: 1300), each(Spot.all))
+  tab.press("o")
   (work, width) = (all_work(tab), pond_width(tab))
   var starts: List<(Str, F64)> = [("s", 0.0), ("a", 140.0)]
   if first == :frog { starts += [("a", 0.0), ("s", 70.0)] }
@@ -137,7 +128,8 @@ test "wherever two fingers land, and whatever the first has begun, they zoom and
 }
 
 test "a pinch leaves a frog selected, so that an arrow can be finished after zooming" {
-  tab = on_a_phone("a")
+  tab = open_touch_screen("/?pond=12")
+  tab.press("a")
   tab.tap(frog("Ada"))
   tab.finger_down(css("#pond"), fay, row)
   tab.finger_move(css("#pond"), fay - 15.0, row)

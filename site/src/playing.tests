@@ -1,5 +1,34 @@
 // Steps and questions that the page tests share.
-import test_tabs { BrowserTab, css, role, wait }
+import json
+import test_tabs { BrowserTab, css, open_blank_tab, role, wait }
+import ./cast { name_of }
+import ./rules/level { LessonNumber, Level }
+import ./rules/worksheet { Worksheet }
+
+pub fn open_touch_screen(address: Str, width: Int = 390, height: Int = 844) -> BrowserTab {
+  tab = open_blank_tab()
+  tab.add_touch_screen()
+  tab.resize(width, height)
+  tab.visit(address)
+  tab
+}
+
+// Each of `saved` is a key in storage, and its text.
+pub fn open_with(saved: [(Text, Text)], address: Str) -> BrowserTab {
+  tab = open_blank_tab()
+  for (key, text) in saved { tab.store(:local, key, text) }
+  tab.visit(address)
+  tab
+}
+
+// What the page would save for a set pond with these sizes chosen, and a line-up such as "Bo Ada".
+pub fn saved_answer(pond: LessonNumber, sizes: [Int], frogs: Str) -> (Text, Text) {
+  var sheet = Worksheet(Level.lesson(pond).puzzle())
+  for at, size in sizes { sheet.choose(at, size) }
+  names = sheet.puzzle.pond.frogs().map(name_of)
+  sheet.line_up(frogs.words().list().map(name => names.find(name) else panic("no such frog")))
+  ("frogs/work/{pond}", json.encode(sheet.saved()))
+}
 
 // What each frog's belly says, as in "? 3 ? 3".
 pub fn bellies(tab: BrowserTab) -> Text { tab.texts(css("#pond .size")).join(" ") }

@@ -1,9 +1,7 @@
 // Every arrow and sighting ends at the frog that it goes to, as read back from the drawing.
 import test_tabs { BrowserTab, css, open_tab, wait }
 import ./layout { Point }
-import ./playing {
-  cross_out, draw_arrow, frog, listed_arrows, listed_sightings, set_size, take_hint,
-}
+import ./playing { cross_out, draw_arrow, frog, listed_arrows, listed_sightings, set_size, take_hint }
 
 with test_tabs
 

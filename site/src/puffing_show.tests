@@ -1,7 +1,5 @@
 import test_tabs { css, open_tab, wait }
-import ./playing {
-  bellies, draw_arrow, frog, label_texts, let_them_puff, remark, set_size, size_first_pond,
-}
+import ./playing { bellies, draw_arrow, frog, label_texts, let_them_puff, remark, set_size, size_first_pond }
 
 with test_tabs
 

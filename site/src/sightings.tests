@@ -1,24 +1,18 @@
 // What the ox saw, in ponds 13 and 14.
-import json
-import test_tabs { BrowserTab, css, open_blank_tab, open_tab }
+import test_tabs { BrowserTab, css, open_tab }
 import ./playing {
-  draw_arrow, follow_hints, let_them_puff, line_up, listed_arrows, listed_sightings, remark,
-  set_size, ticked,
+  draw_arrow, follow_hints, let_them_puff, line_up, listed_arrows, listed_sightings, open_with,
+  remark, saved_answer, set_size, ticked,
 }
-import ./rules/worksheet { SavedWork }
+import ./rules/level { LessonNumber }
 
 with test_tabs
 
-const names: List<Str> = ["Ada", "Bo", "Cy", "Dot", "Eli", "Fay"]
 const both_sightings: List<Text> = ["Seen: Cy before Eli", "Seen: Fay before Cy"]
 
 // Opens a pond with these sizes marked, and a line-up such as "Cy Dot Ada Bo".
-fn with_answer(pond: Int, sizes: [Int], frogs: Str) -> BrowserTab {
-  order = frogs.words().list().map(name => Size(names.find(name) else panic("no such frog")))
-  work = SavedWork { options: sizes.map(size => [size]), arrows: [], order }
-  tab = open_blank_tab()
-  tab.store(:local, "frogs", json.fill(`{"work": ?}`, Map.of([work], saved => ("{pond}", saved))))
-  tab.visit("/?pond={pond}")
+fn with_answer(pond: LessonNumber, sizes: [Int], frogs: Str) -> BrowserTab {
+  tab = open_with([saved_answer(pond, sizes, frogs)], "/?pond={pond}")
   expect line_up(tab) == frogs
   tab
 }
