@@ -2,7 +2,7 @@
 import random
 import test_tabs { BrowserTab, css, open_tab }
 import ./playing {
-  bellies, cross_out, crossed_out, floating_sizes, frog, label_texts, open_with, point_at_cell,
+  bellies, cell, cross_out, crossed_out, drag_through, floating_sizes, frog, label_texts, open_with,
   remark,
 }
 
@@ -54,10 +54,7 @@ test "a drag brings back the size that it ends on, and none that it passes" {
   tab = open_tab("/?pond=1")
   tab.click(frog("Cy"))
   cross_out(tab, [3, 5])
-  point_at_cell(tab, 7, 4)
-  tab.pointer_down()
-  for column in [5, 6] { point_at_cell(tab, 7, column) }
-  tab.pointer_up()
+  drag_through(tab, [cell(7, 4), cell(7, 5), cell(7, 6)])
   expect belly(tab) == "5" and crossed_out(tab) == "3"
 }
 

@@ -1,6 +1,7 @@
 import test_tabs { BrowserTab, css, open_tab, role }
 import ./playing {
-  bellies, frog, let_them_puff, open_touch_screen, open_with, set_size, size_first_pond, type_size,
+  bellies, frog, let_them_puff, open_touch_screen, open_with, set_size, size_first_pond, tile,
+  type_size,
 }
 
 with test_tabs
@@ -71,7 +72,7 @@ test "the whole pond fits a phone that's held sideways, and stays there as the p
   expect tab.bounding_box(css("#pond")).height >= 0.8 * F64(height)
   tab.click(frog("Ada"))
   expect not tab.overflows_horizontally(css("html, .tray"))
-  tab.drag(css(".turn b", text: "Max"), css(".turn b", text: "Lou"))
+  tab.drag(tile("Max"), tile("Lou"))
   expect tab.bounding_box(css(".masthead")).y < 0.0 and is_pond_on_screen(tab, width, height)
 }
 

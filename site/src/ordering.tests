@@ -1,5 +1,8 @@
 import test_tabs { css, open_tab }
-import ./playing { bellies, draw_arrow, frog, line_up, listed_arrows, point_at_cell, set_size }
+import ./playing {
+  bellies, cell, drag_through, draw_arrow, frog, hold_through, line_up, listed_arrows, set_size,
+  shifted, tile, touch_through,
+}
 
 with test_tabs
 
@@ -31,12 +34,8 @@ test "a circle is flagged as soon as it closes, until one of its arrows is erase
 test "an arrow can be dragged to any part of a frog, but not to open water or to its own frog" {
   tab = open_tab("/")
   tab.click("Arrows")
-  for (row, column) in [(5, 5), (7, 4), (4, 7)] {
-    point_at_cell(tab, 7, 4)
-    tab.pointer_down()
-    point_at_cell(tab, 1, 1)
-    point_at_cell(tab, row, column)
-    tab.pointer_up()
+  for end in [cell(5, 5), cell(7, 4), cell(4, 7)] {
+    drag_through(tab, [cell(7, 4), cell(1, 1), end])
   }
 
   expect listed_arrows(tab) == ["Cy → Bo"] and tab.count(css(".arrow")) == 1
@@ -57,8 +56,7 @@ test "an unsteady tap on a puffed frog's side ends an arrow there" {
   tab = open_tab("/")
   tab.click("Arrows")
   tab.click(frog("Ada"))
-  tab.finger_down(css("#pond"), 300.0, 140.0)
-  tab.finger_move(css("#pond"), 308.0, 140.0)
+  touch_through(tab, [cell(3, 7), shifted(cell(3, 7), 8, 0)])
   tab.finger_up()
   expect listed_arrows(tab) == ["Ada → Bo"]
 }
@@ -66,7 +64,7 @@ test "an unsteady tap on a puffed frog's side ends an arrow there" {
 test "the line-up can be dragged, even against an arrow" {
   tab = open_tab("/")
   draw_arrow(tab, "Ada", "Bo")
-  tab.drag(css(".turn b", text: "Ada"), css(".turn b", text: "Cy"))
+  tab.drag(tile("Ada"), tile("Cy"))
   expect line_up(tab) == "Bo Cy Ada Dot"
   tab.reload()
   expect line_up(tab) == "Bo Cy Ada Dot"
@@ -96,9 +94,7 @@ test "the arrow from Ada to Bo in pond 4 starts below her 5, even while it's dra
   tab = open_tab("/?pond=4")
   set_size(tab, "Ada", 5)
   tab.click("Arrows")
-  point_at_cell(tab, 3, 5)
-  tab.pointer_down()
-  point_at_cell(tab, 6, 4)
+  hold_through(tab, [cell(3, 5), cell(6, 4)])
   if each(false, true) { tab.pointer_up() }
 
   // The 5 covers the fourth of the nine rows.

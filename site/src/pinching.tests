@@ -1,15 +1,17 @@
 // A pinch zooms the page, and never changes the player's work.
 import test_tabs { BrowserTab, becomes_true, css, wait }
 import ./layout { Point }
-import ./playing { bellies, floating_sizes, frog, line_up, listed_arrows, open_touch_screen }
+import ./playing {
+  bellies, cell, floating_sizes, frog, line_up, listed_arrows, open_touch_screen, place_in, shifted,
+  tile, touch_through,
+}
 
 with test_tabs
 
-// Fay and Gus sit in this row of pond 12, in the drawing's units, of which a cell has 40.
-const row = 380.0
-const fay = 340.0
-const gus = 500.0
-const water = 420.0
+// These are in pond 12.
+const fay = cell(9, 8)
+const gus = cell(9, 12)
+const water = cell(9, 10)
 
 const unsized = "? ? ? ? 1 ? ? ? ? ? 3 ? ?"
 
@@ -33,12 +35,12 @@ test "a pinch from Fay zooms, and changes nothing" {
   set_time_limit(120s)
   (tab, second) = (open_touch_screen("/?pond=12"), each(gus, water))
   tab.press(each("s", "a"))
-  tab.finger_down(css("#pond"), fay, row)
-  tab.finger_down(css("#pond"), second, row, finger: 2)
+  touch_through(tab, [fay])
+  touch_through(tab, [second], finger: 2)
 
   // That's 60 pixels each.
-  tab.finger_move(css("#pond"), fay - 109.0, row)
-  tab.finger_move(css("#pond"), second + 109.0, row, finger: 2)
+  tab.finger_move(css("#pond"), fay.x - 109.0, fay.y)
+  tab.finger_move(css("#pond"), second.x + 109.0, second.y, finger: 2)
   expect zooms_from(tab, 400.0)
   lift_both(tab)
   expect is_untouched(tab)
@@ -47,15 +49,13 @@ test "a pinch from Fay zooms, and changes nothing" {
 test "a second finger drops a drag, and one finger alone still makes it" {
   set_time_limit(120s)
   tab = open_touch_screen("/?pond=12")
-  tab.finger_down(css("#pond"), fay, row)
-  tab.finger_move(css("#pond"), fay, row - 40.0)
+  touch_through(tab, [fay, cell(8, 8)])
   expect bellies(tab) == "? ? ? ? 1 3 ? ? ? ? 3 ? ?"
-  tab.finger_down(css("#pond"), each(gus, water), row, finger: 2)
+  touch_through(tab, [each(gus, water)], finger: 2)
   for finger in each([1, 2], [2, 1]) { tab.finger_up(finger: finger) }
   expect is_untouched(tab)
 
-  tab.finger_down(css("#pond"), fay, row)
-  tab.finger_move(css("#pond"), fay, row - 40.0)
+  touch_through(tab, [fay, cell(8, 8)])
   tab.finger_up()
   expect bellies(tab) == "? ? ? ? 1 3 ? ? ? ? 3 ? ?" and tab.is_enabled("Undo")
   expect tab.bounding_box(css(".page")).y == 0.0
@@ -71,12 +71,11 @@ fn place_of(tab: BrowserTab, spot: Spot, is_first: Bool) -> Point {
     :water => (css(".water"), if is_first { 0.3 } else { 0.7 })
     :margin => (css(".page"), if is_first { -0.05 } else { 1.05 })
     :button => (Text(if is_first { "Cross out overlaps" } else { "Start over" }), 0.5)
-    :tile => (css(".turn b", text: if is_first { "Bo" } else { "Hal" }), 0.5)
+    :tile => (tile(if is_first { "Bo" } else { "Hal" }), 0.5)
     :handle => (Text(if is_first { "Move Bo" } else { "Move Hal" }), 0.5)
   }
 
-  (box, whole) = (tab.bounding_box(target), tab.bounding_box(css("html")))
-  Point { x: box.x + across * box.width - whole.x, y: box.y + box.height / 2.0 - whole.y }
+  place_in(tab, target, across)
 }
 
 fn all_work(tab: BrowserTab) -> List<Text> {
@@ -131,10 +130,8 @@ test "a pinch leaves a frog selected, so that an arrow can be finished after zoo
   tab = open_touch_screen("/?pond=12")
   tab.press("a")
   tab.tap(frog("Ada"))
-  tab.finger_down(css("#pond"), fay, row)
-  tab.finger_move(css("#pond"), fay - 15.0, row)
-  tab.finger_down(css("#pond"), gus, row, finger: 2)
-  tab.finger_move(css("#pond"), gus + 109.0, row, finger: 2)
+  touch_through(tab, [fay, shifted(fay, -15, 0)])
+  touch_through(tab, [gus, shifted(gus, 109, 0)], finger: 2)
   lift_both(tab)
   tab.tap(frog("Bo"))
   expect listed_arrows(tab) == ["Ada → Bo"]

@@ -2,6 +2,7 @@
 import json
 import test_tabs { BrowserTab, css, open_blank_tab, role, wait }
 import ./cast { name_of }
+import ./layout { Point }
 import ./rules/level { LessonNumber, Level }
 import ./rules/worksheet { Worksheet }
 
@@ -64,10 +65,46 @@ pub fn crossed_out(tab: BrowserTab) -> Text { tab.texts(css(".crossed .choose"))
 // What floats above the frogs that show a ?, as in "1·5".
 pub fn floating_sizes(tab: BrowserTab) -> List<Text> { tab.texts(css(".options")) }
 
-// Rows and columns count from 1, as they do on the banks.
-pub fn point_at_cell(tab: BrowserTab, row: Int, column: Int) {
-  tab.point_at(css("#pond"), F64(20 + 40 * column), F64(20 + 40 * row))
+// A cell's middle in the drawing. Rows and columns count from 1, as they do on the banks.
+pub fn cell(row: Int, column: Int) -> Point {
+  Point { x: F64(20 + 40 * column), y: F64(20 + 40 * row) }
 }
+
+// In the drawing's units, of which a cell has 40.
+pub fn shifted(point: Point, right: Int, down: Int) -> Point {
+  Point { x: point.x + F64(right), y: point.y + F64(down) }
+}
+
+pub fn move_to(tab: BrowserTab, point: Point, within: Str = "#pond") {
+  tab.point_at(css(within), point.x, point.y)
+}
+
+// Presses the mouse at the first point, moves through the others, and keeps it down.
+pub fn hold_through(tab: BrowserTab, points: [Point], within: Str = "#pond") {
+  move_to(tab, points[0], within: within)
+  tab.pointer_down()
+  for point in points[1..] { move_to(tab, point, within: within) }
+}
+
+pub fn drag_through(tab: BrowserTab, points: [Point], within: Str = "#pond") {
+  hold_through(tab, points, within: within)
+  tab.pointer_up()
+}
+
+// Puts a finger on the pond at the first point, moves through the others, and keeps it down.
+pub fn touch_through(tab: BrowserTab, points: [Point], finger: Int = 1) {
+  tab.finger_down(css("#pond"), points[0].x, points[0].y, finger: finger)
+  for point in points[1..] { tab.finger_move(css("#pond"), point.x, point.y, finger: finger) }
+}
+
+// A point that's halfway down an element and a share of the way across it, within "html".
+pub fn place_in(tab: BrowserTab, target: Str, across: F64) -> Point {
+  (box, whole) = (tab.bounding_box(target), tab.bounding_box(css("html")))
+  Point { x: box.x + across * box.width - whole.x, y: box.y + box.height / 2.0 - whole.y }
+}
+
+// A frog's place in the line-up.
+pub fn tile(name: Str) -> Text { css(".turn b", text: name) }
 
 pub fn draw_arrow(tab: BrowserTab, from: Str, to: Str) {
   tab.click(role(:button, "Arrows"))

@@ -2,7 +2,7 @@
 import test_tabs { BrowserTab, css, open_tab }
 import ./playing {
   draw_arrow, follow_hints, let_them_puff, line_up, listed_arrows, listed_sightings, open_with,
-  remark, saved_answer, set_size, ticked,
+  remark, saved_answer, set_size, ticked, tile,
 }
 import ./rules/level { LessonNumber }
 
@@ -22,10 +22,6 @@ fn dashed(tab: BrowserTab) -> List<Text> {
   listed = tab.texts(css(".sighting-list [data-standing=ignored]"))
   expect tab.count(css("#pond .sighting[data-standing=ignored]")) == listed.size
   listed
-}
-
-fn drag_ahead(tab: BrowserTab, name: Str, other: Str) {
-  tab.drag(css(".turn b", text: name), css(".turn b", text: other))
 }
 
 test "Eyewitness opens with its sighting obeyed, and its win is kept" {
@@ -106,7 +102,7 @@ test "an arrow that makes a circle with sightings is red alone, and Start over l
 
 test "drawing a sighting puts the line-up right without adding an arrow, and can be undone" {
   tab = open_tab("/?pond=13")
-  drag_ahead(tab, "Bo", "Dot")
+  tab.drag(tile("Bo"), tile("Dot"))
   expect line_up(tab) == "Ada Cy Bo Dot" and dashed(tab) == ["Seen: Dot before Bo"]
   draw_arrow(tab, "Dot", "Bo")
   expect line_up(tab) == "Ada Cy Dot Bo" and dashed(tab) == []

@@ -1,5 +1,8 @@
 import test_tabs { css, open_tab }
-import ./playing { bellies, floating_sizes, frog, point_at_cell, set_size }
+import ./playing {
+  bellies, cell, drag_through, floating_sizes, frog, hold_through, move_to, set_size, shifted,
+  touch_through,
+}
 
 with test_tabs
 
@@ -52,11 +55,9 @@ test "a total follows the sizes" {
 
 test "dragging swells a frog to the pointer, as far as it has room" {
   tab = open_tab("/")
-  point_at_cell(tab, 7, 4)
-  tab.pointer_down()
-  point_at_cell(tab, 7, 9)
+  hold_through(tab, [cell(7, 4), cell(7, 9)])
   expect bellies(tab) == "? 3 5 3"
-  point_at_cell(tab, 6, 4)
+  move_to(tab, cell(6, 4))
   tab.pointer_up()
   expect bellies(tab) == "? 3 3 3"
   tab.reload()
@@ -65,16 +66,13 @@ test "dragging swells a frog to the pointer, as far as it has room" {
 
 test "a drag that's interrupted changes nothing" {
   tab = open_tab("/")
-  point_at_cell(tab, 7, 4)
-  tab.pointer_down()
-  point_at_cell(tab, 7, 6)
+  hold_through(tab, [cell(7, 4), cell(7, 6)])
   tab.press("escape")
   tab.pointer_up()
   expect bellies(tab) == "? 3 ? 3"
 
   tab.resize(390, 500)
-  tab.finger_down(css("#pond"), 180.0, 300.0)
-  tab.finger_move(css("#pond"), 180.0, 220.0)
+  touch_through(tab, [cell(7, 4), cell(5, 4)])
   expect bellies(tab) == "? 3 5 3"
   tab.cancel_touch()
   expect bellies(tab) == "? 3 ? 3"
@@ -106,10 +104,7 @@ test "the game can be played when nothing can be saved" {
 test "an unsteady tap is still one tap" {
   tab = open_tab("/")
   for belly in ["?", "1", "3"] {
-    point_at_cell(tab, 7, 4)
-    tab.pointer_down()
-    tab.point_at(css("#pond"), 188.0, 300.0)
-    tab.pointer_up()
+    drag_through(tab, [cell(7, 4), shifted(cell(7, 4), 8, 0)])
     expect bellies(tab) == "? 3 {belly} 3"
   }
 }
@@ -118,10 +113,7 @@ test "an unsteady tap on a puffed frog's side selects it, and doesn't shrink it"
   tab = open_tab("/")
   set_size(tab, "Cy", 5)
   tab.press("escape")
-  point_at_cell(tab, 7, 5)
-  tab.pointer_down()
-  tab.point_at(css("#pond"), 228.0, 300.0)
-  tab.pointer_up()
+  drag_through(tab, [cell(7, 5), shifted(cell(7, 5), 8, 0)])
   expect bellies(tab) == "? 3 5 3" and tab.texts(css(".picker strong")) == ["Cy"]
 }
 

@@ -1,13 +1,11 @@
 // Telling a tap from a drag, wherever on a frog the press lands.
 import random
-import test_tabs { BrowserTab, css, open_tab }
-import ./playing { bellies, frog, label_texts, listed_arrows, type_size }
+import test_tabs { BrowserTab, open_tab }
+import ./playing {
+  bellies, cell, drag_through, frog, label_texts, listed_arrows, shifted, type_size,
+}
 
 with test_tabs
-
-// Cy sits at this point of the first pond, in the drawing's units, of which a cell has 40.
-const seat_x = 180
-const seat_y = 300
 
 // Leaves nothing selected.
 fn start_over_with_cy(tab: BrowserTab, size: Int) {
@@ -15,13 +13,6 @@ fn start_over_with_cy(tab: BrowserTab, size: Int) {
   tab.press("s")
   type_size(tab, "Cy", size)
   tab.press("escape")
-}
-
-fn press_and_move(tab: BrowserTab, x: Int, y: Int, right: Int, down: Int) {
-  tab.point_at(css("#pond"), F64(x), F64(y))
-  tab.pointer_down()
-  tab.point_at(css("#pond"), F64(x + right), F64(y + down))
-  tab.pointer_up()
 }
 
 fn all_that_a_tap_affects(tab: BrowserTab) -> List<Text> {
@@ -34,10 +25,10 @@ test "a tap that slips less than half a cell does what a steady one does" {
   (steady, unsteady) = (open_tab("/", browser: "steady"), open_tab("/", browser: "unsteady"))
   var rng = random.new(size)
   for _ in 0..4 {
-    // This keeps off the frog's rounded corners.
+    // Tthe keeps on Cy, and off the rounded corners.
     reach = 16 * size
-    (x, y) = (seat_x + rng.between(-reach, reach), seat_y + rng.between(-reach, reach))
-    (right, down) = (rng.between(-14, 14), rng.between(-14, 14))
+    pressed = shifted(cell(7, 4), rng.between(-reach, reach), rng.between(-reach, reach))
+    slipped = shifted(pressed, rng.between(-14, 14), rng.between(-14, 14))
 
     // The taps start an arrow, end one from Ada, select Cy, and give it its next size.
     for tab in [steady, unsteady] { start_over_with_cy(tab, size) }
@@ -46,8 +37,8 @@ test "a tap that slips less than half a cell does what a steady one does" {
         for key in keys_first { tab.press_in(frog("Ada"), key) }
       }
 
-      press_and_move(steady, x, y, 0, 0)
-      press_and_move(unsteady, x, y, right, down)
+      drag_through(steady, [pressed, pressed])
+      drag_through(unsteady, [pressed, slipped])
       expect all_that_a_tap_affects(unsteady) == all_that_a_tap_affects(steady)
     }
   }
@@ -56,7 +47,7 @@ test "a tap that slips less than half a cell does what a steady one does" {
 test "a drag of one cell from a frog's side makes it larger or smaller" {
   tab = open_tab("/")
   start_over_with_cy(tab, 3)
-  (right, belly) = each((40, "5"), (-40, "1"))
-  press_and_move(tab, seat_x + 40, seat_y, right, 0)
+  (column, belly) = each((6, "5"), (4, "1"))
+  drag_through(tab, [cell(7, 5), cell(7, column)])
   expect bellies(tab) == "? 3 {belly} 3"
 }
