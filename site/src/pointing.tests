@@ -1,28 +1,12 @@
 // Every arrow and sighting ends at the frog that it goes to, as read back from the drawing.
 import test_tabs { BrowserTab, css, open_tab, wait }
+import ./arrow_geometry { Patch, Placing, ends_at }
 import ./layout { Point }
-import ./playing { cross_out, draw_arrow, frog, listed_arrows, listed_sightings, set_size, take_hint }
+import ./playing {
+  cross_out, draw_arrow, frog, listed_arrows, listed_sightings, set_size, take_hint,
+}
 
 with test_tabs
-
-// A box with level sides, by its middle and half of its width and height.
-pub data Patch { middle: Point, half_width: F64, half_height: F64 }
-
-fn Patch.distance_to(self, point: Point) -> F64 {
-  across = max((point.x - @middle.x).abs() - @half_width, 0.0)
-  across.hypot(max((point.y - @middle.y).abs() - @half_height, 0.0))
-}
-
-// The tip is within half a cell of the frog's square or of the sizes that float above it. It heads
-// for the frog's center, give or take 30 degrees, and would run into the square if it went on.
-pub fn ends_at(tip: Point, degrees: F64, square: Patch, floating: Patch?) -> Bool {
-  (cos, sin) = (degrees.to_radians().cos(), degrees.to_radians().sin())
-  (right, down) = (square.middle.x - tip.x, square.middle.y - tip.y)
-  ahead = right * cos + down * sin
-  [square, floating else square].any(patch => patch.distance_to(tip) <= 20.0)
-    and ahead >= right.hypot(down) * F64(30).to_radians().cos()
-    and square.distance_to(Point { x: tip.x + ahead * cos, y: tip.y + ahead * sin }) == 0.0
-}
 
 // The numbers in an attribute, such as "translate(260 300) rotate(-90)".
 fn numbers(tab: BrowserTab, selector: Str, name: Str) -> List<F64> {
@@ -30,13 +14,13 @@ fn numbers(tab: BrowserTab, selector: Str, name: Str) -> List<F64> {
   text.replace("(", " ").replace(")", " ").words().list().filter_map(word => word.to_float())
 }
 
-// Where a part of an arrow, such as its ".head", is in the drawing, and how far it's turned.
-fn placing(tab: BrowserTab, at: Int, piece: Str) -> (Point, F64) {
+// Where an arrow's tip is in the drawing, and which way it points.
+fn tip_of(tab: BrowserTab, at: Int) -> Placing {
   arrow = ".arrow:nth-child({at + 1})"
-  [x, y, turn] = numbers(tab, arrow, "transform") else panic("the arrow isn't placed")
-  [ahead, aside, twist] = numbers(tab, "{arrow} {piece}", "transform") else panic("nor its part")
-  (cos, sin) = (turn.to_radians().cos(), turn.to_radians().sin())
-  (Point { x: x + ahead * cos - aside * sin, y: y + ahead * sin + aside * cos }, turn + twist)
+  [x, y, degrees] = numbers(tab, arrow, "transform") else panic("the arrow isn't placed")
+  [ahead, aside, twist] = numbers(tab, "{arrow} .head", "transform") else panic("nor is its head")
+  whole = Placing { origin: Point { x, y }, degrees }
+  Placing { origin: whole.as_drawn(ahead, aside), degrees: degrees + twist }
 }
 
 fn patches_of(tab: BrowserTab, name: Str) -> (Patch, Patch?) {
@@ -55,9 +39,8 @@ fn astray(tab: BrowserTab) -> List<Text> {
   expect listed.size == tab.count(css(".arrow")) > 0
   var found = List<Text>()
   for at, words in listed {
-    (tip, degrees) = placing(tab, at, ".head")
     (square, floating) = patches_of(tab, words.cut_last(' ').1 else panic("it names no frog"))
-    if not ends_at(tip, degrees, square, floating) { found.push(words) }
+    if not ends_at(tip_of(tab, at), square, floating) { found.push(words) }
   }
 
   found
