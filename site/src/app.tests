@@ -1,5 +1,5 @@
 import test_tabs { css, open_tab }
-import ./playing { bellies }
+import ./page_tests/helpers { bellies }
 
 with test_tabs
 

@@ -1,5 +1,5 @@
 import test_tabs { css, open_tab }
-import ./playing {
+import ./page_tests/helpers {
   bellies, cell, drag_through, floating_sizes, frog, hold_through, move_to, set_size, shifted,
   touch_through,
 }

@@ -1,8 +1,8 @@
 // Every arrow and sighting ends at the frog that it goes to, as read back from the drawing.
 import test_tabs { BrowserTab, css, open_tab, wait }
-import ./arrow_geometry { Patch, Placing, ends_at }
-import ./layout { Point }
-import ./playing {
+import ../arrow_geometry { Patch, Placing, ends_at }
+import ../layout { Point }
+import ./helpers {
   cross_out, draw_arrow, frog, listed_arrows, listed_sightings, set_size, take_hint,
 }
 

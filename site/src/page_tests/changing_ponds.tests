@@ -1,5 +1,9 @@
+// Going from one pond to another, by the chooser or by "Next pond".
 import test_tabs { BrowserTab, css, open_blank_tab, open_tab, role, wait }
-import ./playing { bellies, draw_arrow, follow_hints, let_them_puff, remark, set_size, size_first_pond, solved_ids, type_size }
+import ./helpers {
+  bellies, draw_arrow, follow_hints, let_them_puff, remark, set_size, size_first_pond, solved_ids,
+  type_size,
+}
 
 with test_tabs
 

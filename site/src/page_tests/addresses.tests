@@ -1,6 +1,6 @@
 // Addresses that name no pond.
 import test_tabs { open_tab, role }
-import ./playing { frog, open_with, saved_answer, set_size, type_size }
+import ./helpers { frog, open_with, saved_answer, set_size, type_size }
 
 with test_tabs
 

@@ -1,5 +1,6 @@
+// Undo, Redo and Start over.
 import test_tabs { open_tab }
-import ./playing { bellies, draw_arrow, frog, line_up, set_size, size_first_pond }
+import ./helpers { bellies, draw_arrow, frog, line_up, set_size, size_first_pond }
 
 with test_tabs
 

@@ -1,10 +1,10 @@
 // Steps and questions that the page tests share.
 import json
 import test_tabs { BrowserTab, css, open_blank_tab, role, wait }
-import ./cast { name_of }
-import ./layout { Point }
-import ./rules/level { LessonNumber, Level }
-import ./rules/worksheet { Worksheet }
+import ../cast { name_of }
+import ../layout { Point }
+import ../rules/level { LessonNumber, Level }
+import ../rules/worksheet { Worksheet }
 
 pub fn open_touch_screen(address: Str, width: Int = 390, height: Int = 844) -> BrowserTab {
   tab = open_blank_tab()
@@ -94,7 +94,9 @@ pub fn drag_through(tab: BrowserTab, points: [Point], within: Str = "#pond") {
 // Puts a finger on the pond at the first point, moves through the others, and keeps it down.
 pub fn touch_through(tab: BrowserTab, points: [Point], finger: Int = 1) {
   tab.finger_down(css("#pond"), points[0].x, points[0].y, finger: finger)
-  for point in points[1..] { tab.finger_move(css("#pond"), point.x, point.y, finger: finger) }
+  for point in points[1..] {
+    tab.finger_move(css("#pond"), point.x, point.y, finger: finger)
+  }
 }
 
 // A point that's halfway down an element and a share of the way across it, within "html".

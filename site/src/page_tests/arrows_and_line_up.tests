@@ -1,5 +1,6 @@
+// Drawing and erasing arrows, and how the line-up follows them.
 import test_tabs { css, open_tab }
-import ./playing {
+import ./helpers {
   bellies, cell, drag_through, draw_arrow, frog, hold_through, line_up, listed_arrows, set_size,
   shifted, tile, touch_through,
 }

@@ -1,6 +1,6 @@
 // The browser has to give each address the same pond as survey/, which runs natively.
 import test_tabs { BrowserTab, css, open_tab }
-import ./playing { bellies, follow_hints, let_them_puff, listed_sightings, remark }
+import ./helpers { bellies, follow_hints, let_them_puff, listed_sightings, remark }
 
 with test_tabs
 

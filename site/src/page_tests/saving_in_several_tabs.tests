@@ -1,7 +1,7 @@
 // Several tabs that play at once, and share what's saved.
 import random
 import test_tabs { open_tab }
-import ./playing { bellies, type_size }
+import ./helpers { bellies, type_size }
 
 with test_tabs
 

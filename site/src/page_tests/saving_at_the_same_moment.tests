@@ -1,6 +1,6 @@
 // Two windows that save at the same moment, each before it has heard of the other's save.
 import test_tabs { BrowserTab, open_blank_tab, open_tab, wait }
-import ./playing { all_stored, bellies, follow_hints, line_up, ticked, type_size }
+import ./helpers { all_stored, bellies, follow_hints, line_up, ticked, type_size }
 
 with test_tabs
 

@@ -1,6 +1,9 @@
 // Nothing that's saved, won or damaged on one pond costs another pond's work or tick.
 import test_tabs { css, open_tab, role, wait }
-import ./playing { all_stored, bellies, draw_arrow, let_them_puff, line_up, listed_arrows, open_with, set_size, size_first_pond, solved_ids, ticked, type_size }
+import ./helpers {
+  all_stored, bellies, draw_arrow, let_them_puff, line_up, listed_arrows, open_with, set_size,
+  size_first_pond, solved_ids, ticked, type_size,
+}
 
 with test_tabs
 

@@ -1,7 +1,7 @@
 // Dragging works whatever text is selected.
 import test_tabs { BrowserTab, css, open_tab }
-import ./layout { Point }
-import ./playing { bellies, cell, drag_through, line_up, listed_arrows, move_to, place_in, tile }
+import ../layout { Point }
+import ./helpers { bellies, cell, drag_through, line_up, listed_arrows, move_to, place_in, tile }
 
 with test_tabs
 

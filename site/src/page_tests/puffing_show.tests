@@ -1,5 +1,8 @@
+// "Let them puff!": the show, the verdict and the tick.
 import test_tabs { css, open_tab, wait }
-import ./playing { bellies, draw_arrow, frog, label_texts, let_them_puff, remark, set_size, size_first_pond }
+import ./helpers {
+  bellies, draw_arrow, frog, label_texts, let_them_puff, remark, set_size, size_first_pond,
+}
 
 with test_tabs
 

@@ -1,5 +1,6 @@
+// How the page fits a phone, held either way, and windows of other shapes.
 import test_tabs { BrowserTab, css, open_tab, role }
-import ./playing {
+import ./helpers {
   bellies, frog, let_them_puff, open_touch_screen, open_with, set_size, size_first_pond, tile,
   type_size,
 }

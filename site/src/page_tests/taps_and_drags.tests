@@ -1,7 +1,7 @@
 // Telling a tap from a drag, wherever on a frog the press lands.
 import random
 import test_tabs { BrowserTab, open_tab }
-import ./playing {
+import ./helpers {
   bellies, cell, drag_through, frog, label_texts, listed_arrows, shifted, type_size,
 }
 

@@ -1,7 +1,7 @@
 // A frog's chosen size and its crossings-out are separate.
 import random
 import test_tabs { BrowserTab, css, open_tab }
-import ./playing {
+import ./helpers {
   bellies, cell, cross_out, crossed_out, drag_through, floating_sizes, frog, label_texts, open_with,
   remark,
 }
