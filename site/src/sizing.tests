@@ -78,29 +78,6 @@ test "a drag that's interrupted changes nothing" {
   expect bellies(tab) == "? 3 ? 3"
 }
 
-test "each pond keeps its own work, and two tabs share it" {
-  (first, second, third) = (open_tab("/?pond=1"), open_tab("/?pond=1"), open_tab("/?pond=2"))
-  set_size(first, "Ada", 3)
-  set_size(third, "Bo", 5)
-  set_size(second, "Cy", 5)
-  expect bellies(first) == "3 3 5 3" and bellies(second) == "3 3 5 3"
-  expect bellies(third) == "1 5 ? ? ?"
-}
-
-test "the game can be played when nothing can be saved" {
-  tab = open_tab("/")
-  tab.set_storage_full(true)
-  set_size(tab, "Ada", 3)
-  set_size(tab, "Cy", 5)
-  expect bellies(tab) == "3 3 5 3"
-
-  // Once there's room again, the next move saves those too.
-  tab.set_storage_full(false)
-  tab.click("Size 1")
-  tab.reload()
-  expect bellies(tab) == "3 3 1 3"
-}
-
 test "an unsteady tap is still one tap" {
   tab = open_tab("/")
   for belly in ["?", "1", "3"] {

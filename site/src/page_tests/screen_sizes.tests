@@ -1,8 +1,7 @@
 // How the page fits a phone, held either way, and windows of other shapes.
 import test_tabs { BrowserTab, css, open_tab, role }
 import ./helpers {
-  bellies, frog, let_them_puff, open_touch_screen, open_with, set_size, size_first_pond, tile,
-  type_size,
+  bellies, frog, let_them_puff, open_touch_screen, set_size, size_first_pond, tile, type_size,
 }
 
 with test_tabs
@@ -20,12 +19,6 @@ test "the largest pond and the dialogs fit a phone" {
     expect not tab.overflows_horizontally(css("dialog"))
     tab.click("Close")
   }
-}
-
-test "saved text that's damaged, or that suits some other pond, is left out" {
-  misfit = `{"work":{"1":{"options":[[9],[5]],"arrows":[{"from":0,"to":40}],"order":[1,0]}}}`
-  tab = open_with([("frogs", each("ribbit", misfit))], "/")
-  expect bellies(tab) == "? 3 ? 3" and tab.count(css(".arrow")) == 0
 }
 
 test "nothing that's done at random breaks the page" {

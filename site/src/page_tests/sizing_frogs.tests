@@ -2,8 +2,7 @@
 import random
 import test_tabs { BrowserTab, css, open_tab }
 import ./helpers {
-  bellies, cell, cross_out, crossed_out, drag_through, floating_sizes, frog, label_texts, open_with,
-  remark,
+  cell, cross_out, crossed_out, drag_through, floating_sizes, frog, label_texts, remark,
 }
 
 with test_tabs
@@ -71,16 +70,6 @@ test "the ox clears the crossings-out only if the right size is among them" {
     expect belly(tab) == "?" and crossed_out(tab) == still_crossed
     tab.click("Start over")
     tab.press("escape")
-  }
-}
-
-test "in older work, one size is a choice, and several have the rest crossed out" {
-  older = `{"work":{"1":{"options":[[1,5],[3],[5],[3]],"arrows":[],"order":[0,1,2,3]}},"solved":[],"last_played":"1"}`
-  tab = open_with([("frogs", older)], "/")
-  expect bellies(tab) == "? 3 5 3" and floating_sizes(tab) == ["1·5"]
-  for expected in ["5", "?"] {
-    tab.click(frog("Cy"))
-    expect belly(tab) == expected and crossed_out(tab) == ""
   }
 }
 

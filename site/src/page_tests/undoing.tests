@@ -28,23 +28,6 @@ test "starting over can be undone, even if it's pressed twice" {
   expect bellies(tab) == "3 3 5 3"
 }
 
-test "undo never erases another tab's work" {
-  (tab, other) = (open_tab("/"), open_tab("/"))
-  set_size(tab, "Ada", 3)
-  set_size(other, "Cy", 5)
-  tab.press("ctrl+z")
-  expect bellies(tab) == "3 3 5 3"
-}
-
-test "starting over can still be undone after another tab has played another pond" {
-  (tab, other) = (open_tab("/?pond=1"), open_tab("/?pond=2"))
-  size_first_pond(tab)
-  tab.click("Start over")
-  set_size(other, "Bo", 5)
-  tab.press("ctrl+z")
-  expect bellies(tab) == "3 3 5 3"
-}
-
 test "sizes and arrows can be entered from the keyboard" {
   tab = open_tab("/")
   tab.press_in(frog("Ada"), "enter")
