@@ -1,9 +1,10 @@
-// Every arrow and sighting ends at the frog that it goes to, as read back from the drawing.
+// Where arrows and sightings are drawn: each ends at its own frog, and keeps clear of the labels.
 import test_tabs { BrowserTab, css, open_tab, wait }
 import ../arrow_geometry { Patch, Placing, ends_at }
 import ../layout { Point }
 import ./helpers {
-  cross_out, draw_arrow, frog, listed_arrows, listed_sightings, set_size, take_hint,
+  cell, cross_out, draw_arrow, frog, hold_through, listed_arrows, listed_sightings, set_size,
+  take_hint,
 }
 
 with test_tabs
@@ -88,4 +89,43 @@ test "every arrow and sighting ends at its own frog after each hint" {
   }
 
   expect tab.is_enabled("Let them puff!")
+}
+
+test "every size and letter is drawn over the arrows" {
+  tab = open_tab("/?pond=12")
+  tab.click(frog("Gus"))
+  tab.click("Cross out 1")
+  draw_arrow(tab, "Hal", "Eli")
+  for (piece, count) in [(".size", 13), (".tag", 13), (".options", 1)] {
+    expect tab.count(css("#pond {piece}")) == count
+    expect tab.count(css("#pond .arrows ~ .label {piece}")) == count
+  }
+}
+
+test "the arrow from Hal to Eli in pond 12 stops short of the E" {
+  tab = open_tab("/?pond=12")
+  draw_arrow(tab, "Hal", "Eli")
+  (letter, head) =
+    (tab.bounding_box(css("#frog-4-label .tag text")), tab.bounding_box(css(".head")))
+  expect head.x >= letter.x + letter.width
+}
+
+test "the arrow from Ada to Bo in pond 4 starts below her 5, even while it's dragged" {
+  tab = open_tab("/?pond=4")
+  set_size(tab, "Ada", 5)
+  tab.click("Arrows")
+  hold_through(tab, [cell(3, 5), cell(6, 4)])
+  if each(false, true) { tab.pointer_up() }
+
+  // The 5 covers the fourth of the nine rows.
+  water = tab.bounding_box(css(".water"))
+  expect tab.bounding_box(css(".arrow .casing")).y > water.y + 4.0 * water.height / 9.0
+}
+
+test "the head that comes in at Cy in pond 14, or at Fay in watched 99999, is clear of the tail" {
+  tab = open_tab("/?pond={each("14", "watched-99999")}")
+
+  // In both ponds, the sighting that goes out is listed first.
+  outgoing = tab.bounding_boxes(css(".sighting .casing"))[0]
+  expect not tab.bounding_boxes(css(".sighting .head"))[1].overlaps(outgoing)
 }

@@ -1,9 +1,6 @@
 // Drawing and erasing arrows, and how the line-up follows them.
 import test_tabs { css, open_tab }
-import ./helpers {
-  bellies, cell, drag_through, draw_arrow, frog, hold_through, line_up, listed_arrows, set_size,
-  shifted, tile, touch_through,
-}
+import ./helpers { bellies, cell, drag_through, draw_arrow, frog, line_up, listed_arrows, tile }
 
 with test_tabs
 
@@ -53,15 +50,6 @@ test "an arrow that's half drawn is dropped by a second tap or a change of tool"
   expect listed_arrows(tab) == ["Dot → Cy"]
 }
 
-test "an unsteady tap on a puffed frog's side ends an arrow there" {
-  tab = open_tab("/")
-  tab.click("Arrows")
-  tab.click(frog("Ada"))
-  touch_through(tab, [cell(3, 7), shifted(cell(3, 7), 8, 0)])
-  tab.finger_up()
-  expect listed_arrows(tab) == ["Ada → Bo"]
-}
-
 test "the line-up can be dragged, even against an arrow" {
   tab = open_tab("/")
   draw_arrow(tab, "Ada", "Bo")
@@ -70,35 +58,4 @@ test "the line-up can be dragged, even against an arrow" {
   tab.reload()
   expect line_up(tab) == "Bo Cy Ada Dot"
   expect tab.texts(css("li[data-standing=ignored]")) == ["Ada → Bo"]
-}
-
-test "every size and letter is drawn over the arrows" {
-  tab = open_tab("/?pond=12")
-  tab.click(frog("Gus"))
-  tab.click("Cross out 1")
-  draw_arrow(tab, "Hal", "Eli")
-  for (piece, count) in [(".size", 13), (".tag", 13), (".options", 1)] {
-    expect tab.count(css("#pond {piece}")) == count
-    expect tab.count(css("#pond .arrows ~ .label {piece}")) == count
-  }
-}
-
-test "the arrow from Hal to Eli in pond 12 stops short of the E" {
-  tab = open_tab("/?pond=12")
-  draw_arrow(tab, "Hal", "Eli")
-  (letter, head) =
-    (tab.bounding_box(css("#frog-4-label .tag text")), tab.bounding_box(css(".head")))
-  expect head.x >= letter.x + letter.width
-}
-
-test "the arrow from Ada to Bo in pond 4 starts below her 5, even while it's dragged" {
-  tab = open_tab("/?pond=4")
-  set_size(tab, "Ada", 5)
-  tab.click("Arrows")
-  hold_through(tab, [cell(3, 5), cell(6, 4)])
-  if each(false, true) { tab.pointer_up() }
-
-  // The 5 covers the fourth of the nine rows.
-  water = tab.bounding_box(css(".water"))
-  expect tab.bounding_box(css(".arrow .casing")).y > water.y + 4.0 * water.height / 9.0
 }

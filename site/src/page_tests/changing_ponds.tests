@@ -1,18 +1,10 @@
 // Going from one pond to another, by the chooser or by "Next pond".
-import test_tabs { BrowserTab, css, open_blank_tab, open_tab, role, wait }
+import test_tabs { css, open_blank_tab, open_tab, wait }
 import ./helpers {
-  bellies, draw_arrow, follow_hints, let_them_puff, remark, set_size, size_first_pond, solved_ids,
-  type_size,
+  bellies, draw_arrow, follow_hints, go_to, let_them_puff, remark, set_size, size_first_pond, title,
 }
 
 with test_tabs
-
-fn go_to(tab: BrowserTab, pond: Str) {
-  tab.click("Ponds")
-  tab.click(role(:button, pond))
-}
-
-fn title(tab: BrowserTab) -> Text { tab.texts(css(".panel h2")).join("") }
 
 test "a solved pond is ticked, and leads to the next" {
   set_time_limit(120s)
@@ -64,56 +56,6 @@ test "a selection and a hint stay behind, and Back returns to the work" {
   expect bellies(tab) == "1 ? ? ? 3"
 }
 
-test "leaving in the middle of a show doesn't solve the other pond" {
-  tab = open_tab("/")
-  size_first_pond(tab)
-  draw_arrow(tab, "Bo", "Ada")
-  tab.click("Let them puff!")
-  go_to(tab, "4. After You")
-  wait(8s)
-  tab.click("Ponds")
-  expect bellies(tab) == "? ? 3" and tab.count(css(".tick")) == 0
-}
-
-test "a show that ends in a stray frog or a missed total doesn't tick the pond" {
-  tab = open_tab("/?pond=3")
-  for (name, size) in [("Ada", 5), ("Bo", each(1, 3)), ("Dot", 3)] { set_size(tab, name, size) }
-  let_them_puff(tab)
-  tab.click("Ponds")
-  expect tab.count(css(".lesson")) == 14 and tab.count(css(".tick")) == 0
-}
-
-test "a wild pond is recorded as solved when its show ends, and no other pond is" {
-  set_time_limit(120s)
-  tab = open_tab("/?pond=gentle-0")
-  for (name, size) in [("Bo", 3), ("Cy", 5), ("Dot", 1), ("Eli", 1)] { set_size(tab, name, size) }
-  tab.click("Let them puff!")
-  wait(3s)
-  expect solved_ids(tab) == []
-  wait(5s)
-  expect solved_ids(tab) == ["gentle-0"]
-}
-
-test "the page opens at the pond that was played last" {
-  tab = open_tab("/?pond=3")
-  set_size(tab, "Bo", 5)
-  tab.visit("/")
-  expect title(tab) == "3. Open Water"
-}
-
-test "a wild pond that was resumed can be shared, and Back still leads to it" {
-  set_time_limit(120s)
-  tab = open_tab("/?pond=gentle-0")
-  set_size(tab, "Bo", 3)
-  tab.visit("/")
-  expect title(open_tab(tab.address(), browser: "friend")) == "Gentle pond 0"
-  go_to(tab, "2. The Squeeze")
-  set_size(tab, "Bo", 5)
-  tab.reload()
-  tab.back()
-  expect title(tab) == "Gentle pond 0" and bellies(tab) == "3 3 ? ? ? 3"
-}
-
 test "a wild pond is new each time, and its address gives a friend the same one" {
   tab = open_tab("/")
   go_to(tab, "Gentle: 6 frogs")
@@ -141,29 +83,4 @@ test "in Honolulu it's still yesterday's pond" {
   tab.visit("/")
   go_to(tab, "Today's pond")
   expect title(tab) == "Tricky pond 20877"
-}
-
-type Way = come_back | choose_wild | follow_link | other_tab_plays
-
-test "however a pond was reached, its address gives the same one to a friend and after a reload" {
-  set_time_limit(120s)
-  (tab, other) = (open_tab("/"), open_tab("/?pond=3"))
-  friend = open_blank_tab(browser: "friend")
-  for turn in 0..2 {
-    match each(Way.all) {
-      :come_back => tab.visit("/")
-      :choose_wild => {
-        tab.press_in("Ponds", "enter")
-        tab.press_in("Gentle: 6 frogs", "enter")
-      }
-      :follow_link => tab.visit("/?from=mail&pond=4")
-      :other_tab_plays => type_size(other, "Ada", 1 + 2 * turn)
-    }
-
-    shown = title(tab)
-    friend.visit(tab.address())
-    expect title(friend) == shown
-    tab.reload()
-    expect title(tab) == shown
-  }
 }

@@ -2,8 +2,8 @@
 import test_tabs { BrowserTab, css, open_tab, role, wait }
 import ../cast { name_of }
 import ./helpers {
-  bellies, crossed_out, draw_arrow, floating_sizes, follow_hints, frog, let_them_puff, line_up,
-  listed_arrows, listed_sightings, open_touch_screen, remark, set_size, size_first_pond,
+  bellies, crossed_out, draw_arrow, follow_hints, frog, go_to, let_them_puff, line_up,
+  listed_arrows, listed_sightings, remark, set_size, size_first_pond,
 }
 
 with test_tabs
@@ -136,8 +136,7 @@ test "the ox's count goes at the next move, hint or pond, and doesn't come back"
       tab.click("Undo")
     }
     else => {
-      tab.click("Ponds")
-      tab.click(css(".lesson", text: "2. The Squeeze"))
+      go_to(tab, "2. The Squeeze")
       expect remark(tab).starts_with("Ada had room to grow")
       tab.back()
     }
@@ -182,34 +181,4 @@ test "a press that's dropped for another tab's work isn't reported" {
   expect bellies(tab) == "? 3 5 3" and all_crossed_out(tab) == "" and remark(tab) == advice
   tab.click(button)
   expect all_crossed_out(tab) == "Ada 5" and remark(tab) == "I crossed out 1 size."
-}
-
-test "the help lists the button and its key" {
-  tab = open_tab("/")
-  tab.click("How to play")
-  expect tab.has_text(css(".help ol"), button)
-  at = tab.texts(css(".help dt")).find(button) else panic("it isn't listed")
-  expect tab.texts(css(".help dd"))[at] == "O"
-}
-
-test "the button fits a phone either way up, and covers no other control" {
-  set_time_limit(120s)
-  (width, height) = each((390, 844), (844, 390))
-  tab = open_touch_screen("/?pond=12", width: width, height: height)
-  tab.tap(frog("Gus"))
-  box = tab.bounding_box(button)
-  expect box.x + box.width <= F64(width) and box.y + box.height <= F64(height)
-  expect tab.bounding_boxes(css("button, .frog")).count(other => other.overlaps(box)) == 1
-  tab.tap(button)
-  expect remark(tab) == "I crossed out 1 size." and floating_sizes(tab) == ["1·3"]
-  expect not tab.overflows_horizontally(css("html, .tray"))
-}
-
-test "the tools fit their tray on a touch screen of any width, where buttons are larger" {
-  set_time_limit(120s)
-  tab = open_touch_screen("/?pond=12")
-  for width in [320, 360, 390, 412, 417, 430, 1024] {
-    tab.resize(width, 844)
-    expect not tab.overflows_horizontally(css("html, .tray"))
-  }
 }

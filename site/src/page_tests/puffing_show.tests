@@ -1,7 +1,8 @@
 // "Let them puff!": the show, the verdict and the tick.
 import test_tabs { css, open_tab, wait }
 import ./helpers {
-  bellies, draw_arrow, frog, label_texts, let_them_puff, remark, set_size, size_first_pond,
+  bellies, draw_arrow, frog, go_to, label_texts, let_them_puff, remark, set_size, size_first_pond,
+  solved_ids,
 }
 
 with test_tabs
@@ -89,4 +90,34 @@ test "sound is off until it's asked for, and the show plays to its end with it o
   draw_arrow(tab, "Bo", "Ada")
   let_them_puff(tab)
   expect remark(tab) == first_win
+}
+
+test "leaving in the middle of a show doesn't solve the other pond" {
+  tab = open_tab("/")
+  size_first_pond(tab)
+  draw_arrow(tab, "Bo", "Ada")
+  tab.click("Let them puff!")
+  go_to(tab, "4. After You")
+  wait(8s)
+  tab.click("Ponds")
+  expect bellies(tab) == "? ? 3" and tab.count(css(".tick")) == 0
+}
+
+test "a show that ends in a stray frog or a missed total doesn't tick the pond" {
+  tab = open_tab("/?pond=3")
+  for (name, size) in [("Ada", 5), ("Bo", each(1, 3)), ("Dot", 3)] { set_size(tab, name, size) }
+  let_them_puff(tab)
+  tab.click("Ponds")
+  expect tab.count(css(".lesson")) == 14 and tab.count(css(".tick")) == 0
+}
+
+test "a wild pond is recorded as solved when its show ends, and no other pond is" {
+  set_time_limit(120s)
+  tab = open_tab("/?pond=gentle-0")
+  for (name, size) in [("Bo", 3), ("Cy", 5), ("Dot", 1), ("Eli", 1)] { set_size(tab, name, size) }
+  tab.click("Let them puff!")
+  wait(3s)
+  expect solved_ids(tab) == []
+  wait(5s)
+  expect solved_ids(tab) == ["gentle-0"]
 }

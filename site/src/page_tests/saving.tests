@@ -1,8 +1,8 @@
 // What one tab saves, and what happens when that's damaged or the browser refuses it.
-import test_tabs { css, open_tab, role }
+import test_tabs { css, open_tab }
 import ./helpers {
-  bellies, draw_arrow, let_them_puff, line_up, listed_arrows, open_with, set_size, size_first_pond,
-  ticked, type_size,
+  bellies, draw_arrow, go_to, let_them_puff, line_up, listed_arrows, open_with, set_size,
+  size_first_pond, ticked, type_size,
 }
 
 with test_tabs
@@ -58,8 +58,7 @@ test "work that can't be saved is warned of, and is tried again unless another t
   expect tab.has_text(css("body"), warning)
   tab.press_in("Dismiss", "enter")
   expect not tab.has_text(css("body"), warning)
-  tab.press_in("Ponds", "enter")
-  tab.press_in(role(:button, "2. The Squeeze"), "enter")
+  go_to(tab, "2. The Squeeze")
   type_size(tab, "Bo", 3)
   expect tab.has_text(css("body"), warning)
 

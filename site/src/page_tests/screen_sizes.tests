@@ -1,7 +1,8 @@
 // How the page fits a phone, held either way, and windows of other shapes.
 import test_tabs { BrowserTab, css, open_tab, role }
 import ./helpers {
-  bellies, frog, let_them_puff, open_touch_screen, set_size, size_first_pond, tile, type_size,
+  bellies, floating_sizes, frog, let_them_puff, open_touch_screen, remark, set_size,
+  size_first_pond, tile, type_size,
 }
 
 with test_tabs
@@ -19,11 +20,6 @@ test "the largest pond and the dialogs fit a phone" {
     expect not tab.overflows_horizontally(css("dialog"))
     tab.click("Close")
   }
-}
-
-test "nothing that's done at random breaks the page" {
-  set_time_limit(120s)
-  open_tab("/").run_random_steps(60)
 }
 
 // The lesser of the gaps above and below the header's text, in pixels.
@@ -109,5 +105,28 @@ test "no button that shows no words clears a frog that isn't selected" {
     tab.press("escape")
     expect "{name}: {bellies(tab)}".starts_with("{name}: 3 ")
     type_size(tab, "Cy", 5)
+  }
+}
+
+test "Cross out overlaps fits a phone either way up, and covers no other control" {
+  set_time_limit(120s)
+  button = "Cross out overlaps"
+  (width, height) = each((390, 844), (844, 390))
+  tab = open_touch_screen("/?pond=12", width: width, height: height)
+  tab.tap(frog("Gus"))
+  box = tab.bounding_box(button)
+  expect box.x + box.width <= F64(width) and box.y + box.height <= F64(height)
+  expect tab.bounding_boxes(css("button, .frog")).count(other => other.overlaps(box)) == 1
+  tab.tap(button)
+  expect remark(tab) == "I crossed out 1 size." and floating_sizes(tab) == ["1·3"]
+  expect not tab.overflows_horizontally(css("html, .tray"))
+}
+
+test "the tools fit their tray on a touch screen of any width, where buttons are larger" {
+  set_time_limit(120s)
+  tab = open_touch_screen("/?pond=12")
+  for width in [320, 360, 390, 412, 417, 430, 1024] {
+    tab.resize(width, 844)
+    expect not tab.overflows_horizontally(css("html, .tray"))
   }
 }

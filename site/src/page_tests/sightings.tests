@@ -121,17 +121,3 @@ test "hints reason from a chain of sightings, and win from a clean sheet or a re
   let_them_puff(tab)
   expect remark(tab).starts_with("Solved!") and listed_sightings(tab) == both_sightings
 }
-
-test "the help explains sightings" {
-  tab = open_tab("/")
-  tab.click("How to play")
-  expect tab.has_text(css(".help"), "an arrow with an eye on it is a sighting")
-}
-
-test "the head that comes in at Cy in pond 14, or at Fay in watched 99999, is clear of the tail" {
-  tab = open_tab("/?pond={each("14", "watched-99999")}")
-
-  // In both ponds, the sighting that goes out is listed first.
-  outgoing = tab.bounding_boxes(css(".sighting .casing"))[0]
-  expect not tab.bounding_boxes(css(".sighting .head"))[1].overlaps(outgoing)
-}

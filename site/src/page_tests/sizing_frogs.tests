@@ -1,8 +1,9 @@
-// A frog's chosen size and its crossings-out are separate.
+// Choosing a frog's size and crossing its sizes out, which are separate marks.
 import random
 import test_tabs { BrowserTab, css, open_tab }
 import ./helpers {
-  cell, cross_out, crossed_out, drag_through, floating_sizes, frog, label_texts, remark,
+  bellies, cell, cross_out, crossed_out, drag_through, floating_sizes, frog, label_texts, line_up,
+  remark,
 }
 
 with test_tabs
@@ -10,6 +11,57 @@ with test_tabs
 // The selected frog's.
 fn belly(tab: BrowserTab) -> Text {
   label_texts(tab, ".frog[aria-pressed=true]", ".size").join("")
+}
+
+test "a first tap selects a frog, and later ones go round its sizes" {
+  tab = open_tab("/")
+  for belly in ["?", "1", "3", "5", "?"] {
+    tab.click(frog("Ada"))
+    expect bellies(tab) == "{belly} 3 ? 3"
+  }
+}
+
+test "a finger's taps do the same" {
+  tab = open_tab("/")
+  for belly in ["?", "1", "3"] {
+    tab.tap(frog("Ada"))
+    expect bellies(tab) == "{belly} 3 ? 3"
+  }
+}
+
+test "a given size can't be changed" {
+  tab = open_tab("/")
+  tab.click(frog("Bo"))
+  tab.click(frog("Bo"))
+  expect bellies(tab) == "? 3 ? 3" and tab.is_visible("This size is given: 3 wide.")
+}
+
+test "sizes can be crossed out until one is left, and choosing that one again clears it" {
+  tab = open_tab("/")
+  tab.click(frog("Cy"))
+  expect tab.texts(css(".choose")) == ["1", "3", "5"]
+  tab.click("Cross out 3")
+  expect floating_sizes(tab) == ["1·5"]
+  tab.click("Cross out 1")
+  expect bellies(tab) == "? 3 5 3" and tab.is_disabled("Cross out 5")
+  tab.click("Size 5")
+  expect bellies(tab) == "? 3 ? 3" and tab.count(css(".options")) == 0
+}
+
+test "sizes and arrows can be entered from the keyboard" {
+  tab = open_tab("/")
+  tab.press_in(frog("Ada"), "enter")
+  for (key, belly) in [
+    ("5", "5"), ("7", "5"), ("backspace", "?"), ("ctrl+z", "5"), ("ctrl+shift+z", "?"), ("3", "3"),
+  ] {
+    tab.press(key)
+    expect bellies(tab) == "{belly} 3 ? 3"
+  }
+
+  tab.press("a")
+  tab.press_in(frog("Bo"), "enter")
+  tab.press_in(frog("Ada"), "space")
+  expect line_up(tab) == "Bo Ada Cy Dot"
 }
 
 test "taps go round the sizes that aren't crossed out" {

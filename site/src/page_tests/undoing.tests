@@ -1,6 +1,6 @@
 // Undo, Redo and Start over.
 import test_tabs { open_tab }
-import ./helpers { bellies, draw_arrow, frog, line_up, set_size, size_first_pond }
+import ./helpers { bellies, draw_arrow, line_up, set_size, size_first_pond }
 
 with test_tabs
 
@@ -26,20 +26,4 @@ test "starting over can be undone, even if it's pressed twice" {
   expect bellies(tab) == "? 3 ? 3"
   tab.click("Undo")
   expect bellies(tab) == "3 3 5 3"
-}
-
-test "sizes and arrows can be entered from the keyboard" {
-  tab = open_tab("/")
-  tab.press_in(frog("Ada"), "enter")
-  for (key, belly) in [
-    ("5", "5"), ("7", "5"), ("backspace", "?"), ("ctrl+z", "5"), ("ctrl+shift+z", "?"), ("3", "3"),
-  ] {
-    tab.press(key)
-    expect bellies(tab) == "{belly} 3 ? 3"
-  }
-
-  tab.press("a")
-  tab.press_in(frog("Bo"), "enter")
-  tab.press_in(frog("Ada"), "space")
-  expect line_up(tab) == "Bo Ada Cy Dot"
 }

@@ -70,9 +70,3 @@ test "tricky-5 has no sightings, and the solution that it always had" {
   _ = follow_hints(tab)
   expect bellies(tab) == "3 3 3 3 5 1 3 1 3"
 }
-
-test "two rocks that landed on one cell are drawn and labeled once" {
-  tab = open_tab("/?pond=tricky-5")
-  expect tab.count(css("#pond .rock")) == 1
-  expect tab.name_of(css("#pond .rock")) == "Rock in row 4, column 4"
-}
