@@ -1,10 +1,10 @@
 // Where arrows and sightings are drawn: each ends at its own frog, and keeps clear of the labels.
 import test_tabs { BrowserTab, css, open_tab, wait }
-import ../arrow_geometry { Patch, Placing, ends_at }
+import ../arrow_geometry { Patch, Placing, apart, ends_at }
 import ../layout { Point }
 import ./helpers {
-  cell, cross_out, draw_arrow, frog, hold_through, listed_arrows, listed_sightings, set_size,
-  take_hint,
+  cell, cross_out, draw_arrow, floating_sizes, frog, hold_through, listed_arrows, listed_sightings,
+  set_size, take_hint,
 }
 
 with test_tabs
@@ -64,6 +64,15 @@ test "in watched 7750, Bo before Gus gets past Dot's labels to Gus" {
   wait(1s)
   expect tab.is_visible("Seen: Bo before Gus") and astray(tab) == []
   expect not is_a_mark_hidden(tab)
+
+  // It's listed first. It passes to the left of Dot's 5, and ends just left of Gus's "1·5".
+  (eye, five) =
+    (tab.bounding_boxes(css(".arrow .eye"))[0], tab.bounding_box(css("#frog-3-label .size")))
+  expect eye.x + eye.width < five.x and floating_sizes(tab) == ["1·5"]
+  floating = patches_of(tab, "Gus").1 else panic("nothing floats above Gus")
+  left_end = Point { ..floating.middle, x: floating.middle.x - floating.half_width }
+  tip = tip_of(tab, 0).origin
+  expect tip.x < left_end.x and apart(tip, left_end) < 5.0
 }
 
 test "in pond 8, an arrow from Ada gets past Fay's labels to Ivy" {

@@ -38,6 +38,14 @@ test "the next ponds after 12 are 13, 14 and then watched ones" {
   }
 }
 
+test "the next pond after a gentle one is gentle too" {
+  tab = open_tab("/?pond=gentle-0")
+  for (name, size) in [("Bo", 3), ("Cy", 5), ("Dot", 1), ("Eli", 1)] { set_size(tab, name, size) }
+  let_them_puff(tab)
+  tab.click("Next pond")
+  expect title(tab).starts_with("Gentle pond ") and title(tab) != "Gentle pond 0"
+}
+
 test "the chooser offers a watched pond" {
   tab = open_tab("/")
   go_to(tab, "Watched: 9 frogs")

@@ -110,6 +110,12 @@ pub fn size_first_pond(tab: BrowserTab) {
   set_size(tab, "Cy", 5)
 }
 
+// The line-up that it opens with then wins.
+pub fn size_fourth_pond(tab: BrowserTab) {
+  set_size(tab, "Ada", 5)
+  set_size(tab, "Bo", 1)
+}
+
 pub fn draw_arrow(tab: BrowserTab, from: Str, to: Str) {
   tab.click(role(:button, "Arrows"))
   tab.click(frog(from))
@@ -171,6 +177,9 @@ pub fn listed_arrows(tab: BrowserTab) -> List<Text> { tab.texts(css(".arrow-list
 pub fn listed_sightings(tab: BrowserTab) -> List<Text> { tab.texts(css(".sighting-list li")) }
 
 pub fn remark(tab: BrowserTab) -> Text { tab.texts(css("#remark")).join("") }
+
+// The buttons at the foot of the panel, such as "Let them puff!".
+pub fn last_buttons(tab: BrowserTab) -> List<Text> { tab.texts(css(".finale button")) }
 
 // The titles of the set ponds that have a tick.
 pub fn ticked(tab: BrowserTab) -> List<Text> {

@@ -1,8 +1,8 @@
 // "Let them puff!": the show, the verdict and the tick.
 import test_tabs { css, open_tab, wait }
 import ./helpers {
-  bellies, draw_arrow, frog, go_to, label_texts, let_them_puff, remark, set_size, size_first_pond,
-  solved_ids,
+  all_stored, bellies, draw_arrow, follow_hints, frog, go_to, label_texts, last_buttons,
+  let_them_puff, remark, set_size, size_first_pond, size_fourth_pond, solved_ids, ticked,
 }
 
 with test_tabs
@@ -120,4 +120,34 @@ test "a wild pond is recorded as solved when its show ends, and no other pond is
   expect solved_ids(tab) == []
   wait(5s)
   expect solved_ids(tab) == ["gentle-0"]
+}
+
+test "Escape ends a show, and the pond gets no tick" {
+  tab = open_tab("/?pond=4")
+  size_fourth_pond(tab)
+  tab.click("Let them puff!")
+  wait(1s)
+  expect bellies(tab) == "5 ? ?" and remark(tab) == "Deep breaths, everyone. One at a time…"
+  tab.press("escape")
+  wait(8s)
+  expect bellies(tab) == "5 1 3" and last_buttons(tab) == ["Let them puff!"] and ticked(tab) == []
+}
+
+test "a win can be watched again, which saves nothing" {
+  tab = open_tab("/?pond=4")
+  size_fourth_pond(tab)
+  let_them_puff(tab)
+  saved = all_stored(tab)
+  tab.click("Watch again")
+  expect bellies(tab) == "? ? ?" and last_buttons(tab) == ["Back to my sizes"]
+  wait(8s)
+  expect last_buttons(tab) == ["Watch again", "Next pond"] and all_stored(tab) == saved
+}
+
+test "the ox names every frog that got to the largest size" {
+  set_time_limit(120s)
+  tab = open_tab("/?pond=8")
+  _ = follow_hints(tab)
+  let_them_puff(tab)
+  expect remark(tab) == "Solved! Ada and Fay got to 5 wide. Most impressive. I happen to be 7."
 }

@@ -1,11 +1,25 @@
 // What one tab saves, and what happens when that's damaged or the browser refuses it.
 import test_tabs { css, open_tab }
 import ./helpers {
-  bellies, draw_arrow, go_to, let_them_puff, line_up, listed_arrows, open_with, set_size,
-  size_first_pond, ticked, type_size,
+  bellies, cross_out, draw_arrow, frog, go_to, let_them_puff, line_up, listed_arrows, open_with,
+  set_size, size_first_pond, size_fourth_pond, ticked, title, type_size,
 }
 
 with test_tabs
+
+const warning = "Your changes couldn't be saved on this device."
+
+test "moves on one pond write just its work and the last pond played, in these words" {
+  tab = open_tab("/?pond=2")
+  set_size(tab, "Bo", 5)
+  tab.click(frog("Dot"))
+  cross_out(tab, [5])
+  draw_arrow(tab, "Bo", "Ada")
+  expect tab.stored_keys(:local).sorted() == ["frogs/last-played", "frogs/work/2"]
+  expect tab.stored(:local, "frogs/last-played") == "2"
+  expect tab.stored(:local, "frogs/work/2")
+    == `{"options":[[1],[5],[1,3],[1,3],[1,3]],"marks":[{"open":[1]},{"open":[1,3,5],"chosen":5},{"open":[1,3]},{"open":[1,3]},{"open":[1,3]}],"arrows":[{"from":1,"to":0}],"order":[1,0,2,3,4]}`
+}
 
 test "winning a pond leaves all other work and ticks alone" {
   set_time_limit(120s)
@@ -16,8 +30,7 @@ test "winning a pond leaves all other work and ticks alone" {
   tab.visit("/?pond=2")
   set_size(tab, "Bo", 5)
   tab.visit("/?pond=4")
-  set_size(tab, "Ada", 5)
-  set_size(tab, "Bo", 1)
+  size_fourth_pond(tab)
   let_them_puff(tab)
 
   tab.reload()
@@ -51,7 +64,6 @@ test "damage under one key costs only what that key held" {
 }
 
 test "work that can't be saved is warned of, and is tried again unless another tab's is newer" {
-  warning = "Your changes couldn't be saved on this device."
   tab = open_tab("/?pond=1")
   tab.set_storage_full(true)
   type_size(tab, "Ada", 3)
@@ -87,4 +99,19 @@ test "the game can be played when nothing can be saved" {
   tab.click("Size 1")
   tab.reload()
   expect bellies(tab) == "3 3 1 3"
+}
+
+test "a win that can't be saved is ticked and warned of, and is saved with the next pond's move" {
+  tab = open_tab("/?pond=4")
+  size_fourth_pond(tab)
+  tab.set_storage_full(true)
+  let_them_puff(tab)
+  expect ticked(tab) == ["4. After You"] and tab.has_text(css("body"), warning)
+  tab.set_storage_full(false)
+  tab.click("Next pond")
+  set_size(tab, "Ada", 3)
+  expect not tab.has_text(css("body"), warning)
+  tab.reload()
+  expect title(tab) == "5. Duckweed" and bellies(tab) == "3 ? 3 1 ? ?"
+  expect ticked(tab) == ["4. After You"]
 }

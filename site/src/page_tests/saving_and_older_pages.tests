@@ -81,3 +81,14 @@ test "in older work, one size is a choice, and several have the rest crossed out
     expect bellies(tab) == "? 3 {expected} 3" and crossed_out(tab) == ""
   }
 }
+
+test "damage to newer work doesn't bring the older work back, and the older text never changes" {
+  older = `{"work":{"2":{"options":[[1],[5]],"arrows":[],"order":[0,1,2,3,4]}},"solved":["1"]}`
+  tab = open_with([("frogs", older)], "/?pond=2")
+  expect bellies(tab) == "1 5 ? ? ?"
+  set_size(tab, "Bo", 3)
+  tab.store(:local, "frogs/work/2", "ribbit")
+  tab.reload()
+  expect bellies(tab) == "1 ? ? ? ?" and ticked(tab) == ["1. First Puff"]
+  expect tab.stored(:local, "frogs") == older
+}
