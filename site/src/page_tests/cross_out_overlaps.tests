@@ -1,7 +1,10 @@
 // The "Cross out overlaps" button.
 import test_tabs { BrowserTab, css, open_tab, role, wait }
 import ../cast { name_of }
-import ./helpers { bellies, crossed_out, draw_arrow, follow_hints, frog, go_to, let_them_puff, line_up, listed_arrows, listed_sightings, remark, set_size, size_first_pond }
+import ./helpers {
+  bellies, crossed_out, draw_arrow, follow_hints, frog, go_to, let_them_puff, line_up,
+  listed_arrows, listed_sightings, remark, set_size, size_first_pond,
+}
 
 with test_tabs
 

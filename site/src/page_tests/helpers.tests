@@ -4,7 +4,8 @@ import test_tabs { BrowserTab, css, open_blank_tab, role, wait }
 import ../cast { name_of }
 import ../layout { Point }
 import ../rules/level { LessonNumber, Level }
-import ../rules/worksheet { Worksheet }
+import ../rules/samples { sized }
+import ../rules/square { FrogSize }
 
 // Opening a page.
 
@@ -26,10 +27,10 @@ pub fn open_with(saved: [(Text, Text)], address: Str) -> BrowserTab {
 
 // What the page would save for a set pond with these sizes chosen, and a line-up such as "Bo Ada".
 pub fn saved_answer(pond: LessonNumber, sizes: [Int], frogs: Str) -> (Text, Text) {
-  var sheet = Worksheet(Level.lesson(pond).puzzle())
-  for at, size in sizes { sheet.choose(at, size) }
-  names = sheet.puzzle.pond.frogs().map(name_of)
-  sheet.line_up(frogs.words().list().map(name => names.find(name) else panic("no such frog")))
+  puzzle = Level.lesson(pond).puzzle()
+  names = puzzle.pond.frogs().map(name_of)
+  order: List<Size> = frogs.words().list().map(name => names.find(name) else panic("no such frog"))
+  sheet = sized(puzzle, sizes.map(size => FrogSize(size)), line_up: order)
   ("frogs/work/{pond}", json.encode(sheet.saved()))
 }
 

@@ -1,6 +1,8 @@
 // The ox's hints.
 import test_tabs { css, open_tab }
-import ./helpers { bellies, draw_arrow, let_them_puff, listed_arrows, remark, set_size, size_first_pond }
+import ./helpers {
+  bellies, draw_arrow, let_them_puff, listed_arrows, remark, set_size, size_first_pond,
+}
 
 with test_tabs
 

@@ -1,7 +1,10 @@
 // A pinch zooms the page, and never changes the player's work.
 import test_tabs { BrowserTab, becomes_true, css, wait }
 import ../layout { Point }
-import ./helpers { bellies, cell, floating_sizes, frog, line_up, listed_arrows, open_touch_screen, place_in, shifted, tile, touch_through }
+import ./helpers {
+  bellies, cell, floating_sizes, frog, line_up, listed_arrows, open_touch_screen, place_in, shifted,
+  tile, touch_through,
+}
 
 with test_tabs
 

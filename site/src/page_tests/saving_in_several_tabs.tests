@@ -1,7 +1,10 @@
 // Several tabs that play at once, and share what's saved.
 import random
 import test_tabs { BrowserTab, open_blank_tab, open_tab, wait }
-import ./helpers { all_stored, bellies, follow_hints, line_up, set_size, size_first_pond, solved_ids, ticked, type_size }
+import ./helpers {
+  all_stored, bellies, follow_hints, line_up, set_size, size_first_pond, solved_ids, ticked,
+  type_size,
+}
 
 with test_tabs
 

@@ -1,6 +1,9 @@
 // How the page fits a phone, held either way, and windows of other shapes.
 import test_tabs { BrowserTab, css, open_tab, role }
-import ./helpers { bellies, floating_sizes, frog, let_them_puff, open_touch_screen, remark, set_size, size_first_pond, tile, type_size }
+import ./helpers {
+  bellies, floating_sizes, frog, let_them_puff, open_touch_screen, remark, set_size,
+  size_first_pond, tile, type_size,
+}
 
 with test_tabs
 

@@ -1,6 +1,9 @@
 // What the ox saw, in ponds 13 and 14.
 import test_tabs { BrowserTab, css, open_tab }
-import ./helpers { draw_arrow, follow_hints, let_them_puff, line_up, listed_arrows, listed_sightings, open_with, remark, saved_answer, set_size, ticked, tile }
+import ./helpers {
+  draw_arrow, follow_hints, let_them_puff, line_up, listed_arrows, listed_sightings, open_with,
+  remark, saved_answer, set_size, ticked, tile,
+}
 import ../rules/level { LessonNumber }
 
 with test_tabs

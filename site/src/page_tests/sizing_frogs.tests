@@ -1,7 +1,10 @@
 // Choosing a frog's size and crossing its sizes out, which are separate marks.
 import random
 import test_tabs { BrowserTab, css, open_tab }
-import ./helpers { bellies, cell, cross_out, crossed_out, drag_through, floating_sizes, frog, label_texts, line_up, remark }
+import ./helpers {
+  bellies, cell, cross_out, crossed_out, drag_through, floating_sizes, frog, label_texts, line_up,
+  remark,
+}
 
 with test_tabs
 

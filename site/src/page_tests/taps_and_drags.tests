@@ -1,7 +1,10 @@
 // Dragging a frog, and telling a tap from a drag wherever on it the press lands.
 import random
 import test_tabs { BrowserTab, css, open_tab }
-import ./helpers { bellies, cell, drag_through, frog, hold_through, label_texts, listed_arrows, move_to, set_size, shifted, touch_through, type_size }
+import ./helpers {
+  bellies, cell, drag_through, frog, hold_through, label_texts, listed_arrows, move_to, set_size,
+  shifted, touch_through, type_size,
+}
 
 with test_tabs
 

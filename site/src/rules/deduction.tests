@@ -1,9 +1,6 @@
 import random
 import ./clues { Given, Total }
-import ./samples { all_orders, arrow, at, in_column, in_row, painted_sizes, pond_with, random_pond }
-
-// Either frog has room to be 5, and their sizes add up to 6 when they touch.
-fn rivals() -> Pond { pond_with(10, [at(4, 3), at(4, 6)]) }
+import ./samples { all_orders, arrow, in_column, in_row, painted_sizes, random_pond, rivals }
 
 fn step_from(options: Options) -> Step? { next_step(rivals(), Clues {}, options, Skill.all) }
 

@@ -1,12 +1,8 @@
-import random
-import ./hints { hint_for }
 import ./level { Level }
-import ./puzzle { Puzzle }
-import ./samples { arrow, cells_around }
+import ./sample_play { muddled, muddled_with_right_marks, take_hints }
+import ./samples { cells_around, clean_sheet }
 import ./verdict { judge }
 import ./worksheet { Marks }
-
-fn clean_sheet(level: Level) -> Worksheet { Worksheet(level.puzzle()) }
 
 test "a size that only touches stays, and a second press finds nothing" {
   var sheet = clean_sheet(:lesson(1))
@@ -55,46 +51,23 @@ fn painted_marks(sheet: Worksheet) -> List<Marks> {
   }
 }
 
-fn muddled(puzzle: Puzzle, seed: u32, may_be_wrong: Bool) -> Worksheet {
-  var sheet = Worksheet(puzzle), rng = random.new(seed)
-  count = sheet.marks.size
-  for _ in 0..rng.below(3 * count) {
-    frog = rng.below(count)
-    size = rng.sample(sheet.choices(frog), 1)[0]
-    if may_be_wrong or size != puzzle.sizes[frog] { sheet.toggle_option(frog, size) }
-    if rng.chance(0.15) {
-      sheet.choose(frog, if may_be_wrong { size } else { puzzle.sizes[frog] })
-    }
-
-    if rng.chance(0.2) { sheet.draw_arrow(arrow(frog, rng.below(count))) }
-  }
-
-  sheet.line_up(rng.sample(sheet.order.frogs, count))
-  sheet
-}
-
 test "on any pond, a press matches the painted model, and hints still win" (
   level: Level,
   seed: u32,
 ) {
   set_time_limit(120s)
   puzzle = level.puzzle()
-  for may_be_wrong in [false, true] {
-    before = muddled(puzzle, seed, may_be_wrong)
+  right = muddled_with_right_marks(puzzle, seed)
+  for before in [right, muddled(puzzle, seed)] {
     var sheet = copy before
     count = cross_out_overlaps(edit sheet)
     expect sheet.marks == painted_marks(before)
     expect sheet.arrows == before.arrows and sheet.order == before.order
     expect count
       == before.options().sum(sizes => sizes.size) - sheet.options().sum(sizes => sizes.size)
-    expect may_be_wrong
+    expect before != right
       or puzzle.pond.frogs().all(frog => sheet.options()[frog].has(puzzle.sizes[frog]))
-    for _ in 0..100 {
-      hint = hint_for(sheet)
-      if hint == :ready { break }
-      hint.apply(edit sheet)
-    }
-
+    _ = take_hints(edit sheet)
     expect judge(sheet) == :solved
   }
 }

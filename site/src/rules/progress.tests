@@ -1,19 +1,14 @@
-fn winning_sheet(level: Level) -> Worksheet {
-  var sheet = Worksheet(level.puzzle())
-  for frog, size in level.puzzle().sizes { sheet.choose(frog, size) }
-  sheet.line_up(level.puzzle().order.frogs)
-  sheet
-}
+import ./samples { clean_sheet, sized }
 
 test "a win is recorded once, and only for the pond that was won" {
+  second = Level.lesson(2).puzzle()
+  won = sized(second, second.sizes, line_up: second.order.frogs)
   var progress = Progress(OlderProgress {}, Map())
-  progress.record_if_solved(LoadedLevel(:lesson(1)), Worksheet(Level.lesson(1).puzzle()))
-  progress.record_if_solved(LoadedLevel(:lesson(1)), winning_sheet(:lesson(2)))
+  progress.record_if_solved(LoadedLevel(:lesson(1)), clean_sheet(:lesson(1)))
+  progress.record_if_solved(LoadedLevel(:lesson(1)), won)
   expect progress == Progress(OlderProgress {}, Map())
 
-  for _ in 0..2 {
-    progress.record_if_solved(LoadedLevel(:lesson(2)), winning_sheet(:lesson(2)))
-  }
+  for _ in 0..2 { progress.record_if_solved(LoadedLevel(:lesson(2)), won) }
 
   expect progress.unsaved.keys() == ["frogs/solved/2"] and progress.is_solved(:lesson(2))
 }

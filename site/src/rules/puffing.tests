@@ -1,4 +1,4 @@
-import ./samples { all_orders, at, in_order, painted_sizes, pond_with, random_pond }
+import ./samples { all_orders, at, in_order, painted_sizes, pond_with, random_pond, rivals }
 
 test "a frog that's alone swells to the nearest bank" {
   expect puff(pond_with(15, [at(7, 7)]), in_order([0])) == [15]
@@ -11,9 +11,8 @@ test "a rock stops a frog, even at a corner" {
 }
 
 test "whoever goes first takes the room, but never a waiting frog's own cell" {
-  pond = pond_with(10, [at(4, 3), at(4, 6)])
-  expect puff(pond, in_order([0, 1])) == [5, 1]
-  expect puff(pond, in_order([1, 0])) == [1, 5]
+  expect puff(rivals(), in_order([0, 1])) == [5, 1]
+  expect puff(rivals(), in_order([1, 0])) == [1, 5]
 }
 
 test "a frog can't sit on a rock, on another frog or beyond a bank" {

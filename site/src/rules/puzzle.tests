@@ -1,8 +1,6 @@
 import random
 import ./clues { Given, Total }
-import ./samples { all_orders, arrow, at, in_row, painted_sizes, pond_with, random_pond }
-
-fn rivals() -> Pond { pond_with(10, [at(4, 3), at(4, 6)]) }
+import ./samples { all_orders, arrow, in_row, painted_sizes, random_pond, rivals }
 
 fn sizes_for(clues: Clues) -> List<FrogSize>? { Puzzle.of(rivals(), clues)?.sizes }
 

@@ -1,18 +1,23 @@
-// Ponds for the tests of the rules, and a slow model of puffing that paints cells.
+// Ponds and worksheets for the tests, and a slow model of puffing that paints cells.
 import random
 import ./arrows { Arrow }
 import ./clues { Clues, Given, Total }
+import ./level { Level }
 import ./order { Order }
 import ./pond { Pond, Side }
 import ./puzzle { Puzzle }
 import ./square { Cell, Coordinate, FrogSize }
 import ./water { Line }
+import ./worksheet { Worksheet }
 
 pub fn at(row: Coordinate, column: Coordinate) -> Cell { Cell { row, column } }
 
 pub fn pond_with(side: Side, seats: [Cell], rocks: [Cell] = []) -> Pond {
   Pond.of(side, rocks, seats) else panic("the sample isn't a pond")
 }
+
+// Either frog has room to be 5, and their sizes add up to 6 when they touch.
+pub fn rivals() -> Pond { pond_with(10, [at(4, 3), at(4, 6)]) }
 
 // A pond of up to five frogs. They keep off the banks, so that they compete for room.
 pub fn random_pond(seed: u32) -> Pond {
@@ -90,4 +95,14 @@ pub fn hearsay() -> Puzzle {
   }
 
   Puzzle.of(pond_with(10, seats, rocks: [at(4, 5)]), clues) else panic("it isn't a puzzle")
+}
+
+pub fn clean_sheet(level: Level) -> Worksheet { Worksheet(level.puzzle()) }
+
+// A worksheet on which the first frogs have these sizes chosen, in this line-up if there is one.
+pub fn sized(puzzle: Puzzle, sizes: [FrogSize], line_up: [Size] = []) -> Worksheet {
+  var sheet = Worksheet(puzzle)
+  for frog, size in sizes { sheet.choose(frog, size) }
+  sheet.line_up(line_up)
+  sheet
 }

@@ -1,9 +1,10 @@
 import random
 import ./level { Level }
-import ./samples { all_orders, arrow, hearsay }
+import ./sample_play { scribble, shuffle_line_up }
+import ./samples { all_orders, arrow, clean_sheet, hearsay }
 
 // Frogs 0 and 2 have room to be 5, and frogs 1 and 3 are given as 3.
-fn first_pond() -> Worksheet { Worksheet(Level.lesson(1).puzzle()) }
+fn first_pond() -> Worksheet { clean_sheet(:lesson(1)) }
 
 test "choosing the next size goes round" {
   var sheet = first_pond(), seen = List<FrogSize?>()
@@ -64,7 +65,7 @@ test "any saved work gives a worksheet that can be played" (work: SavedWork) {
 
 test "on any pond, a frog goes round all its choices" (level: Level) {
   set_time_limit(120s)
-  fresh = Worksheet(level.puzzle())
+  fresh = clean_sheet(level)
   for frog, choices in fresh.options() {
     if fresh.is_given(frog) { continue }
     var sheet = copy fresh
@@ -80,13 +81,10 @@ test "on any pond, a frog goes round all its choices" (level: Level) {
 
 test "on any pond, saved work comes back as it was" (level: Level, seed: u32) {
   set_time_limit(120s)
-  var sheet = Worksheet(level.puzzle()), rng = random.new(seed)
-  count = sheet.marks.size
+  var sheet = clean_sheet(level), rng = random.new(seed)
   for _ in 0..20 {
-    sheet.toggle_option(rng.below(count), 1 + 2 * rng.below(5))
-    if rng.chance(0.3) { sheet.choose(rng.below(count), 1 + 2 * rng.below(5)) }
-    sheet.draw_arrow(Arrow { from: rng.below(count), to: rng.below(count) })
-    if rng.chance(0.3) { sheet.line_up(rng.sample(sheet.order.frogs, count)) }
+    scribble(edit sheet, edit rng)
+    if rng.chance(0.3) { shuffle_line_up(edit sheet, edit rng) }
     expect Worksheet.restore(sheet.puzzle, json.decode<SavedWork>(json.encode(sheet.saved())))
       == sheet
   }
@@ -138,7 +136,7 @@ test "an arrow is red just when no order obeys them all, and the rest are follow
 ) {
   var sheet = Worksheet(hearsay()), rng = random.new(seed)
   for (from, to) in pairs.filter(((from, to)) => from != to) {
-    sheet.line_up(rng.sample(sheet.order.frogs, 6))
+    shuffle_line_up(edit sheet, edit rng)
     sheet.draw_arrow(arrow(from, to))
     red = sheet.red_arrows()
     expect arrow(5, 2).is_obeyed(sheet.order) and arrow(2, 4).is_obeyed(sheet.order)
