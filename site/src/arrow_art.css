@@ -10,7 +10,7 @@
 .eye circle { fill: var(--edge) }
 
 [data-standing="ignored"] .shaft { stroke-dasharray: 2 7 }
-.arrow[data-standing="circled"] { --fill: var(--alarm); --edge: white; animation: flash 0.5s 3 }
+.arrow[data-standing="red"] { --fill: var(--alarm); --edge: white; animation: flash 0.5s 3 }
 
 @keyframes flash {
   50% { opacity: 0.35 }

@@ -30,13 +30,13 @@ pub live sheet = if @work is some(work) {
   Worksheet(@puzzle)
 }
 
-pub live circled_arrows = @sheet.red_arrows()
+pub live red_arrows = @sheet.red_arrows()
 
-// Whether the line-up goes by an arrow.
-pub type Standing = followed | ignored | circled
+// Whether the line-up goes by an arrow. It needn't go by a red one.
+pub type Standing = followed | ignored | red
 
 pub fn standing_of(arrow: Arrow) -> Standing {
-  if @circled_arrows.has(arrow) { return :circled }
+  if @red_arrows.has(arrow) { return :red }
   if arrow.is_obeyed(@sheet.order) { :followed } else { :ignored }
 }
 

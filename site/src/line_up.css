@@ -17,7 +17,7 @@ h3 small { margin-left: 0.3rem; color: var(--muted-foreground); font-size: 0.8re
 
 .sighting-list, .arrow-list { display: flex; flex-wrap: wrap; gap: 0.3rem; margin: 0; padding: 0; list-style: none; outline: none }
 .arrow-list button { border-radius: 1rem }
-[data-standing="circled"] button { background: var(--alarm); border-color: var(--alarm); color: white }
+[data-standing="red"] button { background: var(--alarm); border-color: var(--alarm); color: white }
 [data-standing="ignored"] button { border: 1px dashed var(--muted-foreground); color: var(--muted-foreground) }
 
 .sighting-list li { display: flex; align-items: center; gap: 0.35rem; padding: 0.2rem 0.6rem; border: 1.5px solid var(--sighting-edge); border-radius: 6px; background: var(--sighting); color: var(--sighting-edge); font-size: 0.85rem; font-weight: 600 }

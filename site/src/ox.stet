@@ -19,7 +19,7 @@ fn choose_remark() -> Remark {
   }
 
   // A circle that's drawn after the win still has to be flagged.
-  if show.is_won and (show.verdict is not none or game.circled_arrows.is_empty()) {
+  if show.is_won and (show.verdict is not none or game.red_arrows.is_empty()) {
     return remarks.on_winning(game.sheet)
   }
 

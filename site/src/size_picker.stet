@@ -44,7 +44,7 @@ view Choice(frog: Size, size: FrogSize) {
       aria-label={if is_crossed { "Bring back {size}" } else { "Cross out {size}" }}
       data-tip={if is_crossed { "Bring back" } else { "Cross out" }}
       disabled={is_chosen}
-      on.click={game.change(sheet => sheet.toggle_option(frog, size))}
+      on.click={game.change(sheet => sheet.toggle_open(frog, size))}
     >
       <Icon name={if is_crossed { icons.plus } else { icons.x }}/>
     </button>

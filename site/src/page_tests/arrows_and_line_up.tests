@@ -17,16 +17,16 @@ test "an arrow is drawn from the earlier frog, and the line-up follows it" {
 
 test "a circle is flagged as soon as it closes, until one of its arrows is erased" {
   tab = open_tab("/")
-  circled = css("li[data-standing=circled]")
+  red = css("li[data-standing=red]")
   draw_arrow(tab, "Ada", "Bo")
   draw_arrow(tab, "Bo", "Cy")
   draw_arrow(tab, "Cy", "Dot")
-  expect tab.count(circled) == 0
+  expect tab.count(red) == 0
   draw_arrow(tab, "Cy", "Ada")
-  expect tab.texts(circled) == ["Ada → Bo", "Bo → Cy", "Cy → Ada"]
-  expect tab.count(css(".arrow[data-standing=circled]")) == 3
+  expect tab.texts(red) == ["Ada → Bo", "Bo → Cy", "Cy → Ada"]
+  expect tab.count(css(".arrow[data-standing=red]")) == 3
   tab.click("Erase Ada before Bo")
-  expect tab.count(circled) == 0 and line_up(tab) == "Bo Cy Ada Dot"
+  expect tab.count(red) == 0 and line_up(tab) == "Bo Cy Ada Dot"
 }
 
 test "an arrow can be dragged to any part of a frog, but not to open water or to its own frog" {

@@ -72,7 +72,7 @@ test "saved text that's damaged, or that suits some other pond, is left out" {
   expect bellies(tab) == "? 3 ? 3" and tab.count(css(".arrow")) == 0
 }
 
-test "in older work, one size is a choice, and several have the rest crossed out" {
+test "in work without marks, one size is a choice, and several have the rest crossed out" {
   older = `{"work":{"1":{"options":[[1,5],[3],[5],[3]],"arrows":[],"order":[0,1,2,3]}},"solved":[],"last_played":"1"}`
   tab = open_with([("frogs", older)], "/")
   expect bellies(tab) == "? 3 5 3" and floating_sizes(tab) == ["1·5"]
@@ -82,7 +82,7 @@ test "in older work, one size is a choice, and several have the rest crossed out
   }
 }
 
-test "damage to newer work doesn't bring the older work back, and the older text never changes" {
+test "damaged work doesn't fall back on the older text, which never changes" {
   older = `{"work":{"2":{"options":[[1],[5]],"arrows":[],"order":[0,1,2,3,4]}},"solved":["1"]}`
   tab = open_with([("frogs", older)], "/?pond=2")
   expect bellies(tab) == "1 5 ? ? ?"

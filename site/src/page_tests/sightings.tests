@@ -88,8 +88,8 @@ test "the ox names the first listed sighting that's disobeyed, and hints still l
 test "an arrow that makes a circle with sightings is red alone, and Start over leaves them" {
   tab = open_tab("/?pond=14")
   draw_arrow(tab, "Eli", "Fay")
-  expect tab.texts(css("li[data-standing=circled]")) == ["Eli → Fay"]
-  expect tab.count(css(".arrow[data-standing=circled]")) == 1
+  expect tab.texts(css("li[data-standing=red]")) == ["Eli → Fay"]
+  expect tab.count(css(".arrow[data-standing=red]")) == 1
   expect tab.count(css(".sighting[data-standing=followed]")) == 2
   expect remark(tab)
     == "Your arrows go round in a circle! Cy, Eli and Fay would wait for each other forever. Erase a red one."

@@ -125,7 +125,7 @@ pub fn Hint.apply(self, edit sheet: Worksheet) {
     } else {
       sheet.reopen(frog)
     }
-    :cross_out(step) => sheet.toggle_option(step.frog, step.size)
+    :cross_out(step) => sheet.toggle_open(step.frog, step.size)
     :draw(arrow) => sheet.draw_arrow(arrow)
     :erase(arrow) => sheet.erase_arrow(arrow)
     :ready => {}

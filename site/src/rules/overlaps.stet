@@ -56,7 +56,7 @@ fn cross_out(edit sheet: Worksheet, frog: Size, size: FrogSize) {
   claim keeps_what_fits(sheet, old sheet)
 
   spec earlier = sheet
-  sheet.toggle_option(frog, size)
+  sheet.toggle_open(frog, size)
   prove every sizes: List<FrogSize> {
     if earlier.puzzle.pond.holds(sizes) and allows(earlier.options(), sizes) { sizes[frog] != size }
   } by {

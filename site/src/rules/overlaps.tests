@@ -15,7 +15,7 @@ test "a frog whose sizes would all overlap keeps its smallest" {
   // Ada (0) at 7 leaves Cy (2) no room to be 3 or 5.
   var sheet = clean_sheet(:lesson(12))
   sheet.choose(0, 7)
-  sheet.toggle_option(2, 1)
+  sheet.toggle_open(2, 1)
   _ = cross_out_overlaps(edit sheet)
   expect sheet.marks[2] == Marks { open: [3] }
 }

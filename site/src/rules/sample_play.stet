@@ -21,7 +21,7 @@ pub fn muddled_with_right_marks(puzzle: Puzzle, seed: Int) -> Worksheet {
   for _ in 0..rng.below(3 * count) {
     frog = rng.below(count)
     size = rng.sample(sheet.choices(frog), 1)[0]
-    if size != puzzle.sizes[frog] { sheet.toggle_option(frog, size) }
+    if size != puzzle.sizes[frog] { sheet.toggle_open(frog, size) }
     if rng.chance(0.15) { sheet.choose(frog, puzzle.sizes[frog]) }
     if rng.chance(0.2) { sheet.draw_arrow(Arrow { from: frog, to: rng.below(count) }) }
   }
@@ -33,7 +33,7 @@ pub fn muddled_with_right_marks(puzzle: Puzzle, seed: Int) -> Worksheet {
 // Makes a few random moves, of which some may not be allowed.
 pub fn scribble(edit sheet: Worksheet, edit rng: Rng) {
   count = sheet.marks.size
-  sheet.toggle_option(rng.below(count), any_size(edit rng))
+  sheet.toggle_open(rng.below(count), any_size(edit rng))
   if rng.chance(0.3) { sheet.choose(rng.below(count), any_size(edit rng)) }
   sheet.draw_arrow(Arrow { from: rng.below(count), to: rng.below(count) })
 }

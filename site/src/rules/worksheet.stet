@@ -1,4 +1,9 @@
 // A player's work on one puzzle: the marks on each frog, the arrows and the line-up.
+//
+// There are three lists of a frog's sizes, each within the one before:
+// - Its choices are all the sizes that a player may give it.
+// - Its open sizes are the choices that aren't crossed out.
+// - Its options are its chosen size alone, or all its open sizes if none is chosen.
 import json { Json }
 import ./arrows { Arrow, circled, follow_arrows, obeys_all }
 import ./clues { Given }
@@ -119,7 +124,7 @@ pub fn Worksheet.choose(edit self, frog: Size, size: FrogSize) {
 
   choices = @choices(frog)
   if choices.size == 1 or not choices.has(size) { return }
-  if not @marks[frog].open.has(size) { @toggle_option(frog, size) }
+  if not @marks[frog].open.has(size) { @toggle_open(frog, size) }
   @marks[frog].chosen = size
 }
 
@@ -165,7 +170,7 @@ pub fn Worksheet.choose_next(edit self, frog: Size) {
 
 // Crosses a size out, or brings it back. The size that a frog has can't be crossed out, whether it
 // was chosen or is the last one.
-pub fn Worksheet.toggle_option(edit self, frog: Size, size: FrogSize) {
+pub fn Worksheet.toggle_open(edit self, frog: Size, size: FrogSize) {
   spec was = old @marks[frog]
   spec is_allowed = (old @puzzle).offers(frog, size) and was.open != [size] and was.chosen != size
   claim @differs_only_at(frog, old self) and @marks[frog].chosen == was.chosen
@@ -174,11 +179,11 @@ pub fn Worksheet.toggle_option(edit self, frog: Size, size: FrogSize) {
   }
 
   if @marks[frog].chosen == size { return }
-  left = @choices(frog).filter(choice => @marks[frog].open.has(choice) != (choice == size))
-  prove every other in was.open { other == size or left.has(other) }
+  open = @choices(frog).filter(choice => @marks[frog].open.has(choice) != (choice == size))
+  prove every other in was.open { other == size or open.has(other) }
   prove was.open.size == 1 or was.open[0] != was.open[1]
-  prove left.is_empty() == (was.open == [size])
-  if not left.is_empty() { @marks[frog].open = left }
+  prove open.is_empty() == (was.open == [size])
+  if not open.is_empty() { @marks[frog].open = open }
 }
 
 // Trying an open size and clearing it again never changes what was crossed out, on any frog.
@@ -214,7 +219,7 @@ pub fn Worksheet.arrows_and_sightings(self) -> List<Arrow> {
   @arrows + @sightings()
 }
 
-// The player's own arrows that are in a circle, which may run through sightings.
+// The player's own arrows that are in a circle. `circled` has the circle's sightings too.
 pub fn Worksheet.red_arrows(self) -> List<Arrow> {
   claim every arrow: Arrow {
     result.has(arrow)
@@ -250,11 +255,11 @@ pub fn Worksheet.erase_arrow(edit self, arrow: Arrow) {
     @order == old @order
   }
 
-  was_in_circle = @red_arrows().has(arrow)
+  was_red = @red_arrows().has(arrow)
   @arrows.retain(other => other != arrow)
 
   // The rest of its circle may be possible to follow now.
-  if was_in_circle { @follow_its_arrows() }
+  if was_red { @follow_its_arrows() }
 }
 
 fn Worksheet.follow_its_arrows(edit self) {
@@ -280,7 +285,7 @@ pub fn Worksheet.line_up(edit self, frogs: [Size]) {
   if frogs.size == @marks.size and Order.of(frogs) is some(order) { @order = order }
 }
 
-// What the browser keeps of a worksheet. Older work has `options` and no `marks`. Both are written,
+// What the browser keeps of a worksheet. Work without marks has only `options`. Both are written,
 // since the options are required.
 pub data SavedWork {
   options: List<List<Int>>,
@@ -307,7 +312,7 @@ fn Marks.saved(self) -> SavedMarks {
   SavedMarks { open: @open.map(size => Int(size)), chosen: @chosen.map(size => Int(size)) }
 }
 
-// In older work, a frog with one size has it chosen, and one with several has the rest crossed out.
+// In work without marks, a single option is chosen, and several have the rest crossed out.
 fn SavedWork.marks_of(self, frog: Size) -> SavedMarks {
   if frog < @marks.size { return @marks[frog] }
   match @options.get(frog) {

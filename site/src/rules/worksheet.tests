@@ -18,12 +18,12 @@ test "choosing the next size goes round" {
 
 test "crossing out all but one size chooses it, and that one can't be crossed out" {
   var sheet = first_pond()
-  sheet.toggle_option(0, 1)
+  sheet.toggle_open(0, 1)
   expect sheet.options()[0] == [3, 5] and sheet.size_of(0) is none
-  sheet.toggle_option(0, 5)
-  sheet.toggle_option(0, 3)
+  sheet.toggle_open(0, 5)
+  sheet.toggle_open(0, 3)
   expect sheet.size_of(0) == 3
-  sheet.toggle_option(0, 1)
+  sheet.toggle_open(0, 1)
   expect sheet.options()[0] == [1, 3]
 }
 
@@ -43,7 +43,7 @@ test "no change alters a given size, and all of them are saved" (changes: List<C
   for change in changes {
     match change {
       :choose(frog, size) => sheet.choose(frog, size)
-      :toggle(frog, size) => sheet.toggle_option(frog, size)
+      :toggle(frog, size) => sheet.toggle_open(frog, size)
       :next(frog) => sheet.choose_next(frog)
       :clear(frog) => sheet.clear(frog)
       :reopen(frog) => sheet.reopen(frog)
@@ -90,19 +90,24 @@ test "on any pond, saved work comes back as it was" (level: Level, seed: u32) {
   }
 }
 
-test "a given size isn't a choice, even in older work, so there's nothing to undo" {
-  older = SavedWork { options: [[1, 3, 5], [3], [1, 3, 5], [3]], arrows: [], order: [0, 1, 2, 3] }
-  var sheet = Worksheet.restore(first_pond().puzzle, older)
+test "a given size isn't a choice, even in work without marks, so there's nothing to undo" {
+  without_marks = SavedWork {
+    options: [[1, 3, 5], [3], [1, 3, 5], [3]],
+    arrows: [],
+    order: [0, 1, 2, 3],
+  }
+
+  var sheet = Worksheet.restore(first_pond().puzzle, without_marks)
   sheet.choose(1, 3)
   expect sheet == first_pond()
 }
 
-test "work that an older page has written back without its marks keeps its sizes" {
+test "work that has lost its marks keeps its sizes" {
   var sheet = first_pond()
-  for frog in [0, 2] { sheet.toggle_option(frog, 1) }
+  for frog in [0, 2] { sheet.toggle_open(frog, 1) }
   sheet.choose(2, 5)
-  older = SavedWork { ..sheet.saved(), marks: [] }
-  expect Worksheet.restore(sheet.puzzle, older).options() == [[3, 5], [3], [5], [3]]
+  without_marks = SavedWork { ..sheet.saved(), marks: [] }
+  expect Worksheet.restore(sheet.puzzle, without_marks).options() == [[3, 5], [3], [5], [3]]
 }
 
 test "a fresh line-up obeys the sightings, and is otherwise by name" {
