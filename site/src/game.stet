@@ -4,8 +4,9 @@ import extra/undo
 import ./rules/arrows { Arrow }
 import ./rules/lessons { lessons }
 import ./rules/level { Level, LoadedLevel, seed_count }
+import ./rules/saved_formats { SavedWork }
 import ./rules/wild { Difficulty }
-import ./rules/worksheet { SavedWork, Worksheet }
+import ./rules/worksheet { Worksheet }
 import ./saving
 
 pub live level: Level =

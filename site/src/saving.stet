@@ -1,10 +1,10 @@
 // Keeps the player's progress in the browser, and the same in every tab.
 import storage
-import ./rules/older_progress { OlderProgress }
-import ./rules/progress { Progress, key_prefix }
+import ./rules/progress { Progress }
+import ./rules/saved_formats { OlderProgress, key_prefix, older_key }
 
 live older = storage.slot(
-  "frogs",
+  older_key,
   OlderProgress {},
   from_text: OlderProgress.from_text,
   on.outside_change: catch_up(),

@@ -1,27 +1,9 @@
 // What the browser keeps: the work on each pond, and which ponds have been solved.
-//
-// A browser has no lock on its storage, so of two windows that write one key at the same moment,
-// one loses. Each pond's work, and each tick, therefore has a key of its own.
 import json
 import ./level { Level, LoadedLevel }
-import ./older_progress { OlderProgress }
+import ./saved_formats { OlderProgress, SavedWork, last_played_key, tick, tick_key, work_key }
 import ./verdict { judge }
-import ./worksheet { SavedWork, Worksheet }
-
-pub const key_prefix = "frogs/"
-const last_played_key = "frogs/last-played"
-const tick = "true"
-
-fn work_key(level: Level) -> Text { "frogs/work/{level.id()}" }
-
-fn tick_key(level: Level) -> Text { "frogs/solved/{level.id()}" }
-
-pub proof fn no_key_is_shared(a: Level, b: Level) {
-  claim (work_key(a) == work_key(b)) == (a == b) and (tick_key(a) == tick_key(b)) == (a == b)
-  claim work_key(a) != tick_key(b)
-    and work_key(a) != last_played_key
-    and tick_key(a) != last_played_key
-}
+import ./worksheet { Worksheet }
 
 // Only this file can write the fields, so its claims cover every way for a pond to become solved.
 pub type Progress {

@@ -1,6 +1,6 @@
 import random
 import ./level { Level }
-import ./sample_play { scribble, shuffle_line_up }
+import ./sample_play { shuffle_line_up }
 import ./samples { all_orders, arrow, clean_sheet, hearsay }
 
 // Frogs 0 and 2 have room to be 5, and frogs 1 and 3 are given as 3.
@@ -56,13 +56,6 @@ test "no change alters a given size, and all of them are saved" (changes: List<C
   expect Worksheet.restore(sheet.puzzle, sheet.saved()) == sheet
 }
 
-test "any saved work gives a worksheet that can be played" (work: SavedWork) {
-  sheet = Worksheet.restore(first_pond().puzzle, work)
-  for frog, sizes in sheet.options() {
-    expect not sizes.is_empty() and sizes.all(size => sheet.choices(frog).has(size))
-  }
-}
-
 test "on any pond, a frog goes round all its choices" (level: Level) {
   set_time_limit(120s)
   fresh = clean_sheet(level)
@@ -77,37 +70,6 @@ test "on any pond, a frog goes round all its choices" (level: Level) {
     sheet.choose_next(frog)
     expect sheet == fresh
   }
-}
-
-test "on any pond, saved work comes back as it was" (level: Level, seed: u32) {
-  set_time_limit(120s)
-  var sheet = clean_sheet(level), rng = random.new(seed)
-  for _ in 0..20 {
-    scribble(edit sheet, edit rng)
-    if rng.chance(0.3) { shuffle_line_up(edit sheet, edit rng) }
-    expect Worksheet.restore(sheet.puzzle, json.decode<SavedWork>(json.encode(sheet.saved())))
-      == sheet
-  }
-}
-
-test "a given size isn't a choice, even in work without marks, so there's nothing to undo" {
-  without_marks = SavedWork {
-    options: [[1, 3, 5], [3], [1, 3, 5], [3]],
-    arrows: [],
-    order: [0, 1, 2, 3],
-  }
-
-  var sheet = Worksheet.restore(first_pond().puzzle, without_marks)
-  sheet.choose(1, 3)
-  expect sheet == first_pond()
-}
-
-test "work that has lost its marks keeps its sizes" {
-  var sheet = first_pond()
-  for frog in [0, 2] { sheet.toggle_open(frog, 1) }
-  sheet.choose(2, 5)
-  without_marks = SavedWork { ..sheet.saved(), marks: [] }
-  expect Worksheet.restore(sheet.puzzle, without_marks).options() == [[3, 5], [3], [5], [3]]
 }
 
 test "a fresh line-up obeys the sightings, and is otherwise by name" {
@@ -151,9 +113,4 @@ test "an arrow is red just when no order obeys them all, and the rest are follow
   wanted = sheet.arrows + [arrow(5, 2), arrow(2, 4)]
   expect sheet.red_arrows().is_empty()
     == all_orders(6).any(order => wanted.all(drawn => drawn.is_obeyed(order)))
-}
-
-test "a saved arrow that's a sighting is left out" {
-  work = SavedWork { options: [], arrows: [arrow(5, 2), arrow(1, 0)], order: [] }
-  expect Worksheet.restore(hearsay(), work).arrows == [arrow(1, 0)]
 }
