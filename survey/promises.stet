@@ -1,8 +1,8 @@
 // What a player can count on in a wild pond. The numbers are written out again here, so that a slip
 // in the generator's table doesn't change them too.
+import /site/src/rules/difficulty { Difficulty }
 import /site/src/rules/puzzle { Puzzle }
 import /site/src/rules/verdict { judge }
-import /site/src/rules/wild { Difficulty }
 import /site/src/rules/worksheet { Worksheet }
 
 data Promise { side: Int, frogs: Int, most_rocks: Int, totals: Int, most_givens: Int }

@@ -3,11 +3,11 @@
 import codec
 import parallel
 import sha256 { Sha256 }
+import /site/src/rules/difficulty { Difficulty }
 import /site/src/rules/level { Level }
 import /site/src/rules/puzzle { Puzzle }
 import /site/src/rules/square { Cell }
 import /site/src/rules/water { Line }
-import /site/src/rules/wild { Difficulty }
 import ./hinted_play { trouble_with_hints }
 import ./promises { broken_promise }
 

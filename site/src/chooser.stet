@@ -1,9 +1,9 @@
 // The dialog in which to choose a pond.
 import icons { Icon }
 import ./game
+import ./rules/difficulty { Difficulty }
 import ./rules/lessons { lessons }
 import ./rules/level { Level }
-import ./rules/wild { Difficulty }
 import ./rules/worksheet { Worksheet }
 import ./thumbnail { Thumbnail }
 

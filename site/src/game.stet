@@ -2,10 +2,10 @@
 import router
 import extra/undo
 import ./rules/arrows { Arrow }
+import ./rules/difficulty { Difficulty }
 import ./rules/lessons { lessons }
 import ./rules/level { Level, LoadedLevel, seed_count }
 import ./rules/saved_formats { SavedWork }
-import ./rules/wild { Difficulty }
 import ./rules/worksheet { Worksheet }
 import ./saving
 

@@ -1,8 +1,8 @@
+import ./difficulty { Difficulty }
 import ./level { LessonNumber, Level, Seed }
 import ./sample_play { muddled, take_hints }
 import ./samples { all_orders, arrow, hearsay, sized }
 import ./verdict { Verdict }
-import ./wild { Difficulty }
 
 fn verdict_after_hints(level: Level, seed: u32) -> Verdict {
   var sheet = muddled(level.puzzle(), seed)

@@ -1,8 +1,9 @@
 // Every pond that can be played has a short name, which is used in addresses and in what's saved.
+import ./difficulty { Difficulty }
 import ./lessons { lessons }
 import ./puzzle { Puzzle }
 import ./sketch { read_sketch }
-import ./wild { Difficulty, wild_puzzle }
+import ./wild { wild_puzzle }
 
 pub const seed_count = 100_000
 

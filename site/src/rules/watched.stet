@@ -1,10 +1,12 @@
-// Picks the clues for a watched pond, whose sizes can't be found without reasoning about order.
+// Makes a watched pond, whose sizes can't be found without reasoning about order.
 //
-// Links and saved work rely on what this picks, just as they do on wild.stet.
+// Links and saved work rely on what this picks, as wild.stet explains.
 import random { Rng }
 import ./arrows { Arrow, obeys_all }
 import ./clues { Clues, Given, Total }
 import ./deduction { Skill, deduce }
+import ./difficulty { Difficulty, has_its_clues, suits }
+import ./drafting { Scene, lively_scene, richest, telling_totals }
 import ./order { Order }
 import ./pond { Pond }
 import ./puffing { puff }
@@ -12,15 +14,52 @@ import ./puzzle { Puzzle, fits_the_clues }
 import ./square { FrogSize }
 import ./water { Line, open_water }
 
+// A watched draft takes longer to find, and its pond should open as quickly as a fiendish one.
+const draft_count = 2
+const orders_to_watch = 16
+
 pub spec fn is_watched(puzzle: Puzzle) -> Bool {
   puzzle.clues.givens.size <= 2
     and 2 <= puzzle.clues.sightings.size <= 4
     and puff(puzzle.pond, biggest_first(puzzle.sizes)) != puzzle.sizes
 }
 
+// The richest of a few drafts, each from a scene of its own.
+pub fn watched_puzzle(edit rng: Rng) -> Puzzle {
+  claim suits(result.pond, :watched) and has_its_clues(result, :watched) and is_watched(result)
+
+  var drafts = List<Puzzle>()
+  while drafts.size < draft_count {
+    scene = lively_scene(edit rng, :watched)
+    if watch(scene, edit rng) is some(draft) { drafts.push(draft) }
+  }
+
+  richest(drafts)
+}
+
+// Few orders make a watched pond, and another order costs much less to try than another scene. The
+// largest frog always goes first, so that the scene keeps its giant.
+fn watch(scene: Scene, edit rng: Rng) -> Puzzle? {
+  claim if result is some(puzzle) {
+    puzzle.pond == scene.pond and has_its_clues(puzzle, :watched) and is_watched(puzzle)
+  }
+
+  lines = telling_totals(scene).map(total => total.line)
+  if lines.size < Difficulty.watched.totals { return none }
+  giant = try scene.pond.frogs().max_by(frog => scene.sizes[frog])
+  others = scene.pond.frogs().filter(frog => frog != giant)
+  for _ in 0..orders_to_watch {
+    order = Order.of([giant] + rng.sample(others, others.size)) else panic("a frog was lost")
+    chosen = rng.sample(lines, Difficulty.watched.totals)
+    if pick_clues(scene.pond, order, chosen, edit rng) is some(puzzle) { return puzzle }
+  }
+
+  none
+}
+
 // Starts from all that the ox noticed of this order, and drops each sighting that deduction can do
 // without.
-pub fn watched_puzzle(pond: Pond, order: Order, lines: [Line], edit rng: Rng) -> Puzzle? {
+fn pick_clues(pond: Pond, order: Order, lines: [Line], edit rng: Rng) -> Puzzle? {
   claim if result is some(puzzle) {
     puzzle.pond == pond and puzzle.clues.totals.size == lines.size and is_watched(puzzle)
   }

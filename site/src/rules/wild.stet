@@ -1,235 +1,22 @@
-// Makes new puzzles. Nothing here has to be trusted, since `Puzzle.of` judges what it proposes.
+// Makes new puzzles, of two kinds. watched.stet and unwatched.stet each tell how theirs is made,
+// from the steps in drafting.stet. None of it has to be trusted, since `Puzzle.of` is the judge.
 //
-// Links and saved work rely on each seed giving the pond that it always has. Almost any change here
-// or in the deductions would alter some, so run slow/every_wild_pond.sh after one.
-import random { Rng }
-import ./clues { Clues, Given, Total }
-import ./deduction { Skill, first_options, next_step }
-import ./order { Order }
-import ./pond { Pond, Side }
-import ./puffing { puff }
+// Links and saved work rely on each seed giving the pond that it always has. Almost any change in
+// those files or in the deductions would alter some, so run slow/every_wild_pond.sh after one.
+import random
+import ./difficulty { Difficulty, has_its_clues, suits }
 import ./puzzle { Puzzle }
-import ./reasons { Reason }
-import ./square { Cell, FrogSize }
+import ./unwatched { is_unwatched, unwatched_puzzle }
 import ./watched { is_watched, watched_puzzle }
-import ./water { Direction, Line, open_water }
 
-// A row's place picks its random numbers, so a new one has to go last.
-pub table Difficulty | label: Str | side: Side | frogs: Size | most_rocks: Size | totals: Size {
-  gentle             | "Gentle"   | 10         | 6           | 2                | 2
-  tricky             | "Tricky"   | 13         | 9           | 2                | 3
-  fiendish           | "Fiendish" | 15         | 13          | 3                | 4
-  watched            | "Watched"  | 13         | 9           | 2                | 2
-}
-
-const fewest_givens = 2
-const nudges = 400
-const orders_to_watch = 16
-
-// A watched draft takes longer to find, and its pond should open as quickly as a fiendish one.
-fn drafts_for(difficulty: Difficulty) -> Int {
-  if difficulty == :watched { 2 } else { 8 }
-}
-
-// The richest of a few drafts. The same seed always gives the same puzzle.
+// The same seed always gives the same puzzle.
 pub fn wild_puzzle(difficulty: Difficulty, seed: Int) -> Puzzle {
   claim suits(result.pond, difficulty) and has_its_clues(result, difficulty)
+  claim if difficulty == :watched { is_watched(result) } else { is_unwatched(result) }
 
   var rng = random.stream(seed, Int(difficulty))
-  var puzzles = List<Puzzle>()
-  while puzzles.size < drafts_for(difficulty) {
-    invariant every draft in puzzles {
-      suits(draft.pond, difficulty) and has_its_clues(draft, difficulty)
-    }
-
-    scene = lively_scene(edit rng, difficulty)
-    draft = match difficulty {
-      :watched => watch(scene, edit rng)
-      else => hide_sizes(scene, edit rng, difficulty)
-    }
-
-    if draft is some(puzzle) { puzzles.push(puzzle) }
+  match difficulty {
+    :gentle | :tricky | :fiendish => unwatched_puzzle(edit rng, difficulty)
+    :watched => watched_puzzle(edit rng)
   }
-
-  puzzles.max_by(richness) else panic("there are no drafts")
-}
-
-spec fn suits(pond: Pond, difficulty: Difficulty) -> Bool {
-  pond.side == difficulty.side
-    and pond.frog_count() == difficulty.frogs
-    and every frog in 0..pond.frog_count() { 3 <= pond.room(frog) <= 9 }
-}
-
-spec fn has_its_clues(puzzle: Puzzle, difficulty: Difficulty) -> Bool {
-  puzzle.clues.totals.size == difficulty.totals
-    and puzzle.clues.givens.size <= difficulty.frogs / 3
-    and if difficulty == :watched { is_watched(puzzle) } else { puzzle.clues.sightings.is_empty() }
-}
-
-// How much thought a puzzle takes, going by the steps that deduce it.
-fn richness(puzzle: Puzzle) -> Int {
-  (pond, clues) = (puzzle.pond, puzzle.clues)
-  var options = pond.frogs().map(frog => first_options(pond, clues, frog)), total = 0
-  while next_step(pond, clues, options, Skill.all) is some(step) {
-    total += effort(step.reason)
-    options[step.frog].retain(size => size != step.size)
-  }
-
-  total
-}
-
-table effort(reason: Reason) -> Int {
-  :overlap(_) or :nothing_stops_it or :strands(_) => 1
-  :water(_, _)                                    => 2
-  :circle(_) or :too_late(_, _)                   => 3
-}
-
-// A pond whose frogs have all puffed.
-data Scene { pond: Pond, sizes: List<FrogSize> }
-
-// Scatters the rocks and frogs, and then moves them one at a time while that makes a better scene.
-fn lively_scene(edit rng: Rng, difficulty: Difficulty) -> Scene {
-  claim suits(result.pond, difficulty)
-
-  loop {
-    var cells = scatter(edit rng, difficulty)
-    var best = scene_of(cells, difficulty) else continue
-    var best_score = liveliness(best)
-    for _ in 0..nudges {
-      var moved = copy cells
-      moved[rng.below(cells.size)] = random_cell(edit rng, difficulty.side)
-      scene = scene_of(moved, difficulty) else continue
-      score = liveliness(scene)
-      if score >= best_score { (cells, best, best_score) = (moved, scene, score) }
-    }
-
-    if best.pond.frogs().all(frog => is_playable(best.pond.room(frog))) { return best }
-  }
-}
-
-// Leaves a clearing round the frog that goes first, since a giant would seldom turn up by chance.
-fn scatter(edit rng: Rng, difficulty: Difficulty) -> List<Cell> {
-  claim result.size == difficulty.most_rocks + difficulty.frogs
-
-  reach = rng.between(2, (difficulty.side + 3) / 4)
-  giant = random_cell(edit rng, difficulty.side, margin: reach)
-  var cells = List<Cell>()
-  while cells.size < difficulty.most_rocks + difficulty.frogs - 1 {
-    cell = random_cell(edit rng, difficulty.side)
-    if cell.distance_to(giant) > reach { cells.push(cell) }
-  }
-
-  cells.insert(difficulty.most_rocks, giant)
-  cells
-}
-
-// A frog beside a bank could only be 1, so everything keeps off the edge.
-fn random_cell(edit rng: Rng, side: Side, margin: Int = 1) -> Cell {
-  last = side - 1 - margin
-  Cell { row: rng.between(margin, last), column: rng.between(margin, last) }
-}
-
-// The rocks come first in `cells`, and then the frogs in the order that they puff. The pond lists
-// them in reading order instead, so that their names give nothing away.
-fn scene_of(cells: [Cell], difficulty: Difficulty) -> Scene? {
-  claim if result is some(scene) {
-    scene.pond.side == difficulty.side
-      and scene.pond.frog_count() == cells.size - difficulty.most_rocks
-  }
-
-  turns = cells[difficulty.most_rocks..]
-  seats = turns.sorted_by(seat => (seat.row, seat.column))
-  pond = try Pond.of(difficulty.side, merged(cells[..difficulty.most_rocks]), seats)
-  sizes = puff(pond, try Order.of(turns.filter_map(seat => seats.find(seat))))
-  Scene { pond, sizes }
-}
-
-// Rocks that land on one cell become one rock. Refusing them would change the pond that a seed
-// gives.
-fn merged(rocks: [Cell]) -> List<Cell> {
-  var distinct = List<Cell>()
-  for rock in rocks {
-    if not distinct.has(rock) { distinct.push(rock) }
-  }
-
-  distinct
-}
-
-// Frogs of one size count against a scene, or they would nearly all be 3 and could be guessed.
-fn liveliness(scene: Scene) -> Int {
-  Scene { pond, sizes } = scene
-  sameness = sizes.sum(size => sizes.count(other => other == size))
-  pond.frogs().sum(frog => interest(sizes[frog], pond.room(frog))) - 8 * sameness / sizes.size
-}
-
-// A frog should have a choice of sizes, each of which can be typed with one key.
-fn is_playable(room: FrogSize) -> Bool { 3 <= room <= 9 }
-
-// The best frogs are giants, or else had room for several sizes, grew, and were then stopped by
-// another frog.
-fn interest(size: FrogSize, room: FrogSize) -> Int {
-  if not is_playable(room) { return -20 }
-  if size >= 7 { return 4 * size }
-  if 1 < size < room { room + 4 } else { room }
-}
-
-// Picks some totals, and then hides each size that can be deduced without being given.
-fn hide_sizes(scene: Scene, edit rng: Rng, difficulty: Difficulty) -> Puzzle? {
-  proved require difficulty != :watched
-  claim if result is some(puzzle) {
-    puzzle.pond == scene.pond and has_its_clues(puzzle, difficulty)
-  }
-
-  totals = telling_totals(scene)
-  if totals.size < difficulty.totals { return none }
-  var clues = Clues {
-    givens: scene.pond.frogs().map(frog => Given { frog, size: scene.sizes[frog] }),
-    totals: rng.sample(totals, difficulty.totals),
-  }
-
-  for hidden in rng.sample(scene.pond.frogs(), difficulty.frogs) {
-    if clues.givens.size == fewest_givens { break }
-    fewer = Clues { ..clues, givens: clues.givens.filter(given => given.frog != hidden) }
-    if Puzzle.of(scene.pond, fewer) is not none { clues = fewer }
-  }
-
-  if clues.givens.size > max(fewest_givens, difficulty.frogs / 3) { return none }
-  Puzzle.of(scene.pond, clues)
-}
-
-// Few orders make a watched pond, and another order costs much less to try than another scene. The
-// largest frog always goes first, so that the scene keeps its giant.
-fn watch(scene: Scene, edit rng: Rng) -> Puzzle? {
-  claim if result is some(puzzle) {
-    puzzle.pond == scene.pond and has_its_clues(puzzle, :watched)
-  }
-
-  lines = telling_totals(scene).map(total => total.line)
-  if lines.size < Difficulty.watched.totals { return none }
-  giant = try scene.pond.frogs().max_by(frog => scene.sizes[frog])
-  others = scene.pond.frogs().filter(frog => frog != giant)
-  for _ in 0..orders_to_watch {
-    order = Order.of([giant] + rng.sample(others, others.size)) else panic("a frog was lost")
-    chosen = rng.sample(lines, Difficulty.watched.totals)
-    if watched_puzzle(scene.pond, order, chosen, edit rng) is some(puzzle) { return puzzle }
-  }
-
-  none
-}
-
-// The totals of the lines that several frogs might reach, but not too many to keep in mind.
-fn telling_totals(scene: Scene) -> List<Total> {
-  Scene { pond, sizes } = scene
-  var totals = List<Total>()
-  for direction in Direction.all {
-    for index in 0..pond.side {
-      line = Line { direction, index }
-      in_reach = pond.frogs().count(frog => line.span(pond.body(frog, pond.room(frog))) > 0)
-      if 2 <= in_reach <= 5 {
-        totals.push(Total { line, water: open_water(pond, sizes, line) })
-      }
-    }
-  }
-
-  totals
 }

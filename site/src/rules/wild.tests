@@ -1,3 +1,4 @@
+import ./puffing { puff }
 import ./samples { all_orders, painted_sizes }
 
 test "a wild pond has what its difficulty promises" {
