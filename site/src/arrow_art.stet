@@ -1,8 +1,10 @@
 // The arrows that are drawn over the pond.
-import ./arrow_route { Perch, Route, degrees_toward, route_for }
+import ./arrow_route { Route, route_for }
 import ./arrow_spacing { routes_for }
 import ./game { Standing }
+import ./geometry { degrees_toward }
 import ./hand
+import ./label_layout { Perch }
 import ./layout { Point }
 
 pub view Arrows(perches: [Perch]) {

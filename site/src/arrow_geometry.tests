@@ -1,6 +1,6 @@
 // The geometry by which the tests judge an arrow. It shares none with the code that routes one.
 import random
-import ./arrow_route { Perch, perch_at }
+import ./label_layout { Perch, perch_at }
 import ./layout { Point }
 import ./rules/puzzle { Puzzle }
 

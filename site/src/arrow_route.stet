@@ -1,7 +1,8 @@
 // The way that an arrow goes. It ends at its own frog, pointing at it. The frogs' labels are drawn
 // over it, so it keeps its head, and a sighting's eye, out from under them.
-import ./layout { Point, cell_width, center_of }
-import ./rules/square { Cell }
+import ./geometry { Disc, between, degrees_toward, distance, turned }
+import ./label_layout { Perch }
+import ./layout { Drawing, Point }
 
 // How far an arrow stops short of the center of a frog, if nothing is in the way.
 const clearance = 16.0
@@ -24,37 +25,6 @@ const swerves: List<F64> = [0.0, 10.0, 20.0, 30.0, 45.0, 60.0, 75.0]
 // doesn't swing out of the pond.
 const longest_turn = 140.0
 
-pub data Disc { center: Point, radius: F64 }
-
-// A frog's square, and roughly what's covered by the sizes that float above it. Its labels are
-// those, its size and its letter.
-pub data Perch {
-  center: Point,
-  half_width: F64 = 0.0,
-  floating: List<Disc> = [],
-  labels: List<Disc> = [],
-}
-
-pub fn perch_at(seat: Cell, size: Int, sizes_left: Int) -> Perch {
-  Point { x, y } = center_of(seat)
-  belly = Disc { center: Point { x, y: y + 8.7 * F64(size) }, radius: 6.8 * F64(size) }
-  letter = if size > 1 { Point { x, y } } else { Point { x: x + 16.0, y: y + 15.0 } }
-  floating = List.filled_by(sizes_left, at => Disc {
-    center: Point { x: x + F64(10 * at - 5 * (sizes_left - 1)), y: y - 25.5 },
-    radius: 7.5,
-  })
-
-  labels = [belly, Disc { center: letter, radius: 9.0 }] + floating
-  Perch { center: Point { x, y }, half_width: F64(size * cell_width / 2), floating, labels }
-}
-
-fn Perch.is_reached_by(self, tip: Point) -> Bool {
-  across = max((tip.x - @center.x).abs() - @half_width, 0.0)
-  down = max((tip.y - @center.y).abs() - @half_width, 0.0)
-  across.hypot(down) <= widest_miss
-    or @floating.any(disc => distance(tip, disc.center) - disc.radius <= widest_miss)
-}
-
 // The side that an arrow bows to. Two arrows between the same frogs don't hide each other, so long
 // as each bows to its own left, or each to its own right.
 pub table Bow | sign: F64 {
@@ -70,7 +40,7 @@ pub data Route { tail: Point, control: Point, tip: Point, bow: Bow, eye: Point? 
 pub fn route_for(
   from: Perch,
   to: Perch,
-  labels: [Disc],
+  labels: [Disc<Drawing>],
   has_eye: Bool,
   wanted: Bow? = none,
 ) -> Route {
@@ -89,7 +59,7 @@ pub fn route_for(
 
 // The other routes that a sighting could take, with the straightest first. Those that stop a head's
 // length short leave room on a crowded frog.
-pub fn detours_for(from: Perch, to: Perch, labels: [Disc]) -> List<Route> {
+pub fn detours_for(from: Perch, to: Perch, labels: [Disc<Drawing>]) -> List<Route> {
   var detours = List<Route>()
   for swerve in swerves {
     for short_by in [0.0, head_length] {
@@ -106,7 +76,7 @@ pub fn detours_for(from: Perch, to: Perch, labels: [Disc]) -> List<Route> {
 fn longest_route(
   from: Perch,
   to: Perch,
-  labels: [Disc],
+  labels: [Disc<Drawing>],
   has_eye: Bool,
   bow: Bow,
   swerve: F64,
@@ -120,7 +90,7 @@ fn longest_route(
   while reach >= clearance + 24.0 {
     route = curve(reach, bow).swung_round(Point { x: length, y: 0.0 }, swerve)
     reach -= 4.0
-    if not to.is_reached_by(in_drawing(route.tip, start, end)) { break }
+    if not to.is_within(widest_miss, in_drawing(route.tip, start, end)) { break }
     if is_covered(route.behind_tip(mark_radius), discs) { continue }
     if route.is_cut_short_by(others) { continue }
     if not has_eye { return route.starting_beyond(own) }
@@ -152,7 +122,7 @@ fn Route.swung_round(self, center: Point, swerve: F64) -> Route {
 }
 
 // What an arrow covers, in the frame of the drawing.
-pub data Footprint { head: Disc, rest: List<Disc> }
+pub data Footprint { head: Disc<Drawing>, rest: List<Disc<Drawing>> }
 
 pub fn Route.footprint(self, from: Point, to: Point) -> Footprint {
   head = disc_in_drawing(@behind_tip(mark_radius), mark_radius, from, to)
@@ -169,18 +139,14 @@ pub fn Footprint.gap_to(self, other: Footprint) -> F64 {
   gap
 }
 
-fn Disc.gap_to(self, other: Disc) -> F64 {
-  distance(@center, other.center) - @radius - other.radius
-}
-
 // A shaft that went under a label just before its head would seem to end there.
-fn Route.is_cut_short_by(self, labels: [Disc]) -> Bool {
+fn Route.is_cut_short_by(self, labels: [Disc<Drawing>]) -> Bool {
   neck =
     @shares().map(share => @point_at(share)).filter(point => distance(point, @tip) < neck_length)
   labels.any(disc => neck.any(point => distance(point, disc.center) < disc.radius))
 }
 
-fn Route.place_for_eye(self, discs: [Disc]) -> Point? {
+fn Route.place_for_eye(self, discs: [Disc<Drawing>]) -> Point? {
   [0.5, 0.4, 0.6, 0.3, 0.7, 0.2, 0.8]
     .map(share => @point_at(share))
     .first_where(eye => { not is_covered(eye, discs) and distance(eye, @tip) >= 22.0 })
@@ -188,7 +154,7 @@ fn Route.place_for_eye(self, discs: [Disc]) -> Point? {
 
 // Leaves off the part that runs under these labels, and any speck that would show before them. The
 // head and the eye stay where they are.
-fn Route.starting_beyond(self, labels: [Disc]) -> Route {
+fn Route.starting_beyond(self, labels: [Disc<Drawing>]) -> Route {
   first_mark = @eye else @behind_tip(head_length)
   start = @shares().last_where(share => {
     point = @point_at(share)
@@ -213,15 +179,11 @@ pub fn Route.behind_tip(self, length: F64) -> Point {
   between(@tip, @control, length / distance(@tip, @control))
 }
 
-pub fn degrees_toward(from: Point, to: Point) -> F64 {
-  (to.y - from.y).atan2(to.x - from.x).to_degrees()
-}
-
-fn is_covered(mark: Point, discs: [Disc]) -> Bool {
+fn is_covered(mark: Point, discs: [Disc<Drawing>]) -> Bool {
   discs.any(disc => distance(mark, disc.center) < disc.radius + mark_radius)
 }
 
-fn in_frame(discs: [Disc], from: Point, to: Point) -> List<Disc> {
+fn in_frame(discs: [Disc<Drawing>], from: Point, to: Point) -> List<Disc<Drawing>> {
   discs.map(disc => {
     turn = (degrees_toward(from, disc.center) - degrees_toward(from, to)).to_radians()
     away = distance(from, disc.center)
@@ -229,22 +191,10 @@ fn in_frame(discs: [Disc], from: Point, to: Point) -> List<Disc> {
   })
 }
 
-fn disc_in_drawing(point: Point, radius: F64, from: Point, to: Point) -> Disc {
+fn disc_in_drawing(point: Point, radius: F64, from: Point, to: Point) -> Disc<Drawing> {
   Disc { center: in_drawing(point, from, to), radius }
 }
 
 fn in_drawing(point: Point, from: Point, to: Point) -> Point {
   turned(Point { x: from.x + point.x, y: from.y + point.y }, from, degrees_toward(from, to))
 }
-
-fn turned(point: Point, center: Point, degrees: F64) -> Point {
-  (cos, sin) = (degrees.to_radians().cos(), degrees.to_radians().sin())
-  (x, y) = (point.x - center.x, point.y - center.y)
-  Point { x: center.x + x * cos - y * sin, y: center.y + x * sin + y * cos }
-}
-
-fn between(a: Point, b: Point, share: F64) -> Point {
-  Point { x: a.x + share * (b.x - a.x), y: a.y + share * (b.y - a.y) }
-}
-
-fn distance(a: Point, b: Point) -> F64 { (b.x - a.x).hypot(b.y - a.y) }

@@ -1,5 +1,7 @@
 import ./arrow_geometry { Sizing, apart, on_pond, random_perches }
+import ./label_layout { perch_at }
 import ./rules/level { Level }
+import ./rules/square { Cell }
 
 test "no label covers the head or the eye of an arrow between any two frogs" (
   level: Level,

@@ -1,5 +1,8 @@
 // The routes of all the arrows on a pond, with each sighting's head kept clear of the others.
-import ./arrow_route { Disc, Footprint, Perch, Route, detours_for, route_for }
+import ./arrow_route { Footprint, Route, detours_for, route_for }
+import ./geometry { Disc }
+import ./label_layout { Perch }
+import ./layout { Drawing }
 import ./rules/arrows { Arrow }
 
 // The room to leave around a sighting's head.
@@ -23,7 +26,7 @@ pub fn routes_for(perches: [Perch], arrows: [Arrow], sightings: [Arrow]) -> List
 }
 
 // One sighting's detour can make room for another's, so each gets a second turn.
-fn spread_out(perches: [Perch], labels: [Disc], sightings: [Arrow]) -> List<Route> {
+fn spread_out(perches: [Perch], labels: [Disc<Drawing>], sightings: [Arrow]) -> List<Route> {
   ends = sightings.map(seen => (perches[seen.from], perches[seen.to]))
   var routes = ends.map(((from, to)) => route_for(from, to, labels, true))
   for _ in 0..2 {
@@ -44,7 +47,13 @@ fn spread_out(perches: [Perch], labels: [Disc], sightings: [Arrow]) -> List<Rout
 
 // A route that has room is kept. Otherwise it's the first detour that has, or else the best of
 // them.
-fn roomiest(route: Route, from: Perch, to: Perch, labels: [Disc], others: [Footprint]) -> Route {
+fn roomiest(
+  route: Route,
+  from: Perch,
+  to: Perch,
+  labels: [Disc<Drawing>],
+  others: [Footprint],
+) -> Route {
   var best = route, best_gap = gap_around(route.footprint(from.center, to.center), others)
   if best_gap >= wanted_gap { return best }
   for detour in detours_for(from, to, labels) {

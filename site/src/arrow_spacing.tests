@@ -1,7 +1,7 @@
 import ./arrow_geometry {
   Patch, Placing, apart, ends_at, facing, on_pond, random_looks, random_perches,
 }
-import ./arrow_route { perch_at }
+import ./label_layout { perch_at }
 import ./layout { Point }
 import ./rules/level { Level, Seed }
 import ./rules/puzzle { Puzzle }

@@ -5,11 +5,10 @@
 .figure { transition: scale var(--swell) }
 .waiting .figure { scale: 0.84 }
 
+/* label_layout.stet places the labels, and says how much room their text takes. */
 .label { pointer-events: none }
 
-/* A frog wears its initial on its seat, unless it's too small to have room there. */
-.tag { translate: 16px 15px; transition: translate var(--swell), scale var(--swell) }
-.puffed .tag { translate: 0 0; scale: 1.2 }
+.tag { transition: translate var(--swell), scale var(--swell) }
 .tag circle { fill: #fffef6; stroke: #22352b; stroke-width: 1.2 }
 .tag text { fill: #22352b; font-size: 10px; font-weight: 800; text-anchor: middle }
 

@@ -1,11 +1,14 @@
 // The drawing of the pond.
 import ./arrow_art { Arrows }
-import ./arrow_route { perch_at }
 import ./cast { initial_of, name_of }
 import ./frog_art { BellyText, FrogArt }
 import ./game
 import ./hand
 import ./hinting
+import ./label_layout {
+  floating_baseline, floating_radius, floating_spacing, floating_y, letter_place, letter_radius,
+  letter_scale, perch_at,
+}
 import ./layout { drawing_width, middle, outline_of, outline_of_overlap }
 import ./rules/square { FrogSize }
 import ./scenery { Rocks, Scenery }
@@ -16,7 +19,8 @@ pub view Board() {
   pond = game.puzzle.pond
   width = drawing_width(pond.side)
   sizes: List<FrogSize> = show.drawn_sizes.map(size => size else 1)
-  perches = pond.frogs().map(frog => perch_at(pond.seats[frog], sizes[frog], sizes_left(frog).size))
+  perches =
+    pond.frogs().map(frog => perch_at(pond.seats[frog], sizes[frog], floating_sizes(frog).size))
 
   <svg
     id="pond"
@@ -72,7 +76,7 @@ view Outlines(sizes: [FrogSize]) {
 
 view Frog(frog: Size, size: FrogSize?) {
   seat = game.puzzle.pond.seats[frog]
-  left_count = sizes_left(frog).size
+  floating_count = floating_sizes(frog).size
 
   <g
     id="frog-{frog}"
@@ -94,30 +98,35 @@ view Frog(frog: Size, size: FrogSize?) {
     <g class="figure">
       <FrogArt frog={frog} size={size else 1} is_given={game.sheet.is_given(frog)}/>
     </g>
-    if left_count > 0 {
-      <rect
-        class="float"
-        x={-5 * left_count - 4}
-        y="-33"
-        width={10 * left_count + 8}
-        height="15"
-        rx="7.5"
-      />
-    }
+    if floating_count > 0 { <Float count={floating_count}/> }
   </g>
 }
 
-// A frog's size, its letter and the sizes that it has left. They're drawn last, so that no arrow
+// What's behind a frog's floating sizes, with a little room at each end.
+view Float(count: Int) {
+  width = floating_spacing * count + 8
+
+  <rect
+    class="float"
+    x={-width / 2}
+    y={floating_y - floating_radius}
+    width={width}
+    height={2.0 * floating_radius}
+    rx={floating_radius}
+  />
+}
+
+// A frog's size, its letter and its floating sizes. They're drawn last, so that no arrow
 // can hide them.
 view Label(frog: Size, size: FrogSize?) {
   seat = game.puzzle.pond.seats[frog]
-  left = sizes_left(frog)
+  floating = floating_sizes(frog)
+  letter = letter_place(size else 1)
 
   <g
     id="frog-{frog}-label"
     class="label"
     class.waiting={size is none}
-    class.puffed={(size else 1) > 1}
     style.--turn="{game.sheet.order.turn_of(frog)}"
     transform="translate({middle(seat.column)} {middle(seat.row)})"
     aria-hidden="true"
@@ -130,9 +139,18 @@ view Label(frog: Size, size: FrogSize?) {
         is_given={game.sheet.is_given(frog)}
       />
     </g>
-    <g class="tag"><circle r="7.5"/><text y="3.6">{initial_of(frog)}</text></g>
-    if not left.is_empty() {
-      <text class="options" y="-21.5">{left.map(option => "{option}").join("·")}</text>
+    <g
+      class="tag"
+      style.translate="{letter.x}px {letter.y}px"
+      style.scale="{letter_scale(size else 1)}"
+    >
+      <circle r={letter_radius}/>
+      <text y="3.6">{initial_of(frog)}</text>
+    </g>
+    if not floating.is_empty() {
+      <text class="options" y={floating_baseline}>
+        {floating.map(option => "{option}").join("·")}
+      </text>
     }
   </g>
 }
@@ -140,8 +158,8 @@ view Label(frog: Size, size: FrogSize?) {
 fn belly_for(size: FrogSize?) -> Text { size.map(known => "{known}") else "?" }
 
 // Once some of a waiting frog's sizes are crossed out, the rest float above it.
-fn sizes_left(frog: Size) -> List<FrogSize> {
-  left = game.sheet.marks[frog].options()
-  is_shown = show.drawn_sizes[frog] is none and 1 < left.size < game.sheet.choices(frog).size
-  if is_shown { left } else { [] }
+fn floating_sizes(frog: Size) -> List<FrogSize> {
+  options = game.sheet.marks[frog].options()
+  is_shown = show.drawn_sizes[frog] is none and 1 < options.size < game.sheet.choices(frog).size
+  if is_shown { options } else { [] }
 }

@@ -19,6 +19,8 @@
 .eye { fill: #fffef6; stroke: var(--shade); stroke-width: 1.3 }
 .glint { fill: white }
 .mouth { fill: none; stroke: var(--line); stroke-width: 0.9; stroke-linecap: round }
+
+/* label_layout.stet places the size, and says how much room it takes in this font. */
 .size { fill: var(--line); stroke: var(--belly); stroke-width: 3; stroke-linejoin: round; paint-order: stroke; font-size: 13.5px; font-weight: 800; text-anchor: middle }
 .given { --belly: var(--line) }
 .given .size { fill: white }

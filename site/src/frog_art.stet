@@ -1,5 +1,6 @@
 // Draws a frog around the origin of an SVG.
 import ./cast { hue_of }
+import ./label_layout { size_baseline }
 import ./layout { cell_width }
 
 // The body keeps small corners as it grows, so that it's plain which cells it covers.
@@ -44,7 +45,9 @@ pub view FrogArt(frog: Size, size: Int = 1, is_given: Bool = false) {
 // it.
 pub view BellyText(frog: Size, size: Int, text: Str, is_given: Bool) {
   <g class="frog-art" class.given={is_given} style.--hue="{hue_of(frog)}">
-    <g class="features" style.--scale="{size}"><text class="size" y="13.6">{text}</text></g>
+    <g class="features" style.--scale="{size}">
+      <text class="size" y={size_baseline}>{text}</text>
+    </g>
   </g>
 }
 

@@ -1,10 +1,13 @@
 // Where things are in the drawing of the pond, in the units of its viewBox.
+import ./geometry { Place }
 import ./rules/square { Cell, Square, max_side }
 
 pub const cell_width = 40
 pub const bank_width = 40
 
-pub data Point { x: F64, y: F64 }
+// The frame whose origin is the drawing's top left corner.
+pub data Drawing {}
+pub type Point = Place<Drawing>
 
 pub fn drawing_width(side: Int) -> Int { side * cell_width + 2 * bank_width }
 
