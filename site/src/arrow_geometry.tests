@@ -1,5 +1,7 @@
 // The geometry by which the tests judge an arrow. It shares none with the code that routes one.
 import random
+import ./arrow_curve { ArrowPoint }
+import ./geometry { Place }
 import ./label_layout { Perch, perch_at }
 import ./layout { Point }
 import ./rules/puzzle { Puzzle }
@@ -35,7 +37,7 @@ pub fn random_perches(puzzle: Puzzle, seed: Int, sizing: Sizing = :any_sizes) ->
   )
 }
 
-pub fn apart(a: Point, b: Point) -> F64 { (a.x - b.x).hypot(a.y - b.y) }
+pub fn apart<Frame>(a: Place<Frame>, b: Place<Frame>) -> F64 { (a.x - b.x).hypot(a.y - b.y) }
 
 // A place in the drawing and a way to face, as in "translate(260 300) rotate(-90)".
 pub data Placing { origin: Point, degrees: F64 }
@@ -51,7 +53,7 @@ pub fn Placing.as_drawn(self, ahead: F64, aside: F64) -> Point {
 }
 
 // Where a point of the route between these frogs is drawn.
-pub fn on_pond(point: Point, from: Perch, to: Perch) -> Point {
+pub fn on_pond(point: ArrowPoint, from: Perch, to: Perch) -> Point {
   facing(from.center, to.center).as_drawn(point.x, point.y)
 }
 

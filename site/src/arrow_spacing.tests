@@ -10,8 +10,8 @@ import ./rules/samples { arrow }
 // Points of an arrow as arrow_art.stet draws it, worked out without its footprint.
 data Drawn { head: List<Point>, shaft: List<Point> }
 
-fn drawn(perches: [Perch], which: Arrow, route: Route) -> Drawn {
-  (from, to) = (perches[which.from], perches[which.to])
+fn drawn(perches: [Perch], routed: RoutedArrow) -> Drawn {
+  (from, to, route) = (perches[routed.arrow.from], perches[routed.arrow.to], routed.route)
   (tail, tip) = (on_pond(route.tail, from, to), on_pond(route.tip, from, to))
   control = on_pond(route.control, from, to)
   head = [(0.0, 0.0), (6.5, 3.5), (6.5, -3.5), (13.0, 7.0), (13.0, -7.0), (10.0, 0.0)].map(
@@ -29,8 +29,8 @@ fn drawn(perches: [Perch], which: Arrow, route: Route) -> Drawn {
 }
 
 // A shaft reaches 3 from its line, and a head's edge 0.7.
-fn are_heads_clear(perches: [Perch], arrows: [Arrow], routes: [Route]) -> Bool {
-  all = List.filled_by(arrows.size, at => drawn(perches, arrows[at], routes[at]))
+fn are_heads_clear(perches: [Perch], routed: [RoutedArrow]) -> Bool {
+  all = routed.map(one => drawn(perches, one))
   all.all(one => all.all(other => {
     one == other
       or one.head.all(corner => (other.head + other.shaft).all(point => apart(corner, point) > 3.7))
@@ -43,7 +43,7 @@ test "the sightings stay apart in pond 14 and watched 99999, however the frogs a
   sightings = puzzle.clues.sightings
   for seed in 0..300 {
     perches = random_perches(puzzle, seed)
-    expect are_heads_clear(perches, sightings, routes_for(perches, [], sightings))
+    expect are_heads_clear(perches, route_all(perches, [], sightings))
   }
 }
 
@@ -53,7 +53,7 @@ test "they do in watched 16916 and 18986, where heads crowd round a frog that's 
   sightings = puzzle.clues.sightings
   for seed in 0..40 {
     perches = random_perches(puzzle, seed)
-    expect are_heads_clear(perches, sightings, routes_for(perches, [], sightings))
+    expect are_heads_clear(perches, route_all(perches, [], sightings))
   }
 }
 
@@ -64,12 +64,12 @@ test "they do in other watched ponds, where no label covers a head or an eye" (
   set_time_limit(120s)
   puzzle = Level.wild(:watched, pond).puzzle()
   (perches, sightings) = (random_perches(puzzle, seed), puzzle.clues.sightings)
-  routes = routes_for(perches, [], sightings)
-  expect are_heads_clear(perches, sightings, routes)
-  for at, seen in sightings {
+  routed = route_all(perches, [], sightings)
+  expect are_heads_clear(perches, routed)
+  for RoutedArrow { arrow: seen, route } in routed {
     (from, to) = (perches[seen.from], perches[seen.to])
-    eye = routes[at].eye else panic("the sighting has no eye")
-    for mark in [routes[at].behind_tip(8.0), eye].map(point => on_pond(point, from, to)) {
+    eye = route.eye else panic("the sighting has no eye")
+    for mark in [route.behind_tip(8.0), eye].map(point => on_pond(point, from, to)) {
       expect perches
         .flat_map(perch => perch.labels)
         .all(disc => apart(mark, disc.center) > disc.radius + 7.0)
@@ -83,16 +83,16 @@ test "an arrow that's drawn against a sighting isn't hidden by it, and doesn't m
     (puzzle.pond.seats.map(seat => perch_at(seat, 1, 0)), puzzle.clues.sightings)
   at = each(0, 1)
   against = arrow(sightings[at].to, sightings[at].from)
-  routes = routes_for(perches, [against], sightings)
-  expect routes[1..] == routes_for(perches, [], sightings)
-  expect are_heads_clear(perches, [against, sightings[at]], [routes[0], routes[1 + at]])
+  routed = route_all(perches, [against], sightings)
+  expect routed[1..] == route_all(perches, [], sightings)
+  expect are_heads_clear(perches, [routed[0], routed[1 + at]])
 }
 
 test "sightings that have room keep their usual routes" {
   perches = Level.lesson(14).puzzle().pond.seats.map(seat => perch_at(seat, 1, 0))
   (labels, sightings) = (perches.flat_map(perch => perch.labels), [arrow(1, 2), arrow(2, 0)])
-  expect routes_for(perches, [], sightings)
-    == sightings.map(seen => route_for(perches[seen.from], perches[seen.to], labels, true))
+  expect route_all(perches, [], sightings).map(one => one.route)
+    == sightings.map(seen => route_for(perches[seen.from], perches[seen.to], labels, :sighting))
 }
 
 fn every_arrow(puzzle: Puzzle) -> List<Arrow> {
@@ -108,10 +108,11 @@ test "whatever is marked, every sighting and every arrow that can be drawn ends 
   puzzle = level.puzzle()
   (arrows, sightings) = (every_arrow(puzzle), puzzle.clues.sightings)
   (looks, perches) = (random_looks(puzzle, seed), random_perches(puzzle, seed))
-  routes = routes_for(perches, arrows, sightings)
-  for at, which in arrows + sightings {
+  routed = route_all(perches, arrows, sightings)
+  expect routed.map(one => one.arrow) == arrows + sightings
+  for RoutedArrow { arrow: which, route } in routed {
     (from, to, look) = (perches[which.from], perches[which.to], looks[which.to])
-    (tip, behind) = (on_pond(routes[at].tip, from, to), on_pond(routes[at].control, from, to))
+    (tip, behind) = (on_pond(route.tip, from, to), on_pond(route.control, from, to))
 
     // These are the body and the pill that board.stet draws.
     half = F64(20 * look.size) - 1.5
@@ -130,10 +131,8 @@ test "whatever is marked, every sighting and every arrow that can be drawn ends 
 test "two arrows between the same frogs bow apart, even if the first had to change sides" {
   puzzle = Level.lesson(12).puzzle()
   (arrows, perches) = (every_arrow(puzzle), random_perches(puzzle, each(0..3)))
-  routes = routes_for(perches, arrows, [])
-  expect routes.any(route => route.bow == :right)
-  for at, which in arrows {
-    opposite = arrows.find(arrow(which.to, which.from)) else panic("it isn't drawn")
-    expect routes[at].bow == routes[opposite].bow
-  }
+  routed = route_all(perches, arrows, [])
+  bows = Map.of(routed, one => (one.arrow, one.route.bow))
+  expect bows.keys() == arrows and bows.values().has(:right)
+  for which, bow in bows { expect bows.get(arrow(which.to, which.from)) == bow }
 }
