@@ -26,14 +26,14 @@ pub view Arrows(perches: [Perch]) {
 
 // It's drawn in its own frame and then turned. A sighting's eye is turned back, so that it's level.
 view ArrowArt(route: Route, standing: Standing) {
-  heading = route.axis.degrees()
+  heading = route.axis.degrees
   shaft = "M{pair(route.tail)}Q{pair(route.control)} {pair(route.behind_tip(shaft_inset))}"
 
   <g
     class="arrow"
     class.sighting={route.eye is not none}
     data-standing={standing.name}
-    transform={placed(route.axis.from, heading)}
+    transform={placed(route.axis.origin, heading)}
   >
     <path class="casing" d={shaft}/>
     <path

@@ -7,20 +7,20 @@ pub data Along {}
 pub type ArrowPoint = Place<Along>
 
 // Where an arrow's own frame lies in the drawing.
-pub data Axis { from: Point, to: Point }
+pub data Axis { origin: Point, degrees: F64, length: F64 }
 
-pub fn Axis.length(self) -> F64 { distance(@from, @to) }
-
-pub fn Axis.degrees(self) -> F64 { degrees_toward(@from, @to) }
+pub fn Axis.new(from: Point, to: Point) -> Axis {
+  Axis { origin: from, degrees: degrees_toward(from, to), length: distance(from, to) }
+}
 
 pub fn Axis.in_drawing(self, point: ArrowPoint) -> Point {
-  turned(Point { x: @from.x + point.x, y: @from.y + point.y }, @from, @degrees())
+  turned(Point { x: @origin.x + point.x, y: @origin.y + point.y }, @origin, @degrees)
 }
 
 pub fn Axis.along(self, discs: [Disc<Drawing>]) -> List<Disc<Along>> {
   discs.map(disc => {
-    turn = (degrees_toward(@from, disc.center) - @degrees()).to_radians()
-    away = distance(@from, disc.center)
+    turn = (degrees_toward(@origin, disc.center) - @degrees).to_radians()
+    away = distance(@origin, disc.center)
     Disc { center: ArrowPoint { x: away * turn.cos(), y: away * turn.sin() }, radius: disc.radius }
   })
 }
@@ -80,7 +80,7 @@ pub fn bowed_route(axis: Axis, reach: F64, bow: Bow) -> Route {
 // The head goes this many degrees round its frog's center, so it points at the frog just as it did.
 pub fn Route.swerved(self, swerve: F64) -> Route {
   if swerve == 0.0 { return self }
-  center = ArrowPoint { x: @axis.length(), y: 0.0 }
+  center = ArrowPoint { x: @axis.length, y: 0.0 }
   control = @behind_tip(min(distance(@tip, @control), longest_turn))
   degrees = -@bow.sign * swerve
   Route { ..self, control: turned(control, center, degrees), tip: turned(@tip, center, degrees) }

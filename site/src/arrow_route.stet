@@ -73,22 +73,22 @@ type Search {
   kind: Kind,
   axis: Axis,
   target: Perch,
-  // Those of the frog that it starts from, and those of all the others.
+  all_labels: List<Disc<Along>>,
+  // Those of the frog that it starts from, and those of the other frogs.
   own_labels: List<Disc<Along>>,
   other_labels: List<Disc<Along>>,
-  all_labels: List<Disc<Along>>,
 }
 
 fn Search.new(from: Perch, to: Perch, labels: [Disc<Drawing>], kind: Kind) -> Search {
-  axis = Axis { from: from.center, to: to.center }
+  axis = Axis(from.center, to.center)
   (all_labels, own_labels) = (axis.along(labels), axis.along(from.labels))
   other_labels = all_labels.filter(label => not own_labels.has(label))
-  Search { kind, axis, target: to, own_labels, other_labels, all_labels }
+  Search { kind, axis, target: to, all_labels, own_labels, other_labels }
 }
 
 // It backs away from the frog until it's clear, and gives up once it no longer reaches the frog.
 fn Search.longest_route(self, bow: Bow, swerve: F64, short_by: F64 = 0.0) -> Route? {
-  var reach = @axis.length() - clearance - short_by
+  var reach = @axis.length - clearance - short_by
   while reach >= clearance + shortest_length {
     var route = bowed_route(@axis, reach, bow).swerved(swerve)
     reach -= backing_step
@@ -108,7 +108,7 @@ fn Search.longest_route(self, bow: Bow, swerve: F64, short_by: F64 = 0.0) -> Rou
 // It reaches the frog, whatever covers it. One that's only just being dragged out gets a little
 // length, so that its head has a way to point.
 fn Search.plain_route(self, bow: Bow) -> Route {
-  route = bowed_route(@axis, max(@axis.length() - clearance, clearance + 1.0), bow)
+  route = bowed_route(@axis, max(@axis.length - clearance, clearance + 1.0), bow)
   Route { ..route, eye: if @kind == :sighting { route.point_at(eye_shares[0]) } else { none } }
 }
 
