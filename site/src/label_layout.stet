@@ -8,7 +8,7 @@ import ./rules/square { Cell }
 // the font that frog_art.css sets.
 const size_y = 8.7
 const size_radius = 6.8
-pub const size_baseline = size_y + 4.9
+pub const size_baseline = size_y + 4.9  // That's half a digit's height further down.
 
 pub const letter_radius = 7.5
 const puffed_letter_scale = 1.2
@@ -26,7 +26,7 @@ pub fn letter_scale(size: Int) -> F64 {
 pub const floating_spacing = 10
 pub const floating_y = -25.5
 pub const floating_radius = 7.5
-pub const floating_baseline = floating_y + 4.0
+pub const floating_baseline = floating_y + 4.0  // That's half a digit's height further down.
 
 // A frog as an arrow sees it: its square, and discs that roughly cover its labels.
 pub data Perch {

@@ -29,8 +29,8 @@ pub proof fn no_key_is_shared(a: Level, b: Level) {
 
 // What's kept of a worksheet.
 pub data SavedWork {
-  // The first pages saved work without marks, and this is all that it has of a frog's sizes. It's
-  // still written, since the pages that are already out can't read work that lacks this field.
+  // These are read only in work without marks, which the first pages saved. They're still written
+  // because every released page, such as one that's open in another tab, refuses work without them.
   options: List<List<Int>>,
   marks: List<SavedMarks> = [],
   arrows: List<Arrow>,
